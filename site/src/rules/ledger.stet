@@ -1,0 +1,94 @@
+// The record of every touch and wash. Nothing else in the game stores what a thing carries, so a
+// trace has no way to move but through an entry here.
+import ./things { Thing, Tool }
+import ./traces { Traces }
+
+// A touch notes what each side brought to it, so that no question has to replay the whole night.
+pub data Touch { first: Thing, second: Thing, on_first: Traces, on_second: Traces }
+pub type Event = touch(Touch) | wash(Tool)
+pub data Entry { time: Int, event: Event }
+
+// The brief's rule, stated slowly: what a thing carries after these entries. It ignores the notes
+// on a touch, and works everything out from who touched whom.
+pub spec fn carried(entries: [Entry], thing: Thing) -> Traces {
+  latest = entries.last() else return thing.own_traces()
+  earlier = entries[..entries.size - 1]
+  match latest.event {
+    :touch(touch) if thing == touch.first or thing == touch.second =>
+      carried(earlier, touch.first).union(carried(earlier, touch.second))
+    :wash(tool) if thing == :tool(tool) => Traces {}
+    else => carried(earlier, thing)
+  }
+}
+
+pub type Ledger { pub readonly entries: List<Entry> = [], pub readonly now: Int = 0 }
+  // The notes on every touch are true.
+  claim every i, entry in @entries {
+    if entry.event is :touch(touch) {
+      touch.on_first == carried(@entries[..i], touch.first)
+        and touch.on_second == carried(@entries[..i], touch.second)
+    }
+  }
+  // The entries are in time order, and none is in the future.
+  claim every later in 0..@entries.size {
+    every earlier in 0..later { @entries[earlier].time <= @entries[later].time }
+  }
+  claim every entry in @entries { entry.time <= @now }
+
+pub fn Ledger.new() -> Ledger { Ledger {} }
+
+// The ledger keeps the kitchen's clock, so that an entry can't be backdated.
+pub fn Ledger.tick(edit self) {
+  claim @entries == old @entries and @now == old @now + 1
+
+  @now += 1
+}
+
+// What a thing carried when the ledger had only `count` entries.
+pub fn Ledger.traces_after(self, count: Int, thing: Thing) -> Traces {
+  require 0 <= count <= @entries.size
+  claim result == carried(@entries[..count], thing)
+
+  for i in reverse 0..count {
+    match @entries[i].event {
+      :touch(touch) => if touch.first == thing or touch.second == thing {
+        return touch.on_first.union(touch.on_second)
+      }
+      :wash(tool) => if thing == :tool(tool) { return Traces {} }
+    }
+  }
+
+  thing.own_traces()
+}
+
+pub fn Ledger.traces_on(self, thing: Thing) -> Traces {
+  claim result == carried(@entries, thing)
+
+  @traces_after(@entries.size, thing)
+}
+
+pub fn Ledger.touch(edit self, first: Thing, second: Thing) {
+  // Both things end up with all that either had, and nothing else changes.
+  spec shared = carried(old @entries, first).union(carried(old @entries, second))
+  claim carried(@entries, first) == shared and carried(@entries, second) == shared
+  claim every other: Thing {
+    other == first or other == second or carried(@entries, other) == carried(old @entries, other)
+  }
+
+  claim @entries.size == old @entries.size + 1 and @entries[..@entries.size - 1] == old @entries
+
+  touch = Touch { first, second, on_first: @traces_on(first), on_second: @traces_on(second) }
+  @entries.push(Entry { time: @now, event: :touch(touch) })
+}
+
+pub fn Ledger.wash(edit self, tool: Tool) {
+  // The tool ends up clean, and nothing else changes.
+  claim carried(@entries, :tool(tool)) == Traces {}
+  claim every other: Thing {
+    other == :tool(tool) or carried(@entries, other) == carried(old @entries, other)
+  }
+
+  claim @entries.size == old @entries.size + 1 and @entries[..@entries.size - 1] == old @entries
+
+  @entries.push(Entry { time: @now, event: :wash(tool) })
+}

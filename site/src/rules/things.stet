@@ -1,0 +1,35 @@
+// Everything that can touch or be touched.
+import ./traces { Traces }
+
+pub table Ingredient | label: Str | traces: Traces {
+  bread              | "bread"    | Traces {}
+  tomato             | "tomato"   | Traces {}
+  avocado            | "avocado"  | Traces {}
+  potato             | "potato"   | Traces {}
+  nuts               | "nuts"     | Traces { nuts: true }
+  fish               | "fish"     | Traces { fish: true }
+  egg                | "egg"      | Traces { egg: true }
+}
+
+pub type ToolKind = board | knife | spoon | pan
+
+pub table Tool | label: Str    | kind: ToolKind {
+  oak_board    | "oak board"   | :board
+  green_board  | "green board" | :board
+  knife        | "knife"       | :knife
+  cleaver      | "cleaver"     | :knife
+  spoon        | "spoon"       | :spoon
+  iron_pan     | "iron pan"    | :pan
+  copper_pan   | "copper pan"  | :pan
+}
+
+// Each piece of food and each plate has its own id, and is never used again once it has left.
+pub type Thing = tool(Tool) | food(ingredient: Ingredient, id: Int) | plate(id: Int)
+
+// What a thing carries before anything has touched it.
+pub fn Thing.own_traces(self) -> Traces {
+  match self {
+    :food(ingredient, _) => ingredient.traces
+    :tool(_) | :plate(_) => Traces {}
+  }
+}
