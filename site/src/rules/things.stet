@@ -23,6 +23,9 @@ pub table Tool | label: Str    | kind: ToolKind {
   copper_pan   | "copper pan"  | :pan
 }
 
+// Food sits on a surface. The other tools are utensils, which are brought to the food.
+pub fn Tool.is_surface(self) -> Bool { @kind is :board | :pan }
+
 // Each piece of food and each plate has its own id, and is never used again once it has left.
 pub type Thing = tool(Tool) | food(ingredient: Ingredient, id: Int) | plate(id: Int)
 

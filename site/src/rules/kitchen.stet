@@ -1,0 +1,132 @@
+// Where everything is, and the touches that each of the cook's moves records.
+import ./clock { second }
+import ./ledger { Ledger }
+import ./menu { Order, Part, Prep, part_from }
+import ./moves { Move, Source, Spot, plan }
+import ./things { Ingredient, Thing, Tool }
+import ./tickets { Ticket }
+
+pub const wash_time = 5 * second
+const fry_time = 3 * second
+
+pub data Food { id: Int, ingredient: Ingredient, prep: Prep = :whole, ready_at: Int = 0 }
+
+pub fn Food.thing(self) -> Thing { :food(@ingredient, @id) }
+pub fn Food.part(self) -> Part? { part_from(@ingredient, @prep) }
+pub fn Food.label(self) -> Text { @part()?.label else @ingredient.label }
+
+pub data Washing { key tool: Tool, done_at: Int }
+
+pub type Kitchen {
+  pub readonly ledger: Ledger = Ledger(),
+  // The food that's on each board and in each pan.
+  pub readonly foods: Map<Tool, Food> = Map(),
+  // Tools are washed one at a time, in the order that they were dropped.
+  pub readonly sink: List<Washing> = [],
+  pub readonly rail: List<Ticket> = [],
+  pub readonly orders_taken: Int = 0,
+  last_id: Int = 0,
+}
+
+pub fn Kitchen.new() -> Kitchen { Kitchen {} }
+pub fn Kitchen.now(self) -> Int { @ledger.now }
+pub fn Kitchen.is_washing(self, tool: Tool) -> Bool { @sink.any(washing => washing.tool == tool) }
+
+pub fn Kitchen.ticket(self, number: Int) -> Ticket? {
+  @rail.first_where(ticket => ticket.number == number)
+}
+
+pub fn Kitchen.add_ticket(edit self, order: Order, patience: Int) {
+  @orders_taken += 1
+  plate_id = @next_id()
+  now = @now()
+  @rail.push(Ticket {
+    number: @orders_taken,
+    order,
+    arrived_at: now,
+    leaves_at: now + patience,
+    plate_id,
+  })
+}
+
+pub fn Kitchen.remove_ticket(edit self, number: Int) {
+  @rail.retain(ticket => ticket.number != number)
+}
+
+pub fn Kitchen.tick(edit self) {
+  @ledger.tick()
+  if @sink.first() is some(washing) and washing.done_at <= @now() {
+    @ledger.wash(@sink.remove(0).tool)
+  }
+}
+
+// Drags what's at one spot to another, or fails with the reason that it can't go there.
+pub fn Kitchen.drag(edit self, from: Spot, to: Spot) -> Move {
+  claim if fails { identical(self, old self) }
+
+  move = plan(self, from, to)
+  match move {
+    :put(source, surface) => @put(source, surface)
+    :work(utensil, surface, prep) => @work(utensil, surface, prep)
+    :plate(surface, number, part) => @plate(surface, number, part)
+    :wash(tool) => @start_washing(tool)
+    :discard(surface) => _ = @lift(surface)
+    :replace_plate(number) => @replace_plate(number)
+  }
+
+  move
+}
+
+fn Kitchen.put(edit self, source: Source, surface: Tool) {
+  var food = match source {
+    :crate(ingredient) => Food { id: @next_id(), ingredient }
+    :surface(other) => @lift(other)
+  }
+
+  if surface.kind == :pan {
+    food.prep = :fried
+    food.ready_at = @now() + fry_time
+  }
+
+  @ledger.touch(food.thing(), :tool(surface))
+  @foods[surface] = food
+}
+
+// The utensil goes through the food and meets what's under it.
+fn Kitchen.work(edit self, utensil: Tool, surface: Tool, prep: Prep) {
+  food = @lift(surface)
+  @ledger.touch(:tool(utensil), food.thing())
+  @ledger.touch(:tool(utensil), :tool(surface))
+  @foods[surface] = Food { ..food, prep }
+}
+
+fn Kitchen.plate(edit self, surface: Tool, number: Int, part: Part) {
+  food = @lift(surface)
+  position = @position_of(number)
+  @ledger.touch(food.thing(), @rail[position].plate())
+  @rail[position].plated.push(part)
+}
+
+fn Kitchen.start_washing(edit self, tool: Tool) {
+  free_at = @sink.last()?.done_at else @now()
+  @sink.push(Washing { tool, done_at: free_at + wash_time })
+}
+
+fn Kitchen.replace_plate(edit self, number: Int) {
+  position = @position_of(number)
+  plate_id = @next_id()
+  @rail[position] = Ticket { ..@rail[position], plate_id, plated: [] }
+}
+
+fn Kitchen.lift(edit self, surface: Tool) -> Food {
+  @foods.swap_remove(surface) else panic("a planned move has its food")
+}
+
+fn Kitchen.position_of(self, number: Int) -> Int {
+  @rail.find_where(ticket => ticket.number == number) else panic("a planned move has its ticket")
+}
+
+fn Kitchen.next_id(edit self) -> Int {
+  @last_id += 1
+  @last_id
+}

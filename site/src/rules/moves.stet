@@ -1,0 +1,120 @@
+// What a drag from one spot to another means, or why it isn't allowed.
+import ./kitchen { Food, Kitchen }
+import ./menu { Part, Prep, part_from }
+import ./things { Ingredient, Tool, ToolKind }
+
+// A plate is known by its ticket's number. A board or a pan that has food on it stands for the
+// food.
+pub type Spot = crate(Ingredient) | tool(Tool) | plate(number: Int) | sink | bin
+
+pub type Source = crate(Ingredient) | surface(Tool)
+
+pub type Move =
+  | put(source: Source, surface: Tool)
+  | work(utensil: Tool, surface: Tool, prep: Prep)
+  | plate(surface: Tool, number: Int, part: Part)
+  | wash(Tool)
+  | discard(surface: Tool)
+  | replace_plate(number: Int)
+
+pub type Refusal =
+  | in_sink(Tool)
+  | occupied(Tool)
+  | nothing_on(Tool)
+  | still_cooking
+  | already_prepared
+  | not_on_menu(ingredient: Ingredient, prep: Prep)
+  | not_prepared
+  | not_ordered(Part)
+  | ticket_gone
+  | does_not_fit
+
+pub table prep_by(utensil: ToolKind, surface: ToolKind) -> Prep? {
+  :knife | :board => :chopped
+  :spoon | :board => :mashed
+  :spoon | :pan   => :stirred
+  _      | _      => none
+}
+
+pub fn plan(kitchen: Kitchen, from: Spot, to: Spot) -> Move fails Refusal {
+  check_present(kitchen, from)
+  check_present(kitchen, to)
+  match from {
+    :crate(ingredient) => plan_from_crate(kitchen, ingredient, to)
+    :tool(tool) => match kitchen.foods.get(tool) {
+      some(food) => plan_for_food(kitchen, tool, food, to)
+      none => plan_for_tool(kitchen, tool, to)
+    }
+    :plate(number) if to is :bin | :sink => :replace_plate(number)
+    else => fail Refusal.does_not_fit
+  }
+}
+
+pub fn is_allowed(kitchen: Kitchen, from: Spot, to: Spot) -> Bool {
+  _ = plan(kitchen, from, to) catch _ { return false }
+  true
+}
+
+fn check_present(kitchen: Kitchen, spot: Spot) {
+  if spot is :tool(tool) and kitchen.is_washing(tool) { fail Refusal.in_sink(tool) }
+  if spot is :plate(number) and kitchen.ticket(number) is none { fail Refusal.ticket_gone }
+}
+
+fn plan_from_crate(kitchen: Kitchen, ingredient: Ingredient, to: Spot) -> Move {
+  match to {
+    :tool(surface) if surface.is_surface() => {
+      check_room(kitchen, surface, ingredient, :whole)
+      :put(:crate(ingredient), surface)
+    }
+    :tool(_) | :plate(_) => fail Refusal.not_prepared
+    else => fail Refusal.does_not_fit
+  }
+}
+
+fn plan_for_food(kitchen: Kitchen, surface: Tool, food: Food, to: Spot) -> Move {
+  match to {
+    :bin => :discard(surface)
+    :sink => fail Refusal.occupied(surface)
+    :tool(utensil) if not utensil.is_surface() => plan_work(kitchen, utensil, surface)
+    :tool(_) | :plate(_) if food.ready_at > kitchen.now() => fail Refusal.still_cooking
+    :tool(other) => {
+      check_room(kitchen, other, food.ingredient, food.prep)
+      :put(:surface(surface), other)
+    }
+    :plate(number) => {
+      part = food.part() else fail Refusal.not_prepared
+      ticket = kitchen.ticket(number) else fail Refusal.ticket_gone
+      if not ticket.needs(part) { fail Refusal.not_ordered(part) }
+      :plate(surface, number, part)
+    }
+    else => fail Refusal.does_not_fit
+  }
+}
+
+fn plan_for_tool(kitchen: Kitchen, tool: Tool, to: Spot) -> Move {
+  match to {
+    :sink => :wash(tool)
+    :tool(surface) => plan_work(kitchen, tool, surface)
+    else => fail Refusal.does_not_fit
+  }
+}
+
+fn plan_work(kitchen: Kitchen, utensil: Tool, surface: Tool) -> Move {
+  prep = prep_by(utensil.kind, surface.kind) else fail Refusal.does_not_fit
+  food = kitchen.foods.get(surface) else fail Refusal.nothing_on(surface)
+  untouched: Prep = if surface.kind == :pan { :fried } else { :whole }
+  if food.prep != untouched { fail Refusal.already_prepared }
+  check_menu(food.ingredient, prep)
+  :work(utensil, surface, prep)
+}
+
+fn check_room(kitchen: Kitchen, surface: Tool, ingredient: Ingredient, prep: Prep) {
+  if kitchen.foods.has(surface) { fail Refusal.occupied(surface) }
+  if surface.kind != :pan { return }
+  if prep != :whole { fail Refusal.already_prepared }
+  check_menu(ingredient, :fried)
+}
+
+fn check_menu(ingredient: Ingredient, prep: Prep) {
+  if part_from(ingredient, prep) is none { fail Refusal.not_on_menu(ingredient, prep) }
+}
