@@ -2,6 +2,8 @@
 import random { Rng }
 import ./cases { Case }
 import ./clock { second }
+import ./grade { Tally }
+import ./inspector { Inspector }
 import ./kitchen { Kitchen }
 import ./ledger { carried }
 import ./menu { random_order }
@@ -21,6 +23,7 @@ pub data Outcome { time: Int, ticket: Ticket, verdict: Verdict }
 pub type Service {
   pub readonly night: Night,
   pub readonly kitchen: Kitchen = Kitchen(),
+  pub readonly inspector: Inspector,
   pub readonly outcomes: List<Outcome> = [],
   pub readonly cases: List<Case> = [],
   next_order_at: Int = 0,
@@ -28,7 +31,8 @@ pub type Service {
 }
 
 pub fn Service.new(night: Night, seed: Int) -> Service {
-  var service = Service { night, rng: random.new(seed) }
+  inspector = Inspector(night.length / 2, random.stream(seed, 1))
+  var service = Service { night, inspector, rng: random.stream(seed, 0) }
   service.take_order()
   service
 }
@@ -37,8 +41,17 @@ pub fn Service.now(self) -> Int { @kitchen.now() }
 pub fn Service.is_taking_orders(self) -> Bool { @now() < @night.length }
 pub fn Service.is_over(self) -> Bool { not @is_taking_orders() and @kitchen.rail.is_empty() }
 
-pub fn Service.count(self, verdict: Verdict) -> Int {
+pub fn Service.count(self, verdict: Verdict) -> Size {
   @outcomes.count(outcome => outcome.verdict == verdict)
+}
+
+pub fn Service.tally(self) -> Tally {
+  Tally {
+    enjoyed: @count(:enjoyed),
+    returned: @count(:returned),
+    walked_out: @count(:walked_out),
+    failed_swabs: @inspector.swabs.count(swab => not swab.is_clean),
+  }
 }
 
 pub fn Service.drag(edit self, from: Spot, to: Spot) -> Move { @kitchen.drag(from, to) }
@@ -74,6 +87,7 @@ pub fn Service.serve(edit self, number: Int) -> Verdict? {
 pub fn Service.tick(edit self) {
   if @is_over() { return }
   @kitchen.tick()
+  if @inspector.act(@kitchen) is some(case) { @cases.push(case) }
   now = @now()
   for ticket in @kitchen.rail.filter(ticket => ticket.leaves_at <= now) {
     @settle(ticket, :walked_out)

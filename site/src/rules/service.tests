@@ -41,3 +41,13 @@ test "if nobody cooks, every guest walks out and the night ends" (seed: u16) {
   expect service.is_over() and service.now() == 2200
   expect service.count(:walked_out) == 17
 }
+
+test "the inspector comes halfway through, and a failed swab opens a case" {
+  var service = Service(:training, 1)
+  _ = fill_oldest(edit service)
+  pass_seconds(edit service, 56)
+  expect service.inspector.swabs == []
+  pass_seconds(edit service, 1)
+  expect service.cases.map(case => case.time) == [630]
+  expect service.tally() == Tally { enjoyed: 1, failed_swabs: 1 }
+}
