@@ -1,0 +1,94 @@
+// A cook makes random moves for a whole night, beside a plain model that has no ledger. The proofs
+// say what follows from the recorded touches, and this checks that the right ones are recorded.
+import random { Rng }
+import ./cases { Case }
+import ./kitchen { Kitchen }
+import ./moves { Move, Spot, is_allowed }
+import ./service { Service, Verdict, rail_size }
+import ./things { Ingredient, Tool }
+import ./traces { Traces }
+
+type Place = tool(Tool) | food_on(Tool) | plate(Int)
+type Model { traces: Map<Place, Traces> = Map() }
+
+fn Model.at(self, place: Place) -> Traces { @traces.get(place) else Traces {} }
+
+fn Model.mix(edit self, places: [Place]) {
+  var all = Traces {}
+  for place in places { all = all.union(@at(place)) }
+  for place in places { @traces[place] = all }
+}
+
+fn Model.apply(edit self, move: Move) {
+  match move {
+    :put(source, surface) => {
+      @traces[:food_on(surface)] = match source {
+        :crate(ingredient) => ingredient.traces
+        :surface(other) => @at(:food_on(other))
+      }
+
+      @mix([:food_on(surface), :tool(surface)])
+    }
+    :work(utensil, surface, _) => @mix([:tool(utensil), :food_on(surface), :tool(surface)])
+    :plate(surface, number, _) => @mix([:food_on(surface), :plate(number)])
+    :replace_plate(number) => @traces[:plate(number)] = Traces {}
+    :wash(_) | :discard(_) => {}
+  }
+}
+
+// The sink and the bin are mostly left out, so that traces spread and dishes get finished.
+fn random_drag(edit rng: Rng, kitchen: Kitchen) -> (Spot, Spot)? {
+  var spots = Ingredient.all.map(ingredient => Spot.crate(ingredient))
+  spots += Tool.all.map(tool => Spot.tool(tool))
+  spots += kitchen.rail.map(ticket => Spot.plate(ticket.number))
+  if rng.below(8) == 0 { spots += [Spot.sink, Spot.bin] }
+  from = try rng.choice(spots)
+  (from, try rng.choice(spots.filter(to => is_allowed(kitchen, from, to))))
+}
+
+fn check_plates(edit service: Service, model: Model) {
+  for ticket in copy service.kitchen.rail {
+    on_plate = model.at(:plate(ticket.number))
+    expect service.kitchen.ledger.traces_on(ticket.plate()) == on_plate
+    if service.serve(ticket.number) is some(verdict) {
+      expect (verdict == :returned) == on_plate.overlaps(ticket.order.forbids)
+    }
+  }
+}
+
+fn check_case(case: Case, kitchen: Kitchen) {
+  chains = case.chains(kitchen.ledger)
+  expect not chains.is_empty()
+  for chain in chains {
+    expect chain.links.last()?.to == case.thing
+    expect chain.links.all(link => link.time <= case.time)
+  }
+}
+
+test "a chaotic night agrees with the model" {
+  seed = each(0..6)
+  var service = Service(:friday, seed), model = Model {}, rng = random.new(seed)
+  while not service.is_over() {
+    if random_drag(edit rng, service.kitchen) is some((from, to)) {
+      model.apply(service.drag(from, to))
+    }
+
+    washing = copy service.kitchen.sink
+    service.tick()
+    for wash in washing {
+      if not service.kitchen.is_washing(wash.tool) { model.traces[:tool(wash.tool)] = Traces {} }
+    }
+
+    expect Tool.all.all(
+      tool => service.kitchen.ledger.traces_on(:tool(tool)) == model.at(:tool(tool))
+    )
+    expect service.kitchen.rail.size <= rail_size
+    check_plates(edit service, model)
+  }
+
+  tally = service.tally()
+  expect tally.guests() == service.kitchen.orders_taken
+  expect service.cases.size == tally.returned + tally.failed_swabs
+  expect tally.enjoyed + tally.returned > 0 and tally.failed_swabs > 0
+  for case in service.cases { check_case(case, service.kitchen) }
+}
