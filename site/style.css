@@ -15,9 +15,19 @@
   --mustard: #f6c445;
   --red: #c23b26;
   --green: #27733f;
+  --nuts: #ffa463;
+  --fish: #6fd6ff;
+  --egg: #f4ee5e;
 }
 
-body { background: var(--night); color: var(--ink) }
+body {
+  min-height: 100dvh;
+  background:
+    linear-gradient(#0002 2px, transparent 0) 0 0 / 88px 44px,
+    linear-gradient(90deg, #0002 2px, transparent 0) 0 0 / 88px 44px,
+    radial-gradient(circle at 50% 15%, var(--tile), var(--night));
+  color: var(--ink);
+}
 
 .art {
   display: block;
@@ -27,4 +37,12 @@ body { background: var(--night); color: var(--ink) }
   stroke-width: 2.2;
   stroke-linecap: round;
   stroke-linejoin: round;
+}
+
+.pop { animation: pop .25s ease-out }
+
+@keyframes pop { from { scale: 1.5; opacity: .3 } }
+
+@media (prefers-reduced-motion: reduce) {
+  *, ::before, ::after { animation: none !important; transition: none !important }
 }

@@ -1,5 +1,33 @@
-import test_tabs { css, open_tab }
+import test_tabs { css, wait }
+import ./player { is_holding, start_training, state_of, tap, text_of }
 
-test "every tool, ingredient and part has a drawing" with test_tabs {
-  expect open_tab("/").count(css("svg.art")) == 7 + 7 + 16
+with test_tabs
+
+test "a tomato is sliced, and the knife is away for five seconds while it's washed" {
+  tab = start_training()
+  tap(tab, "crate-tomato tool-oak_board tool-knife tool-oak_board")
+  expect state_of(tab, "oak_board") == "sliced tomato"
+  expect state_of(tab, "knife") == "used" and state_of(tab, "cleaver") == "clean"
+  tap(tab, "tool-knife sink tool-spoon sink")
+  wait(2s)
+  expect state_of(tab, "knife") == "back in 3" and state_of(tab, "spoon") == "back in 8"
+  expect text_of(tab, "#sink .state") == "washing 2"
+  tap(tab, "tool-knife")
+  wait(3s)
+  expect state_of(tab, "knife") == "clean" and not is_holding(tab)
+}
+
+test "holding something lights up the places that will take it" {
+  tab = start_training()
+  tap(tab, "crate-egg crate-avocado")
+  expect text_of(tab, ".accepting b") == "Oak board | Green board" and is_holding(tab)
+  tap(tab, "crate-avocado")
+  expect tab.count(css(".accepting")) == 0
+}
+
+test "a mistake is explained, and touches nothing" {
+  tab = start_training()
+  tap(tab, "crate-avocado tool-iron_pan")
+  expect text_of(tab, "#remark") == "We don't serve fried avocado."
+  expect state_of(tab, "iron_pan") == "clean"
 }

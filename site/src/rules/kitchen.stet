@@ -32,6 +32,10 @@ pub fn Kitchen.new() -> Kitchen { Kitchen {} }
 pub fn Kitchen.now(self) -> Int { @ledger.now }
 pub fn Kitchen.is_washing(self, tool: Tool) -> Bool { @sink.any(washing => washing.tool == tool) }
 
+pub fn Kitchen.is_cooking(self, tool: Tool) -> Bool {
+  @foods.get(tool) is some(food) and food.ready_at > @now()
+}
+
 pub fn Kitchen.ticket(self, number: Int) -> Ticket? {
   @rail.first_where(ticket => ticket.number == number)
 }

@@ -67,6 +67,18 @@ pub fn Ledger.traces_on(self, thing: Thing) -> Traces {
   @traces_after(@entries.size, thing)
 }
 
+// Whether anything has touched a tool since it was last washed.
+pub fn Ledger.is_used(self, tool: Tool) -> Bool {
+  for entry in reverse @entries {
+    match entry.event {
+      :touch(touch) => if touch.first == :tool(tool) or touch.second == :tool(tool) { return true }
+      :wash(washed) => if washed == tool { return false }
+    }
+  }
+
+  false
+}
+
 pub fn Ledger.touch(edit self, first: Thing, second: Thing) {
   // Both things end up with all that either had, and nothing else changes.
   spec shared = carried(old @entries, first).union(carried(old @entries, second))

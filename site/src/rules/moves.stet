@@ -55,6 +55,11 @@ pub fn is_allowed(kitchen: Kitchen, from: Spot, to: Spot) -> Bool {
   true
 }
 
+pub fn can_lift(kitchen: Kitchen, spot: Spot) -> Bool {
+  check_present(kitchen, spot) catch _ { return false }
+  spot is not :sink | :bin
+}
+
 fn check_present(kitchen: Kitchen, spot: Spot) {
   if spot is :tool(tool) and kitchen.is_washing(tool) { fail Refusal.in_sink(tool) }
   if spot is :plate(number) and kitchen.ticket(number) is none { fail Refusal.ticket_gone }
@@ -76,7 +81,7 @@ fn plan_for_food(kitchen: Kitchen, surface: Tool, food: Food, to: Spot) -> Move 
     :bin => :discard(surface)
     :sink => fail Refusal.occupied(surface)
     :tool(utensil) if not utensil.is_surface() => plan_work(kitchen, utensil, surface)
-    :tool(_) | :plate(_) if food.ready_at > kitchen.now() => fail Refusal.still_cooking
+    :tool(_) | :plate(_) if kitchen.is_cooking(surface) => fail Refusal.still_cooking
     :tool(other) => {
       check_room(kitchen, other, food.ingredient, food.prep)
       :put(:surface(surface), other)

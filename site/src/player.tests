@@ -1,0 +1,13 @@
+// Steps and questions that the page's tests share.
+import test_tabs { BrowserTab, css, open_tab }
+
+pub fn start_training() -> BrowserTab { open_tab("/") }
+
+// Taps each of these stations in turn, by its id.
+pub fn tap(tab: BrowserTab, ids: Str) {
+  for id in ids.split(' ') { tab.click(css("#{id}")) }
+}
+
+pub fn text_of(tab: BrowserTab, selector: Str) -> Text { tab.texts(css(selector)).join(" | ") }
+pub fn state_of(tab: BrowserTab, tool: Str) -> Text { text_of(tab, "#tool-{tool} .state") }
+pub fn is_holding(tab: BrowserTab) -> Bool { tab.count(css(".station[aria-pressed=true]")) > 0 }

@@ -1,0 +1,44 @@
+.counter {
+  display: grid;
+  grid-template-columns: repeat(13, minmax(0, 1fr));
+  grid-auto-rows: minmax(0, 1fr);
+  gap: .2em;
+  padding: 1em .8em .6em;
+  border: 3px solid var(--ink);
+  border-radius: 1.2em;
+  background: linear-gradient(100deg, #c3cfd3, #e2e9eb 30%, #c6d2d6 55%, #dbe3e6 80%, #bfccd1);
+  box-shadow: 0 .5em 0 #7f9298, 0 .7em 0 var(--ink);
+}
+
+.place-board, .place-pan, .place-sink { grid-column: span 2 }
+.away { opacity: .15 }
+
+.state { padding: .1em .6em; border-radius: 1em; background: #2b23211a; font-size: .85em; white-space: nowrap }
+.state.clean { background: #fff; color: var(--green) }
+
+.pantry {
+  display: grid;
+  grid-template-columns: repeat(8, minmax(0, 1fr));
+  grid-auto-rows: minmax(0, 1fr);
+  gap: .6em;
+  margin-top: .7em;
+}
+
+.crate {
+  border: 3px solid var(--ink);
+  border-radius: 1.1em;
+  background: repeating-linear-gradient(#b9814a 0 1.7em, #9c6838 0 1.85em);
+}
+
+.pantry b { padding: .1em .7em; border-radius: .3em; background: var(--paper) }
+.crate-nuts b { background: var(--nuts) }
+.crate-fish b { background: var(--fish) }
+.crate-egg b { background: var(--egg) }
+
+@media (max-width: 760px) {
+  .counter { grid-template-columns: repeat(14, minmax(0, 1fr)); padding: .4em .2em }
+  .place-board, .place-pan, .place-sink { grid-column: span 4 }
+  .place-knife { grid-column: span 3 }
+  .place-spoon { grid-column: span 2 }
+  .pantry { grid-template-columns: repeat(4, minmax(0, 1fr)); gap: .35em }
+}

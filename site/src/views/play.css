@@ -1,0 +1,27 @@
+/* Everything in the kitchen is sized in ems, so that it all scales with the window. */
+.kitchen {
+  display: grid;
+  grid-template: 4.4em minmax(12em, 15fr) minmax(6em, 7fr) / minmax(0, 1fr);
+  gap: .5em;
+  max-width: 84em;
+  height: 100dvh;
+  min-height: 43em;
+  max-height: 56em;
+  margin: auto;
+  padding: .6em 1em 1em;
+  font-size: clamp(10px, min(1.28vw, 2.2vh), 22px);
+  user-select: none;
+  -webkit-user-select: none;
+}
+
+.chatter { display: flex; align-items: center; justify-content: space-between; gap: 1em }
+
+#remark { margin: 0; padding: .5em 1em; border-radius: .8em; font-size: 1.1em; line-height: 1.25; color: var(--paper) }
+#remark.tone-plain { background: var(--mustard); color: var(--ink) }
+#remark.tone-good { background: #c9f0c5; color: var(--ink) }
+#remark.tone-bad { background: var(--red) }
+
+@media (max-width: 760px) {
+  .kitchen { max-height: none; min-height: 59em; padding: .4em .5em .6em; font-size: clamp(10px, min(3.1vw, 1.65vh), 17px) }
+  #remark { padding: .3em .6em; font-size: 1em }
+}

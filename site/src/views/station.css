@@ -1,0 +1,29 @@
+.station {
+  position: relative;
+  display: flex;
+  flex-direction: column;
+  align-items: center;
+  justify-content: center;
+  gap: .2em;
+  width: 100%;
+  height: 100%;
+  min-width: 0;
+  min-height: 0;
+  padding: .35em;
+  border-radius: 1em;
+  font: inherit;
+  line-height: 1.15;
+  text-align: center;
+  cursor: grab;
+  touch-action: none;
+  transition: background .15s, box-shadow .15s;
+}
+
+.station > :global(svg) { flex: 1 1 0; width: 100%; min-height: 0; filter: drop-shadow(0 3px 0 #0003) }
+.station.accepting { background: #fff5; box-shadow: inset 0 0 0 3px #fff }
+.station[aria-pressed="true"] { background: #f6c44588; box-shadow: inset 0 0 0 3px var(--ink) }
+.station:focus-visible { outline: 3px solid var(--ink); outline-offset: -3px; box-shadow: 0 0 0 2px #fff }
+
+@media (hover: hover) {
+  .station:hover > :global(svg) { scale: 1.04 }
+}

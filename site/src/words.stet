@@ -1,0 +1,32 @@
+// How the kitchen's things and events are put into words.
+import ./rules/moves { Refusal, Spot }
+
+pub fn capitalized(text: Str) -> Text {
+  first = text.first_bytes(1)
+  first.upper_ascii() + text[first.size..]
+}
+
+pub fn spot_name(spot: Spot) -> Text {
+  match spot {
+    :crate(ingredient) => ingredient.label
+    :tool(tool) => tool.label
+    :plate(number) => "plate for order {number}"
+    :sink => "sink"
+    :bin => "bin"
+  }
+}
+
+pub fn refusal_text(refusal: Refusal) -> Text {
+  match refusal {
+    :in_sink(tool) => "The {tool.label} is still in the sink."
+    :occupied(tool) => "Clear the {tool.label} first."
+    :nothing_on(tool) => "The {tool.label} is empty. Food goes there first."
+    :still_cooking => "That's still cooking."
+    :already_prepared => "That's been prepared already. Plate it, or bin it."
+    :not_on_menu(ingredient, prep) => "We don't serve {prep.name} {ingredient.label}."
+    :not_prepared => "That needs preparing first, on a board or in a pan."
+    :not_ordered(part) => "That plate doesn't need {part.label}."
+    :ticket_gone => "Too late. That guest has gone."
+    :does_not_fit => "That doesn't go there."
+  }
+}
