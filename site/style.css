@@ -20,7 +20,7 @@
   --egg: #f4ee5e;
 }
 
-body {
+.wall {
   min-height: 100dvh;
   background:
     linear-gradient(#0002 2px, transparent 0) 0 0 / 88px 44px,
@@ -39,8 +39,14 @@ body {
   stroke-linejoin: round;
 }
 
+.trace { padding: .1em .4em; border: 1.5px solid var(--ink); border-radius: .35em; background: var(--trace); color: var(--ink); white-space: nowrap }
+.trace-nuts { --trace: var(--nuts) }
+.trace-fish { --trace: var(--fish) }
+.trace-egg { --trace: var(--egg) }
+
 .pop { animation: pop .25s ease-out }
 
+@keyframes unroll { from { clip-path: inset(0 0 100%) } to { clip-path: inset(0) } }
 @keyframes pop { from { scale: 1.5; opacity: .3 } }
 
 @media (prefers-reduced-motion: reduce) {

@@ -1,5 +1,5 @@
 import ./views/play { Play }
 
 view Page() {
-  <div class="light"><Play/></div>
+  <div class="light wall"><Play/></div>
 }

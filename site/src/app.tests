@@ -1,5 +1,5 @@
 import test_tabs { css, wait }
-import ./player { is_holding, start_training, state_of, tap, text_of }
+import ./player { is_holding, plate_scramble_on_toast, start_training, state_of, tap, text_of }
 
 with test_tabs
 
@@ -30,4 +30,28 @@ test "a mistake is explained, and touches nothing" {
   tap(tab, "crate-avocado tool-iron_pan")
   expect text_of(tab, "#remark") == "We don't serve fried avocado."
   expect state_of(tab, "iron_pan") == "clean"
+}
+
+test "a ticket gives its recipe, and can be served once it's complete" {
+  tab = start_training()
+  expect text_of(tab, ".ticket li") == "egg pan+spoon | bread pan"
+  expect text_of(tab, ".forbids") == "No allergies" and tab.is_disabled("Serve order 1")
+  plate_scramble_on_toast(tab)
+  expect tab.count(css("li.done")) == 2
+  expect text_of(tab, ".wait") == "117s" and text_of(tab, "[role=timer]") == "0:03"
+  tab.click("Serve order 1")
+  expect text_of(tab, "#tally dd") == "1 | 0 | 0 | 0"
+  wait(1s)
+  expect text_of(tab, ".ticket h2") == "Avocado toast" and text_of(tab, ".forbids") == "No raw egg"
+}
+
+test "a guest who walks out takes their plate, and the other tickets stay where they are" {
+  tab = start_training()
+  tap(tab, "plate-1")
+  expect is_holding(tab)
+  wait(120s)
+  expect text_of(tab, "#remark") == "Order 1 got tired of waiting, and left."
+  expect text_of(tab, "#tally dd") == "0 | 0 | 1 | 0" and not is_holding(tab)
+  expect text_of(tab, ".hook:nth-child(2) h2") == "Avocado toast"
+  expect text_of(tab, "#closing") == "Last orders!"
 }

@@ -1,5 +1,5 @@
 // Steps and questions that the page's tests share.
-import test_tabs { BrowserTab, css, open_tab }
+import test_tabs { BrowserTab, css, open_tab, wait }
 
 pub fn start_training() -> BrowserTab { open_tab("/") }
 
@@ -11,3 +11,10 @@ pub fn tap(tab: BrowserTab, ids: Str) {
 pub fn text_of(tab: BrowserTab, selector: Str) -> Text { tab.texts(css(selector)).join(" | ") }
 pub fn state_of(tab: BrowserTab, tool: Str) -> Text { text_of(tab, "#tool-{tool} .state") }
 pub fn is_holding(tab: BrowserTab) -> Bool { tab.count(css(".station[aria-pressed=true]")) > 0 }
+
+// Training's first order. It takes three seconds, and leaves egg on the iron pan and the spoon.
+pub fn plate_scramble_on_toast(tab: BrowserTab) {
+  tap(tab, "crate-egg tool-iron_pan tool-spoon tool-iron_pan crate-bread tool-copper_pan")
+  wait(3s)
+  tap(tab, "tool-iron_pan plate-1 tool-copper_pan plate-1")
+}

@@ -1,4 +1,5 @@
 // How the kitchen's things and events are put into words.
+import ./rules/service { Verdict }
 import ./rules/moves { Refusal, Spot }
 
 pub fn capitalized(text: Str) -> Text {
@@ -28,5 +29,13 @@ pub fn refusal_text(refusal: Refusal) -> Text {
     :not_ordered(part) => "That plate doesn't need {part.label}."
     :ticket_gone => "Too late. That guest has gone."
     :does_not_fit => "That doesn't go there."
+  }
+}
+
+pub fn verdict_text(number: Int, verdict: Verdict) -> Text {
+  match verdict {
+    :enjoyed => "Order {number} sends compliments to the chef."
+    :returned => "Order {number} came back."
+    :walked_out => "Order {number} got tired of waiting, and left."
   }
 }

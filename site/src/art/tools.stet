@@ -52,7 +52,7 @@ pub view Burner(is_lit: Bool) {
 
 // A used tool looks the same whatever it has touched.
 pub view Smears() {
-  <path stroke="#6b4a2b" stroke-width="4" opacity=".4" d="M-3-30l5-3M-4-20h.1M2-14l-2 6"/>
+  <path stroke="#6b4a2b" stroke-width="4" opacity=".4" d="M-2-31l4-3M-4-24h.1M2-23l-2 5"/>
 }
 
 pub view PlateArt() {

@@ -40,12 +40,19 @@ pub fn Kitchen.ticket(self, number: Int) -> Ticket? {
   @rail.first_where(ticket => ticket.number == number)
 }
 
+pub fn Kitchen.ticket_on(self, hook: Int) -> Ticket? {
+  @rail.first_where(ticket => ticket.hook == hook)
+}
+
 pub fn Kitchen.add_ticket(edit self, order: Order, patience: Int) {
   @orders_taken += 1
   plate_id = @next_id()
   now = @now()
+  var hook = 0
+  while @ticket_on(hook) is not none { hook += 1 }
   @rail.push(Ticket {
     number: @orders_taken,
+    hook,
     order,
     arrived_at: now,
     leaves_at: now + patience,

@@ -6,6 +6,8 @@ import ./traces { Trace, Traces }
 
 pub data Ticket {
   key number: Int,
+  // A ticket stays on its hook, so that a plate never moves while the cook is aiming for it.
+  hook: Int,
   order: Order,
   arrived_at: Int,
   leaves_at: Int,
@@ -33,7 +35,7 @@ pub fn Ticket.is_refused(self, ledger: Ledger) -> Bool {
 
 test "a plate is refused for a forbidden trace, and not for any other" {
   order = Order { dish: :bruschetta, forbids: Traces { nuts: true } }
-  ticket = Ticket { number: 1, order, arrived_at: 0, leaves_at: 9, plate_id: 7 }
+  ticket = Ticket { number: 1, hook: 0, order, arrived_at: 0, leaves_at: 9, plate_id: 7 }
   var ledger = Ledger()
   ledger.touch(:food(:fish, 1), :plate(7))
   ledger.touch(:food(:nuts, 2), :plate(1))

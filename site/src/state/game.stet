@@ -1,7 +1,7 @@
 // The night that's being played, and its clock.
 import ../rules/clock { second }
 import ../rules/moves { Spot }
-import ../rules/service { Service }
+import ../rules/service { Service, Verdict }
 import ../words
 
 pub type Tone = plain | good | bad
@@ -13,7 +13,15 @@ pub var remark: Remark? = none
 task keep_time {
   loop {
     await sleep(1s / second)
-    @service.tick()
+    tick()
+  }
+}
+
+fn tick() {
+  settled = @service.outcomes.size
+  @service.tick()
+  if @service.outcomes.get(settled) is some(outcome) {
+    react_to(outcome.ticket.number, outcome.verdict)
   }
 }
 
@@ -24,6 +32,14 @@ pub fn drag(from: Spot, to: Spot) {
   }
 
   if @remark?.tone == :plain { @remark = none }
+}
+
+pub fn serve(number: Int) {
+  if @service.serve(number) is some(verdict) { react_to(number, verdict) }
+}
+
+fn react_to(number: Int, verdict: Verdict) {
+  announce(words.verdict_text(number, verdict), if verdict == :enjoyed { :good } else { :bad })
 }
 
 action announce(text: Text, tone: Tone) {

@@ -1,7 +1,7 @@
 /* Everything in the kitchen is sized in ems, so that it all scales with the window. */
 .kitchen {
   display: grid;
-  grid-template: 4.4em minmax(12em, 15fr) minmax(6em, 7fr) / minmax(0, 1fr);
+  grid-template: auto auto 4.4em minmax(12em, 15fr) minmax(6em, 7fr) / minmax(0, 1fr);
   gap: .5em;
   max-width: 84em;
   height: 100dvh;
@@ -22,6 +22,14 @@
 #remark.tone-bad { background: var(--red) }
 
 @media (max-width: 760px) {
-  .kitchen { max-height: none; min-height: 59em; padding: .4em .5em .6em; font-size: clamp(10px, min(3.1vw, 1.65vh), 17px) }
+  .kitchen {
+    grid-template-rows: auto auto 4.4em minmax(15em, 15fr) minmax(9em, 8fr);
+    gap: .3em;
+    min-height: 61em;
+    max-height: none;
+    padding: .4em .5em .6em;
+    font-size: clamp(10px, min(3.1vw, 1.6dvh), 17px);
+  }
+
   #remark { padding: .3em .6em; font-size: 1em }
 }

@@ -1,9 +1,13 @@
 // The screen on which a night is played.
+import ./rail { Rail }
+import ./top_bar { TopBar }
 import ../state/game
 import ./counter { Counter, Pantry }
 
 pub view Play() {
   <main class="kitchen">
+    <TopBar/>
+    <Rail/>
     <div class="chatter"><Remark/></div>
     <Counter/>
     <Pantry/>
