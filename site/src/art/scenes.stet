@@ -1,7 +1,9 @@
 // Drawings that combine food and equipment.
+import ../rules/kitchen { Kitchen }
+import ../rules/moves { Spot }
 import ../rules/menu { Part }
 import ./food { FoodArt }
-import ./tools { PlateArt }
+import ./tools { PlateArt, ToolArt }
 
 pub view Dinner(parts: [Part]) {
   <PlateArt/>
@@ -9,5 +11,19 @@ pub view Dinner(parts: [Part]) {
     <g transform="translate({i * 32 - 16} {i * 28 - 14}) scale(.88)">
       <g class="pop"><FoodArt ingredient={part.ingredient} prep={part.prep}/></g>
     </g>
+  }
+}
+
+// What comes away in the hand when a spot is picked up.
+pub view Lifted(kitchen: Kitchen, spot: Spot) {
+  match spot {
+    :crate(ingredient) => <FoodArt ingredient={ingredient}/>
+    :tool(tool) => if kitchen.foods.get(tool) is some(food) {
+      <FoodArt ingredient={food.ingredient} prep={food.prep}/>
+    } else {
+      <ToolArt tool={tool}/>
+    }
+    :plate(number) => if kitchen.ticket(number) is some(ticket) { <Dinner parts={ticket.plated}/> }
+    :sink | :bin => {}
   }
 }

@@ -36,6 +36,13 @@ pub table prep_by(utensil: ToolKind, surface: ToolKind) -> Prep? {
   _      | _      => none
 }
 
+pub fn spots(kitchen: Kitchen) -> List<Spot> {
+  crates = Ingredient.all.map(ingredient => Spot.crate(ingredient))
+  tools = Tool.all.map(tool => Spot.tool(tool))
+  plates = kitchen.rail.map(ticket => Spot.plate(ticket.number))
+  crates + tools + plates + [Spot.sink, Spot.bin]
+}
+
 pub fn plan(kitchen: Kitchen, from: Spot, to: Spot) -> Move fails Refusal {
   check_present(kitchen, from)
   check_present(kitchen, to)

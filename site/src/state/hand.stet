@@ -1,8 +1,20 @@
-// What the cook is holding. Nothing in the kitchen changes until it's put down.
-import ../rules/moves { Spot, can_lift, is_allowed }
+// What the cook is holding, by a tap or a drag. Nothing in the kitchen changes until it's put down.
+import page
+import ../rules/moves { Spot, can_lift, is_allowed, spots }
 import ./game
 
+// A press that moves fewer pixels than this is a tap.
+const drag_threshold = 8.0
+
+data Press { pointer: Int, spot: Spot, x: F64, y: F64 }
+pub data Drag { x: F64, y: F64, over: Spot? }
+
 var picked: Spot? = none
+var press: Press? = none
+pub var drag: Drag? = none
+
+// A browser follows a mouse's drag with a click, which mustn't count as a tap.
+var was_dragged = false
 
 // A plate can leave with its guest while it's being held.
 pub live held: Spot? = if @picked is some(spot) and can_lift(game.service.kitchen, spot) {
@@ -18,12 +30,68 @@ pub fn can_drop_on(spot: Spot) -> Bool {
 // One tap picks something up, and the next puts it down.
 pub fn tap(spot: Spot) {
   from = @held
+  let_go()
+  if from == spot { return }
   if from is some(source) and spot is not :crate(_) {
-    @picked = none
-    if source != spot { game.drag(source, spot) }
-  } else {
-    @picked = if from != spot and can_lift(game.service.kitchen, spot) { spot } else { none }
+    game.drag(source, spot)
+  } else if can_lift(game.service.kitchen, spot) {
+    @picked = spot
   }
+}
+
+pub fn let_go() {
+  @picked = none
+  @press = none
+  @drag = none
+}
+
+pub fn click(spot: Spot, event: PointerEvent) {
+  is_from_keyboard = event.click_count == 0
+  if is_from_keyboard or not @was_dragged { tap(spot) }
+}
+
+pub fn pointer_down(spot: Spot, event: PointerEvent) {
+  is_second_finger = @drag is not none and @press?.pointer != event.id
+  if event.button != 0 or is_second_finger { return }
+  @was_dragged = false
+  @press = Press { pointer: event.id, spot, x: event.client_x, y: event.client_y }
+}
+
+pub fn pointer_move(event: PointerEvent) {
+  start = @press else return
+  if start.pointer != event.id { return }
+  distance = (event.client_x - start.x).hypot(event.client_y - start.y)
+  if @drag is none and distance < drag_threshold { return }
+  @was_dragged = true
+  @picked = start.spot
+  @drag = Drag { x: event.client_x, y: event.client_y, over: spot_under(event) }
+}
+
+pub fn pointer_up(event: PointerEvent) {
+  if @press?.pointer != event.id { return }
+  @press = none
+  if @drag is none { return }
+  from = @held
+  let_go()
+  if from is some(source) and spot_under(event) is some(to) and to != source {
+    game.drag(source, to)
+  }
+}
+
+pub fn pointer_cancel(event: PointerEvent) {
+  if @press?.pointer == event.id { let_go() }
+}
+
+fn spot_under(event: PointerEvent) -> Spot? {
+  for spot in spots(game.service.kitchen) {
+    // A plate is small, so its whole ticket takes a drop.
+    selector = if spot is :plate(number) { "#order-{number}" } else { "#{spot_id(spot)}" }
+    box = page.rect(selector) else continue
+    (x, y) = (event.client_x - box.x, event.client_y - box.y)
+    if 0.0 <= x <= box.width and 0.0 <= y <= box.height { return spot }
+  }
+
+  none
 }
 
 pub fn spot_id(spot: Spot) -> HtmlName {

@@ -14,6 +14,16 @@
   -webkit-user-select: none;
 }
 
+.carried {
+  position: fixed;
+  z-index: 5;
+  width: 9em;
+  translate: -50% -55%;
+  rotate: -12deg;
+  filter: drop-shadow(0 .7em .2em #0005);
+  pointer-events: none;
+}
+
 .chatter { display: flex; align-items: center; justify-content: space-between; gap: 1em }
 
 #remark { margin: 0; padding: .5em 1em; border-radius: .8em; font-size: 1.1em; line-height: 1.25; color: var(--paper) }

@@ -1,4 +1,6 @@
 // The screen on which a night is played.
+import ../art/scenes { Lifted }
+import ../state/hand
 import ./rail { Rail }
 import ./top_bar { TopBar }
 import ../state/game
@@ -11,6 +13,7 @@ pub view Play() {
     <div class="chatter"><Remark/></div>
     <Counter/>
     <Pantry/>
+    <Carried/>
   </main>
 }
 
@@ -18,4 +21,18 @@ view Remark() {
   <p id="remark" class="tone-{game.remark?.tone.name else "none"}" role="status">
     if game.remark is some(remark) { {remark.text} }
   </p>
+}
+
+view Carried() {
+  if hand.drag is some(drag) and hand.held is some(spot) {
+    <svg
+      class="art carried"
+      viewBox="-60 -60 120 120"
+      aria-hidden="true"
+      style.left="{drag.x}px"
+      style.top="{drag.y}px"
+    >
+      <Lifted kitchen={game.service.kitchen} spot={spot}/>
+    </svg>
+  }
 }

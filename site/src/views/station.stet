@@ -10,9 +10,14 @@ pub view Station(spot: Spot, detail: Str = "", children: view()) {
     id={hand.spot_id(spot)}
     class="plain station"
     class.accepting={hand.can_drop_on(spot)}
+    class.aimed={hand.drag?.over == spot}
     aria-label={if detail.is_empty() { @name } else { "{@name}: {detail}" }}
     aria-pressed={hand.held == spot}
-    on.click={hand.tap(spot)}
+    on.click={hand.click(spot, event)}
+    on.pointerdown={hand.pointer_down(spot, event)}
+    on.pointermove={hand.pointer_move(event)}
+    on.pointerup={hand.pointer_up(event)}
+    on.pointercancel={hand.pointer_cancel(event)}
   >
     children()
   </button>

@@ -1,0 +1,42 @@
+import test_tabs { css, wait }
+import ./player { is_holding, start_training, state_of, tap, text_of }
+
+with test_tabs
+
+test "food is dragged from its crate to a pan, and from there to anywhere on its ticket" {
+  tab = start_training()
+  tab.drag(css("#crate-bread"), css("#tool-iron_pan"))
+  expect state_of(tab, "iron_pan") == "cooking…" and not is_holding(tab)
+  wait(3s)
+  tab.drag(css("#tool-iron_pan"), css(".ticket h2"))
+  expect text_of(tab, "li.done") == "bread pan"
+  tap(tab, "tool-iron_pan sink")
+  expect state_of(tab, "iron_pan") == "back in 5"
+}
+
+test "what's carried over a board and dropped on the wall touches nothing" {
+  tab = start_training()
+  tab.hover(css("#crate-nuts"))
+  tab.pointer_down()
+  tab.point_at(css("#tool-oak_board"), 50.0, 50.0)
+  expect tab.count(css(".carried")) == 1 and text_of(tab, ".aimed b") == "Oak board"
+  tab.point_at(css("h1"), 5.0, 5.0)
+  tab.pointer_up()
+  expect tab.count(css(".carried")) == 0 and not is_holding(tab)
+  expect state_of(tab, "oak_board") == "clean"
+}
+
+test "a second finger doesn't disturb a drag, and an interrupted drag drops nothing" {
+  tab = start_training()
+  tab.finger_down(css("#crate-fish"), 30.0, 30.0)
+  tab.finger_move(css("#tool-oak_board"), 50.0, 50.0)
+  tab.finger_down(css("#crate-egg"), 30.0, 30.0, finger: 2)
+  tab.finger_up(finger: 2)
+  tab.finger_up()
+  expect state_of(tab, "oak_board") == "fish"
+
+  tab.finger_down(css("#crate-egg"), 30.0, 30.0)
+  tab.finger_move(css("#tool-green_board"), 50.0, 50.0)
+  tab.cancel_touch()
+  expect state_of(tab, "green_board") == "clean" and not is_holding(tab)
+}
