@@ -1,4 +1,5 @@
 // The screen on which a night is played.
+import ./inspection { InspectorCorner }
 import ../art/scenes { Lifted }
 import ../state/hand
 import ./rail { Rail }
@@ -10,7 +11,7 @@ pub view Play() {
   <main class="kitchen">
     <TopBar/>
     <Rail/>
-    <div class="chatter"><Remark/></div>
+    <div class="chatter"><Remark/><InspectorCorner/></div>
     <Counter/>
     <Pantry/>
     <Carried/>

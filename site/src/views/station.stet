@@ -1,4 +1,6 @@
 // A spot in the kitchen, where things are picked up and put down.
+import ../state/game
+import ./inspection { Suspicion }
 import ../rules/moves { Spot }
 import ../state/hand
 import ../words
@@ -20,5 +22,6 @@ pub view Station(spot: Spot, detail: Str = "", children: view()) {
     on.pointercancel={hand.pointer_cancel(event)}
   >
     children()
+    if game.service.inspector.eyeing == spot { <Suspicion/> }
   </button>
 }

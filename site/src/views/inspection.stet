@@ -1,0 +1,34 @@
+// The inspector's corner of the kitchen, and the mark on what she's about to swab.
+import ../art/portrait { Portrait }
+import ../rules/clock { clock_text }
+import ../rules/inspector { Inspector }
+import ../state/game
+import ../words
+
+fn speech(inspector: Inspector, now: Int) -> Text {
+  if now < inspector.arrives_at {
+    return "The inspector is due at {clock_text(inspector.arrives_at)}."
+  }
+
+  if inspector.eyeing is some(spot) { return "Let's have a look at that {words.spot_name(spot)}…" }
+  swab = inspector.swabs.last() else return "Don't mind me."
+  if swab.is_clean {
+    "The {words.spot_name(swab.spot)} passes. For now."
+  } else {
+    "The {words.spot_name(swab.spot)} goes in my report."
+  }
+}
+
+pub view InspectorCorner() {
+  live inspector = game.service.inspector
+  live is_cross = @inspector.eyeing is none and @inspector.swabs.last()?.is_clean == false
+
+  <div class="corner" class.absent={game.service.now() < @inspector.arrives_at}>
+    <p id="inspector" role="status">{speech(@inspector, game.service.now())}</p>
+    <div class="bust"><Portrait is_cross={@is_cross}/></div>
+  </div>
+}
+
+pub view Suspicion() {
+  <span class="suspicion"><span class="peering"><Portrait/></span></span>
+}
