@@ -44,6 +44,9 @@
 .trace-fish { --trace: var(--fish) }
 .trace-egg { --trace: var(--egg) }
 
+dialog.sheet-of-paper { width: min(54rem, 100vw - 1rem); max-width: none; padding: 1.2rem 1.2rem 0; border: 3px solid var(--ink); background: var(--paper); color: var(--ink) }
+dialog.sheet-of-paper > footer { position: sticky; bottom: 0; z-index: 3; display: flex; align-items: center; justify-content: space-between; margin: 0; padding: .9rem 0; background: var(--paper); color: var(--faded) }
+
 .pop { animation: pop .25s ease-out }
 
 @keyframes unroll { from { clip-path: inset(0 0 100%) } to { clip-path: inset(0) } }

@@ -1,5 +1,5 @@
 import test_tabs { css, wait }
-import ./player { start_training, text_of }
+import ./player { is_holding, serve_eggy_guacamole, start_training, state_of, tap, text_of }
 
 with test_tabs
 
@@ -13,4 +13,49 @@ test "the inspector arrives halfway, eyes the spoon, and passes it if it's clean
   wait(3s)
   expect text_of(tab, "#inspector") == "The spoon passes. For now."
   expect tab.count(css(".suspicion")) == 0 and text_of(tab, "#tally dd") == "0 | 0 | 0 | 0"
+}
+
+test "a returned plate unrolls its chain, and the clock waits" {
+  tab = start_training()
+  serve_eggy_guacamole(tab)
+  expect text_of(tab, "dialog h2") == "Who touched the spoon?"
+  expect text_of(tab, ".finding") == "Order 2 (Avocado toast) came back at 0:09 with raw egg on it."
+  expect text_of(tab, ".chain figcaption") == "egg | spoon | avocado | plate"
+  expect tab.texts(css(".chain p")) == [
+    "raw egg It began here.",
+    "0:00 The spoon dug into the egg.",
+    "0:06 The spoon dug into the avocado.",
+    "0:09 The avocado went onto the plate.",
+  ]
+  wait(30s)
+  tab.click("Carry on")
+  expect text_of(tab, "[role=timer]") == "0:09" and text_of(tab, "#tally dd") == "1 | 1 | 0 | 0"
+}
+
+test "a swab that finds two traces shows a chain for each" {
+  tab = start_training()
+  tap(tab, "crate-fish tool-green_board tool-green_board bin")
+  wait(2s)
+  tap(tab, "crate-nuts tool-green_board tool-spoon tool-green_board")
+  wait(61s)
+  expect text_of(tab, ".finding") == "A swab at 1:03 found nuts and fish on the spoon."
+  expect text_of(tab, ".chain.trace-nuts figcaption") == "nuts | spoon"
+  expect text_of(tab, ".chain.trace-fish figcaption") == "fish | green board | nuts | spoon"
+  expect text_of(tab, ".chain.trace-fish time") == "0:00 | 0:02 | 0:02"
+  tab.press("escape")
+  expect text_of(tab, "#tally dd") == "0 | 0 | 0 | 1"
+  expect text_of(tab, "#inspector") == "The spoon goes in my report."
+}
+
+test "a case that opens in the middle of a drag ends the drag" {
+  tab = start_training()
+  tap(tab, "crate-nuts tool-green_board tool-spoon tool-green_board")
+  wait(62s)
+  tab.hover(css("#crate-fish"))
+  tab.pointer_down()
+  tab.point_at(css("#tool-oak_board"), 50.0, 50.0)
+  wait(2s)
+  tab.pointer_up()
+  tab.click("Carry on")
+  expect state_of(tab, "oak_board") == "clean" and not is_holding(tab)
 }

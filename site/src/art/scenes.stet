@@ -1,4 +1,5 @@
 // Drawings that combine food and equipment.
+import ../rules/things { Thing }
 import ../rules/kitchen { Kitchen }
 import ../rules/moves { Spot }
 import ../rules/menu { Part }
@@ -25,5 +26,13 @@ pub view Lifted(kitchen: Kitchen, spot: Spot) {
     }
     :plate(number) => if kitchen.ticket(number) is some(ticket) { <Dinner parts={ticket.plated}/> }
     :sink | :bin => {}
+  }
+}
+
+pub view ThingArt(thing: Thing) {
+  match thing {
+    :tool(tool) => <ToolArt tool={tool}/>
+    :food(ingredient, _) => <g transform="scale(1.5)"><FoodArt ingredient={ingredient}/></g>
+    :plate(_) => <PlateArt/>
   }
 }

@@ -1,4 +1,5 @@
 // The night that's being played, and its clock.
+import ../rules/cases { Case }
 import ../rules/clock { second }
 import ../rules/moves { Spot }
 import ../rules/service { Service, Verdict }
@@ -9,8 +10,19 @@ pub data Remark { text: Text, tone: Tone }
 
 pub var service = Service(:training, 0)
 pub var remark: Remark? = none
+var cases_read = 0
+
+// The clock stops while the inspector shows a case.
+pub live open_case: Case? = @service.cases.get(@cases_read)
+pub live is_running = @open_case is none
+
+pub fn close_case() {
+  if @open_case is not none { @cases_read += 1 }
+}
 
 task keep_time {
+  run while @is_running
+
   loop {
     await sleep(1s / second)
     tick()

@@ -23,6 +23,12 @@ pub live held: Spot? = if @picked is some(spot) and can_lift(game.service.kitche
   none
 }
 
+task let_go_when_interrupted {
+  run while not game.is_running
+
+  let_go()
+}
+
 pub fn can_drop_on(spot: Spot) -> Bool {
   @held is some(from) and is_allowed(game.service.kitchen, from, spot)
 }

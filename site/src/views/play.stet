@@ -1,4 +1,6 @@
 // The screen on which a night is played.
+import widgets/dialog
+import ./case_file { CaseFile }
 import ./inspection { InspectorCorner }
 import ../art/scenes { Lifted }
 import ../state/hand
@@ -16,6 +18,20 @@ pub view Play() {
     <Pantry/>
     <Carried/>
   </main>
+  if game.open_case is some(case) {
+    // A click outside doesn't close this, since it may open in the middle of a flurry of clicks.
+    <dialog.AlertDialog
+      class="sheet-of-paper"
+      aria-label="The inspector's case"
+      on.close={game.close_case()}
+    >
+      <CaseFile case={case}/>
+      <footer>
+        <span>"The clock is stopped."</span>
+        <button class="primary" on.click={game.close_case()}>"Carry on"</button>
+      </footer>
+    </dialog.AlertDialog>
+  }
 }
 
 view Remark() {

@@ -1,0 +1,59 @@
+// A case, pinned up as photographs joined by red string.
+import ../art/portrait { Portrait }
+import ../art/scenes { ThingArt }
+import ../rules/cases { Case, Chain }
+import ../rules/clock { clock_text }
+import ../rules/things { Thing }
+import ../state/game
+import ../testimony
+
+const reveal_ms = 450
+
+pub view CaseFile(case: Case) {
+  live chains = case.chains(game.service.kitchen.ledger)
+
+  <article class="case-file">
+    <header>
+      <div class="face"><Portrait is_cross={true}/></div>
+      <div>
+        <h2>{testimony.question(@chains)}</h2>
+        <p class="finding">{testimony.finding(case, @chains)}</p>
+      </div>
+      <b class="stamp">
+        if case.cause is :swab(_) { "Failed swab" } else { "Returned" }
+      </b>
+    </header>
+    for chain in @chains { <Evidence chain={chain}/> }
+  </article>
+}
+
+// The photographs are in time order, but appear from last to first, as the inspector finds them.
+view Evidence(chain: Chain) {
+  <ol class="chain trace-{chain.trace.name}" aria-label="The trail of {chain.trace.label}">
+    if chain.links.first() is some(link) {
+      <Exhibit thing={link.from} steps_back={chain.links.size}>
+        <b class="trace">{chain.trace.label}</b>" It began here."
+      </Exhibit>
+    }
+    for i, link in chain.links key link.entry {
+      <Exhibit thing={link.to} steps_back={chain.links.size - 1 - i}>
+        <time>{clock_text(link.time)}</time>" {testimony.touch_text(link)}"
+      </Exhibit>
+    }
+  </ol>
+}
+
+view Exhibit(thing: Thing, steps_back: Int, children: view()) {
+  <li style.animation-delay="{steps_back * reveal_ms}ms">
+    <svg class="string" viewBox="0 0 100 20" preserveAspectRatio="none" aria-hidden="true">
+      <path d="M0 2q50 26 100 0"/>
+    </svg>
+    <figure>
+      <svg class="art" viewBox="-66 -66 132 132" aria-hidden="true">
+        <g class="glow"><ThingArt thing={thing}/></g>
+      </svg>
+      <figcaption>{testimony.thing_name(thing)}</figcaption>
+    </figure>
+    <p>children()</p>
+  </li>
+}
