@@ -1,7 +1,11 @@
 // Steps and questions that the page's tests share.
 import test_tabs { BrowserTab, css, open_tab, wait }
 
-pub fn start_training() -> BrowserTab { open_tab("/") }
+pub fn start_training() -> BrowserTab {
+  tab = open_tab("/")
+  tab.click("Play Training")
+  tab
+}
 
 // Taps each of these stations in turn, by its id.
 pub fn tap(tab: BrowserTab, ids: Str) {

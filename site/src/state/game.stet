@@ -1,20 +1,39 @@
 // The night that's being played, and its clock.
+import ../rules/nights { Night }
 import ../rules/cases { Case }
 import ../rules/clock { second }
 import ../rules/moves { Spot }
 import ../rules/service { Service, Verdict }
 import ../words
 
+pub type Screen = title | kitchen
 pub type Tone = plain | good | bad
 pub data Remark { text: Text, tone: Tone }
 
+pub var screen = Screen.title
+pub var is_paused = false
 pub var service = Service(:training, 0)
 pub var remark: Remark? = none
 var cases_read = 0
 
 // The clock stops while the inspector shows a case.
 pub live open_case: Case? = @service.cases.get(@cases_read)
-pub live is_running = @open_case is none
+pub live is_running = @screen == :kitchen and not @is_paused and @open_case is none
+
+pub fn start(night: Night) {
+  @service = Service(night, Random.below(Int.max_value()))
+  @cases_read = 0
+  @remark = none
+  @is_paused = false
+  @screen = :kitchen
+}
+
+pub fn pause() {
+  if @is_running { @is_paused = true }
+}
+
+pub fn resume() { @is_paused = false }
+pub fn leave() { @screen = :title }
 
 pub fn close_case() {
   if @open_case is not none { @cases_read += 1 }
@@ -25,7 +44,7 @@ task keep_time {
 
   loop {
     await sleep(1s / second)
-    tick()
+    if Window.is_visible() { tick() } else { pause() }
   }
 }
 

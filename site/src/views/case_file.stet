@@ -28,7 +28,7 @@ pub view CaseFile(case: Case) {
 }
 
 // The photographs are in time order, but appear from last to first, as the inspector finds them.
-view Evidence(chain: Chain) {
+pub view Evidence(chain: Chain) {
   <ol class="chain trace-{chain.trace.name}" aria-label="The trail of {chain.trace.label}">
     if chain.links.first() is some(link) {
       <Exhibit thing={link.from} steps_back={chain.links.size}>

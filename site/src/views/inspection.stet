@@ -21,11 +21,13 @@ fn speech(inspector: Inspector, now: Int) -> Text {
 
 pub view InspectorCorner() {
   live inspector = game.service.inspector
-  live is_cross = @inspector.eyeing is none and @inspector.swabs.last()?.is_clean == false
+  live is_cross = @inspector.swabs.last()?.is_clean == false
 
   <div class="corner" class.absent={game.service.now() < @inspector.arrives_at}>
     <p id="inspector" role="status">{speech(@inspector, game.service.now())}</p>
-    <div class="bust"><Portrait is_cross={@is_cross}/></div>
+    <div class="bust">
+      if @inspector.eyeing is none { <Portrait is_cross={@is_cross}/> }
+    </div>
   </div>
 }
 

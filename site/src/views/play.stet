@@ -1,5 +1,6 @@
 // The screen on which a night is played.
 import widgets/dialog
+import ./help { PauseDialog }
 import ./case_file { CaseFile }
 import ./inspection { InspectorCorner }
 import ../art/scenes { Lifted }
@@ -18,6 +19,7 @@ pub view Play() {
     <Pantry/>
     <Carried/>
   </main>
+  if game.is_paused { <PauseDialog/> }
   if game.open_case is some(case) {
     // A click outside doesn't close this, since it may open in the middle of a flurry of clicks.
     <dialog.AlertDialog

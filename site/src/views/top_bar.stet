@@ -1,4 +1,5 @@
 // The night's clock and running tally.
+import icons { Icon }
 import ../rules/clock { clock_text }
 import ../state/game
 
@@ -32,5 +33,10 @@ pub view TopBar() {
         <dt>"Failed swabs"</dt><dd>{@tally.failed_swabs}</dd>
       </div>
     </dl>
+    <div class="controls">
+      <button class="plain" aria-label="Pause" data-tip="Pause" on.click={game.pause()}>
+        <Icon name={icons.pause}/>
+      </button>
+    </div>
   </header>
 }

@@ -1,0 +1,34 @@
+// How to play, and the pause dialog that repeats it.
+import widgets/dialog
+import ../rules/clock { second }
+import ../rules/inspector { warning_time }
+import ../rules/kitchen { wash_time }
+import ../state/game
+
+pub view HowToPlay() {
+  <ol>
+    <li>
+      <b>"Cook"</b>
+      "Drag food to a board or a pan, bring the knife or the spoon to it if the ticket asks, and drag it to its plate. Two taps work too."
+    </li>
+    <li>
+      <b>"Wash"</b>
+      "Nuts, fish and raw egg pass both ways at every touch, and cooking doesn't stop them. The sink takes {wash_time / second} seconds a tool."
+    </li>
+    <li>
+      <b>"Look innocent"</b>
+      "From halfway, the inspector swabs things at {warning_time / second} seconds' notice. Any trace fails, unless it belongs to the food that's sitting there."
+    </li>
+  </ol>
+}
+
+pub view PauseDialog() {
+  <dialog.Dialog class="sheet-of-paper" aria-label="Paused" on.close={game.resume()}>
+    <h2>"Paused"</h2>
+    <HowToPlay/>
+    <footer>
+      <button on.click={game.leave()}>"Give up the night"</button>
+      <button class="primary" autofocus on.click={game.resume()}>"Back to work"</button>
+    </footer>
+  </dialog.Dialog>
+}
