@@ -48,6 +48,7 @@ test "a swab that finds two traces shows a chain for each" {
 }
 
 test "a case that opens in the middle of a drag ends the drag" {
+  set_time_limit(120s)
   tab = start_training()
   tap(tab, "crate-nuts tool-green_board tool-spoon tool-green_board")
   wait(62s)

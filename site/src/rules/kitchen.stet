@@ -15,6 +15,11 @@ pub fn Food.thing(self) -> Thing { :food(@ingredient, @id) }
 pub fn Food.part(self) -> Part? { part_from(@ingredient, @prep) }
 pub fn Food.label(self) -> Text { @part()?.label else @ingredient.label }
 
+// Food takes a utensil just once: while it's whole on a board, or unstirred in a pan.
+pub fn Food.can_be_worked_on(self, surface: Tool) -> Bool {
+  if surface.kind == :pan { @prep == :fried } else { @prep == :whole }
+}
+
 pub data Washing { key tool: Tool, done_at: Int }
 
 pub type Kitchen {

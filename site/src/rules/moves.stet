@@ -114,8 +114,7 @@ fn plan_for_tool(kitchen: Kitchen, tool: Tool, to: Spot) -> Move {
 fn plan_work(kitchen: Kitchen, utensil: Tool, surface: Tool) -> Move {
   prep = prep_by(utensil.kind, surface.kind) else fail Refusal.does_not_fit
   food = kitchen.foods.get(surface) else fail Refusal.nothing_on(surface)
-  untouched: Prep = if surface.kind == :pan { :fried } else { :whole }
-  if food.prep != untouched { fail Refusal.already_prepared }
+  if not food.can_be_worked_on(surface) { fail Refusal.already_prepared }
   check_menu(food.ingredient, prep)
   :work(utensil, surface, prep)
 }

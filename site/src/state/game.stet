@@ -1,4 +1,5 @@
 // The night that's being played, and its clock.
+import ../rules/coach { Advice }
 import ../rules/nights { Night }
 import ../rules/cases { Case }
 import ../rules/clock { second }
@@ -19,6 +20,12 @@ var cases_read = 0
 // The clock stops while the inspector shows a case.
 pub live open_case: Case? = @service.cases.get(@cases_read)
 pub live is_running = @screen == :kitchen and not @is_paused and @open_case is none
+
+pub live advice: Advice? = if @service.night.has_lamp() {
+  coach.advise(@service.kitchen)
+} else {
+  none
+}
 
 pub fn start(night: Night) {
   @service = Service(night, Random.below(Int.max_value()))

@@ -26,7 +26,8 @@
 
 .chatter { display: flex; align-items: center; justify-content: space-between; gap: 1em }
 
-#remark { margin: 0; padding: .5em 1em; border-radius: .8em; font-size: 1.1em; line-height: 1.25; color: var(--paper) }
+#remark { margin: 0; padding: .5em 1em; border-radius: .8em; font-size: 1.25em; line-height: 1.25; color: var(--paper) }
+#remark b { color: var(--mustard) }
 #remark.tone-plain { background: var(--mustard); color: var(--ink) }
 #remark.tone-good { background: #c9f0c5; color: var(--ink) }
 #remark.tone-bad { background: var(--red) }

@@ -1,5 +1,6 @@
 // The screen on which a night is played.
 import widgets/dialog
+import ./training { advice_text }
 import ./help { PauseDialog }
 import ./case_file { CaseFile }
 import ./inspection { InspectorCorner }
@@ -38,7 +39,11 @@ pub view Play() {
 
 view Remark() {
   <p id="remark" class="tone-{game.remark?.tone.name else "none"}" role="status">
-    if game.remark is some(remark) { {remark.text} }
+    if game.remark is some(remark) {
+      {remark.text}
+    } else if game.service.night.has_lamp() {
+      <b>"Chef: "</b>{advice_text(game.service.kitchen, game.advice)}
+    }
   </p>
 }
 

@@ -20,10 +20,13 @@
 }
 
 .station > :global(svg) { flex: 1 1 0; width: 100%; min-height: 0; filter: drop-shadow(0 3px 0 #0003) }
+.station.suggested { outline: .25em solid var(--mustard); animation: beckon .7s infinite alternate }
 .station.accepting { background: #fff5; box-shadow: inset 0 0 0 3px #fff }
 .station.accepting.aimed { background: #fffa; box-shadow: inset 0 0 0 4px var(--green) }
 .station[aria-pressed="true"] { background: #f6c44588; box-shadow: inset 0 0 0 3px var(--ink) }
 .station:focus-visible { outline: 3px solid var(--ink); outline-offset: -3px; box-shadow: 0 0 0 2px #fff }
+
+@keyframes beckon { to { outline-color: #ff8f2e; outline-offset: .2em } }
 
 @media (hover: hover) {
   .station:hover > :global(svg) { scale: 1.04 }

@@ -1,4 +1,5 @@
 // A spot in the kitchen, where things are picked up and put down.
+import ./training { Lamp }
 import ../state/game
 import ./inspection { Suspicion }
 import ../rules/moves { Spot }
@@ -13,6 +14,7 @@ pub view Station(spot: Spot, detail: Str = "", children: view()) {
     class="plain station"
     class.accepting={hand.can_drop_on(spot)}
     class.aimed={hand.drag?.over == spot}
+    class.suggested={game.advice is some(:drag(from, to)) and (spot == from or spot == to)}
     aria-label={if detail.is_empty() { @name } else { "{@name}: {detail}" }}
     aria-pressed={hand.held == spot}
     on.click={hand.click(spot, event)}
@@ -22,6 +24,7 @@ pub view Station(spot: Spot, detail: Str = "", children: view()) {
     on.pointercancel={hand.pointer_cancel(event)}
   >
     children()
+    if game.service.night.has_lamp() { <Lamp spot={spot}/> }
     if game.service.inspector.eyeing == spot { <Suspicion/> }
   </button>
 }

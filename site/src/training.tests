@@ -1,0 +1,32 @@
+import test_tabs { css, open_tab, wait }
+import ./player { plate_scramble_on_toast, start_training, tap, text_of }
+
+with test_tabs
+
+test "the chef talks the cook through the first order" {
+  tab = start_training()
+  expect text_of(tab, "#remark") == "Chef: Drag the egg to the iron pan."
+  expect text_of(tab, ".suggested b") == "Iron pan | Egg"
+  plate_scramble_on_toast(tab)
+  expect text_of(tab, "#remark") == "Chef: Order 1 is ready. Press Serve."
+  tab.click("Serve order 1")
+  wait(4s)
+  expect text_of(tab, "#remark") == "Chef: The spoon has raw egg on it. Drag it to the sink."
+}
+
+test "the lamp shows where the egg went, and that washing clears only the spoon" {
+  tab = start_training()
+  plate_scramble_on_toast(tab)
+  expect text_of(tab, "#tool-spoon .lamp") == "raw egg" and tab.count(css(".lamp .trace")) == 3
+  tap(tab, "tool-spoon sink")
+  wait(5s)
+  expect text_of(tab, "#plate-1 .lamp, #tool-iron_pan .lamp") == "raw egg | raw egg"
+  expect tab.count(css(".lamp .trace")) == 2
+}
+
+test "on a real night, traces are invisible and the chef is silent" {
+  tab = open_tab("/")
+  tab.click("Play Tuesday")
+  tap(tab, "crate-egg tool-iron_pan")
+  expect tab.count(css(".lamp, .suggested")) == 0 and text_of(tab, "#remark") == ""
+}
