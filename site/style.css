@@ -47,6 +47,11 @@
 dialog.sheet-of-paper { width: min(54rem, 100vw - 1rem); max-width: none; padding: 1.2rem 1.2rem 0; border: 3px solid var(--ink); background: var(--paper); color: var(--ink) }
 dialog.sheet-of-paper > footer { position: sticky; bottom: 0; z-index: 3; display: flex; align-items: center; justify-content: space-between; margin: 0; padding: .9rem 0; background: var(--paper); color: var(--faded) }
 
+.grade-a { --grade: #1f5fa8 }
+.grade-b { --grade: var(--green) }
+.grade-c { --grade: #a86200 }
+.grade-d, .grade-f { --grade: var(--red) }
+
 .pop { animation: pop .25s ease-out }
 
 @keyframes unroll { from { clip-path: inset(0 0 100%) } to { clip-path: inset(0) } }

@@ -1,4 +1,5 @@
 import widgets/tooltips
+import ./views/report { Report }
 import ./state/game
 import ./views/play { Play }
 import ./views/title { Title }
@@ -8,6 +9,7 @@ view Page() {
     match game.screen {
       :title => <Title/>
       :kitchen => <Play/>
+      :report => <Report/>
     }
     <tooltips.Tooltips/>
   </div>

@@ -1,5 +1,6 @@
 // Steps and questions that the page's tests share.
 import test_tabs { BrowserTab, css, open_tab, wait }
+import ./words
 
 pub fn start_training() -> BrowserTab {
   tab = open_tab("/")
@@ -32,4 +33,39 @@ pub fn plate_scramble_on_toast(tab: BrowserTab) {
   tap(tab, "crate-egg tool-iron_pan tool-spoon tool-iron_pan crate-bread tool-copper_pan")
   wait(3s)
   tap(tab, "tool-iron_pan plate-1 tool-copper_pan plate-1")
+}
+
+// Stands idle until the report appears, and returns the findings that were shown on the way.
+pub fn finish_night(tab: BrowserTab) -> List<Text> {
+  var findings = List<Text>()
+  while tab.count(css("#grade")) == 0 {
+    if tab.count(css("dialog")) > 0 {
+      findings.push(text_of(tab, ".finding"))
+      tab.click("Carry on")
+    }
+
+    wait(10s)
+  }
+
+  findings
+}
+
+// Does what the chef's words say until the report appears, and returns how many plates it served.
+pub fn obey_chef(tab: BrowserTab) -> Int {
+  var served = 0
+  while tab.count(css("#grade")) == 0 {
+    advice = text_of(tab, "#remark")
+    if advice.ends_with("Press Serve.") {
+      tab.click(css(".serve:enabled"))
+      served += 1
+    } else if advice.starts_with("Chef:") and advice.cut_text(" to the ") is (_, some(place)) {
+      label = words.capitalized(place.replace(".", ""))
+      tab.click(css(".suggested:not([aria-label^='{label}'])"))
+      tab.click(css(".suggested[aria-label^='{label}']"))
+    }
+
+    wait(1s)
+  }
+
+  served
 }

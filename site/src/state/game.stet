@@ -7,7 +7,7 @@ import ../rules/moves { Spot }
 import ../rules/service { Service, Verdict }
 import ../words
 
-pub type Screen = title | kitchen
+pub type Screen = title | kitchen | report
 pub type Tone = plain | good | bad
 pub data Remark { text: Text, tone: Tone }
 
@@ -56,6 +56,12 @@ task keep_time {
 }
 
 fn tick() {
+  // The clock only runs once every case has been read, so the report can't cut one short.
+  if @service.is_over() {
+    @screen = :report
+    return
+  }
+
   settled = @service.outcomes.size
   @service.tick()
   if @service.outcomes.get(settled) is some(outcome) {

@@ -1,0 +1,42 @@
+import test_tabs { css }
+import ./player { finish_night, obey_chef, serve_eggy_guacamole, start_training, text_of }
+
+with test_tabs
+
+test "a cook who does just what the chef says earns an A" {
+  set_time_limit(120s)
+  tab = start_training()
+  served = obey_chef(tab)
+  expect served > 4 and text_of(tab, "#grade") == "A"
+  expect tab.texts(css("#score dt"))[0] == "Fed {served} of {served} guests"
+  expect tab.is_visible("No plate came back, and no swab failed.")
+  tab.click("On to Tuesday")
+  expect text_of(tab, "h1") == "Tuesday" and text_of(tab, "#closing") == "Doors close at 2:30"
+}
+
+test "one returned plate costs its guest and twelve points" {
+  set_time_limit(120s)
+  tab = start_training()
+  serve_eggy_guacamole(tab)
+  tab.click("Carry on")
+  fed = 1 + obey_chef(tab)
+  percent = 100 * fed / (fed + 1)
+  expect text_of(tab, "#score dt")
+    == "Fed {fed} of {fed + 1} guests | 1 returned plate | 0 failed swabs | Score, from 0 to 100"
+  expect text_of(tab, "#score dd") == "{percent} | −12 | 0 | {percent - 12}"
+}
+
+test "the report keeps every case of a bad night, in order" {
+  tab = start_training()
+  serve_eggy_guacamole(tab)
+  findings = finish_night(tab)
+
+  // After the first two orders, three more come in and walk out.
+  expect text_of(tab, "#score dd") == "20 | −12 | −{5 * (findings.size - 1)} | 0"
+  expect text_of(tab, "#grade") == "F" and tab.count(css("[role=tab]")) == findings.size
+  expect text_of(tab, ".chain figcaption") == "egg | spoon | avocado | plate"
+  for i, label in tab.texts(css("[role=tab]")) {
+    tab.click(label)
+    expect text_of(tab, ".finding") == findings[i]
+  }
+}

@@ -1,0 +1,92 @@
+// The inspector's report at the end of a night.
+import widgets/tabs
+import ../art/portrait { Portrait }
+import ../rules/clock { clock_text }
+import ../rules/grade { Grade, Tally, returned_penalty, swab_penalty }
+import ../rules/nights { Night }
+import ../state/game
+import ./case_file { CaseFile }
+
+table parting_words(grade: Grade) -> Str {
+  :a => "I would eat here. I don't say that often."
+  :b => "Respectable. I shall be back, of course."
+  :c => "I have seen worse. Not this week, but I have."
+  :d => "I'm going to need a second notebook."
+  :f => "Step away from the spoon."
+}
+
+pub view Report() {
+  live night = game.service.night
+  live tally = game.service.tally()
+  live earned = @tally.grade()
+
+  <main>
+    <header>
+      <div class="placard grade-{@earned.name}">
+        <span>"Kitchen grade"</span>
+        <b id="grade">{@earned.letter}</b>
+      </div>
+      <div class="summary">
+        <h1 tabindex="-1" autofocus>"{@night.label}: the report"</h1>
+        <Score tally={@tally}/>
+        <div class="row">
+          <button class="primary" on.click={game.start(@night)}>"Play again"</button>
+          if Night.all.get(Int(@night) + 1) is some(next) {
+            <button on.click={game.start(next)}>"On to {next.label}"</button>
+          }
+          <button on.click={game.leave()}>"All nights"</button>
+        </div>
+      </div>
+      <figure>
+        <blockquote>{parting_words(@earned)}</blockquote>
+        <div><Portrait is_cross={@earned is not :a | :b}/></div>
+      </figure>
+    </header>
+    <Cases/>
+  </main>
+}
+
+view Score(tally: Tally) {
+  <dl id="score">
+    <div>
+      <dt>"Fed {tally.enjoyed} of {tally.guests().with_noun("guest", "guests")}"</dt>
+      <dd>{tally.percent_fed()}</dd>
+    </div>
+    <div>
+      <dt>{tally.returned.with_noun("returned plate", "returned plates")}</dt>
+      <dd>{deduction(returned_penalty * tally.returned)}</dd>
+    </div>
+    <div>
+      <dt>{tally.failed_swabs.with_noun("failed swab", "failed swabs")}</dt>
+      <dd>{deduction(swab_penalty * tally.failed_swabs)}</dd>
+    </div>
+    <div><dt>"Score, from 0 to 100"</dt><dd>{tally.score()}</dd></div>
+  </dl>
+}
+
+fn deduction(points: Int) -> Text {
+  if points == 0 { "0" } else { "−{points}" }
+}
+
+view Cases() {
+  var chosen = 0
+  live cases = game.service.cases
+
+  <section>
+    <h2>"Case files"</h2>
+    if @cases.get(@chosen) is some(case) {
+      <tabs.Tabs
+        id="cases"
+        aria-label="Cases"
+        items={List.filled_by(@cases.size, i => i)}
+        selected={@chosen}
+        on.select={@chosen = value}
+      >
+        view label(i) { "Case {i + 1}, {clock_text(@cases[i].time)}" }
+      </tabs.Tabs>
+      <tabs.Panel id="cases"><CaseFile key={@chosen} case={case}/></tabs.Panel>
+    } else {
+      <p>"No plate came back, and no swab failed."</p>
+    }
+  </section>
+}
