@@ -1,5 +1,5 @@
 import test_tabs { css }
-import ./player { finish_night, obey_chef, serve_eggy_guacamole, start_training, text_of }
+import ./player { finish_night, obey_chef, serve_eggy_guacamole, start_training, tap, text_of }
 
 with test_tabs
 
@@ -39,4 +39,23 @@ test "the report keeps every case of a bad night, in order" {
     tab.click(label)
     expect text_of(tab, ".finding") == findings[i]
   }
+}
+
+test "the chart shows how long each tool carried egg, and leads to the cases" {
+  tab = start_training()
+  serve_eggy_guacamole(tab)
+  tab.click("Carry on")
+  tap(tab, "tool-iron_pan sink")
+  _ = finish_night(tab)
+
+  // The last order comes at 1:40, and its guest leaves at 3:40, which is 220 seconds in.
+  board = css("#lane-oak_board .stain")
+  expect tab.count(css(".stain")) == 3
+  expect tab.name_of(css("#lane-iron_pan .stain")) == "raw egg from 0:00 to 0:14"
+  expect tab.name_of(board) == "raw egg from 0:06 to 3:40"
+  expect tab.attribute(board, "x") == "{600.0 / 220.0}%"
+  expect tab.attribute(board, "width") == "{21400.0 / 220.0}%"
+  expect text_of(tab, "#lane-plates button") == "1"
+  tab.click("Show case 2")
+  expect text_of(tab, ".finding") == "A swab at 1:03 found raw egg on the spoon."
 }

@@ -8,6 +8,13 @@ pub data Touch { first: Thing, second: Thing, on_first: Traces, on_second: Trace
 pub type Event = touch(Touch) | wash(Tool)
 pub data Entry { time: Int, event: Event }
 
+pub fn Event.involves(self, tool: Tool) -> Bool {
+  match self {
+    :touch(touch) => touch.first == :tool(tool) or touch.second == :tool(tool)
+    :wash(washed) => washed == tool
+  }
+}
+
 // The brief's rule, stated slowly: what a thing carries after these entries. It ignores the notes
 // on a touch, and works everything out from who touched whom.
 pub spec fn carried(entries: [Entry], thing: Thing) -> Traces {
@@ -69,14 +76,7 @@ pub fn Ledger.traces_on(self, thing: Thing) -> Traces {
 
 // Whether anything has touched a tool since it was last washed.
 pub fn Ledger.is_used(self, tool: Tool) -> Bool {
-  for entry in reverse @entries {
-    match entry.event {
-      :touch(touch) => if touch.first == :tool(tool) or touch.second == :tool(tool) { return true }
-      :wash(washed) => if washed == tool { return false }
-    }
-  }
-
-  false
+  @entries.last_where(entry => entry.event.involves(tool))?.event is some(:touch(_))
 }
 
 pub fn Ledger.touch(edit self, first: Thing, second: Thing) {

@@ -4,6 +4,7 @@ header { display: flex; flex-wrap: wrap; align-items: center; justify-content: c
 h1, h2 { margin: 0 0 .5rem; outline: none; font: italic bold 1.7rem var(--font-heading) }
 h2 { font-size: 1.3rem }
 .summary { flex: 1 1 17rem }
+section :global([role="tabpanel"]) { padding-top: 1rem }
 
 .placard { display: grid; padding: .7rem 1rem .2rem; border: 8px double; background: #fff; color: var(--grade); text-align: center; rotate: -4deg; animation: pop .5s ease-in }
 .placard span { font-size: .8rem; font-weight: bold; letter-spacing: .08em; text-transform: uppercase }

@@ -1,5 +1,6 @@
 // The inspector's report at the end of a night.
 import widgets/tabs
+import ./timeline { Timeline }
 import ../art/portrait { Portrait }
 import ../rules/clock { clock_text }
 import ../rules/grade { Grade, Tally, returned_penalty, swab_penalty }
@@ -16,9 +17,15 @@ table parting_words(grade: Grade) -> Str {
 }
 
 pub view Report() {
+  var chosen_case = 0
   live night = game.service.night
   live tally = game.service.tally()
   live earned = @tally.grade()
+
+  fn show_case(index: Int) {
+    @chosen_case = index
+    Window.scroll_into_view("case-files")
+  }
 
   <main>
     <header>
@@ -42,7 +49,8 @@ pub view Report() {
         <div><Portrait is_cross={@earned is not :a | :b}/></div>
       </figure>
     </header>
-    <Cases/>
+    <Timeline service={game.service} on.choose_case={show_case(value)}/>
+    <Cases chosen={edit @chosen_case}/>
   </main>
 }
 
@@ -68,11 +76,10 @@ fn deduction(points: Int) -> Text {
   if points == 0 { "0" } else { "−{points}" }
 }
 
-view Cases() {
-  var chosen = 0
+view Cases(edit chosen: Int) {
   live cases = game.service.cases
 
-  <section>
+  <section id="case-files">
     <h2>"Case files"</h2>
     if @cases.get(@chosen) is some(case) {
       <tabs.Tabs

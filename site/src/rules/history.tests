@@ -1,0 +1,17 @@
+import ./cook { fill_oldest, pass_seconds, wash }
+
+test "each lane has its own stains, touches, washes and cases" {
+  var service = Service(:training, 1)
+  _ = fill_oldest(edit service)
+  wash(edit service, [:iron_pan])
+  _ = fill_oldest(edit service)
+  pass_seconds(edit service, 50)
+  [plates, oak, green, _, _, spoon, pan, _] = lanes(service) else panic("expected eight lanes")
+
+  expect plates.marks == [Mark { time: 60, kind: :fed }, Mark { time: 140, kind: :case(0) }]
+  expect oak.stains == [Stain { trace: :egg, start: 110, end: 640 }]
+  expect green == Lane { tool: :green_board }
+  expect spoon.marks.last() == Mark { time: 630, kind: :case(1) }
+  expect pan.stains == [Stain { trace: :egg, start: 0, end: 110 }]
+  expect pan.marks.map(mark => mark.kind) == [:touch, :touch, :touch, :wash, :touch]
+}

@@ -1,0 +1,39 @@
+section { --names: 8rem; padding: 1.2rem 1.8rem .8rem 1.4rem; border: 3px solid var(--ink); border-radius: .8rem; background: radial-gradient(at 50% 0, #432f85, #1b1339); color: #ece6ff }
+h2 { margin: 0; color: inherit; font: italic bold 1.3rem var(--font-heading) }
+
+.legend { display: flex; flex-wrap: wrap; align-items: center; gap: .3rem .8rem; margin: .5rem 0 .8rem; font-size: .85rem }
+.legend span, .name { display: flex; align-items: center; gap: .35rem }
+.legend svg { width: 1rem; height: 1rem }
+
+.lane { display: grid; grid-template-columns: var(--names) minmax(0, 1fr); border-top: 1px solid #fff2 }
+.name svg { flex: none; width: 1.6rem }
+.track { position: relative; height: 32px }
+.track svg { overflow: visible }
+.track > svg { display: block; width: 100%; height: 100% }
+.stain { fill: var(--trace); filter: drop-shadow(0 0 4px var(--trace)) }
+
+.track button {
+  position: absolute;
+  top: 4px;
+  display: grid;
+  place-content: center;
+  width: 24px;
+  height: 24px;
+  min-height: 0;
+  padding: 0;
+  border: 1.5px solid #fff;
+  border-radius: 50%;
+  background: #d6341f;
+  color: #fff;
+  font-size: .75rem;
+  font-weight: bold;
+  translate: -50%;
+}
+
+.axis { position: relative; height: 1.5rem; margin-left: var(--names); font-size: .75rem }
+.axis span { position: absolute; top: .2rem; translate: -50% }
+
+@media (max-width: 760px) {
+  section { --names: 5.2rem; padding-inline: .6rem 1.1rem }
+  .name { font-size: .7rem; line-height: 1.1 }
+}
