@@ -12,6 +12,9 @@ test "a cook who does just what the chef says earns an A" {
   expect tab.is_visible("No plate came back, and no swab failed.")
   tab.click("On to Tuesday")
   expect text_of(tab, "h1") == "Tuesday" and text_of(tab, "#closing") == "Doors close at 2:30"
+  tab.reload()
+  expect text_of(tab, ".night-training .best") == "A Best: 100, with {served} fed"
+  expect tab.count(css(".best")) == 1
 }
 
 test "one returned plate costs its guest and twelve points" {

@@ -37,7 +37,10 @@ pub fn Tally.grade(self) -> Grade {
   claim if @enjoyed == 0 { result == :f }
   claim if @enjoyed > 0 and @enjoyed == @guests() and @failed_swabs == 0 { result == :a }
 
-  score = @score()
+  grade_for(@score())
+}
+
+pub fn grade_for(score: Int) -> Grade {
   Grade.all.first_where(grade => score >= grade.least_score) else :f
 }
 

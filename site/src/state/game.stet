@@ -1,4 +1,5 @@
 // The night that's being played, and its clock.
+import ./records
 import ../rules/coach { Advice }
 import ../rules/nights { Night }
 import ../rules/cases { Case }
@@ -58,6 +59,7 @@ task keep_time {
 fn tick() {
   // The clock only runs once every case has been read, so the report can't cut one short.
   if @service.is_over() {
+    records.submit(@service.night, @service.tally())
     @screen = :report
     return
   }

@@ -28,6 +28,8 @@ nav { display: grid; grid-template-columns: repeat(4, 1fr); gap: 1rem; margin: 1
 .night:hover { translate: 0 -3px }
 .night:focus-visible { outline: 3px solid #fff }
 .night > b { font: italic bold 1.4rem var(--font-heading) }
+.best b { position: absolute; top: -.6rem; right: -.3rem; width: 2.6rem; border: 4px double; background: #fff; color: var(--grade); font: bold 1.7rem/1.4 var(--font-heading); text-align: center; rotate: 7deg }
+.best { font-style: italic }
 .go { margin-top: auto; padding-top: .3rem; font-weight: bold }
 .how { color: var(--paper) }
 

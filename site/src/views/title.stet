@@ -1,4 +1,6 @@
 // The first screen, where a night is chosen.
+import ../rules/grade { grade_for }
+import ../state/records
 import ../art/portrait { Portrait }
 import ../rules/cases { Chain }
 import ../rules/clock { second }
@@ -52,6 +54,12 @@ pub view Title() {
         >
           <b>{night.label}</b>
           <span>{pitch(night)}</span>
+          if records.best(night) is some(best) {
+            earned = grade_for(best.score)
+            <span class="best grade-{earned.name}">
+              <b>{earned.letter}</b>" Best: {best.score}, with {best.fed} fed"
+            </span>
+          }
           <span class="go">"Open the kitchen →"</span>
         </button>
       }
