@@ -1,11 +1,12 @@
 import widgets/tooltips
+import ./state/keyboard
 import ./views/report { Report }
 import ./state/game
 import ./views/play { Play }
 import ./views/title { Title }
 
 view Page() {
-  <div class="light wall">
+  <div class="light wall" on.keydown={keyboard.press(event)}>
     match game.screen {
       :title => <Title/>
       :kitchen => <Play/>

@@ -9,7 +9,7 @@ pub view HowToPlay() {
   <ol>
     <li>
       <b>"Cook"</b>
-      "Drag food to a board or a pan, bring the knife or the spoon to it if the ticket asks, and drag it to its plate. Two taps work too."
+      "Drag food to a board or a pan, bring the knife or the spoon to it if the ticket asks, and drag it to its plate. Two taps work too, and so do the keys."
     </li>
     <li>
       <b>"Wash"</b>

@@ -26,6 +26,12 @@
 .station[aria-pressed="true"] { background: #f6c44588; box-shadow: inset 0 0 0 3px var(--ink) }
 .station:focus-visible { outline: 3px solid var(--ink); outline-offset: -3px; box-shadow: 0 0 0 2px #fff }
 
+kbd { position: absolute; top: .4em; left: .4em; min-width: 1.5em; padding: 0; border: 0; background: #2b2321a0; box-shadow: none; color: #fff; font: .7em/1.5 var(--font-ticket) }
+
+@media (pointer: coarse), (max-width: 760px) {
+  kbd { display: none }
+}
+
 @keyframes beckon { to { outline-color: #ff8f2e; outline-offset: .2em } }
 
 @media (hover: hover) {

@@ -1,4 +1,5 @@
 // A spot in the kitchen, where things are picked up and put down.
+import ../state/keyboard
 import ./training { Lamp }
 import ../state/game
 import ./inspection { Suspicion }
@@ -7,6 +8,7 @@ import ../state/hand
 import ../words
 
 pub view Station(spot: Spot, detail: Str = "", children: view()) {
+  live shortcut = keyboard.key_for(game.service.kitchen, spot).upper_ascii()
   live name = words.capitalized(words.spot_name(spot))
 
   <button
@@ -16,6 +18,7 @@ pub view Station(spot: Spot, detail: Str = "", children: view()) {
     class.aimed={hand.drag?.over == spot}
     class.suggested={game.advice is some(:drag(from, to)) and (spot == from or spot == to)}
     aria-label={if detail.is_empty() { @name } else { "{@name}: {detail}" }}
+    aria-keyshortcuts={@shortcut}
     aria-pressed={hand.held == spot}
     on.click={hand.click(spot, event)}
     on.pointerdown={hand.pointer_down(spot, event)}
@@ -24,6 +27,7 @@ pub view Station(spot: Spot, detail: Str = "", children: view()) {
     on.pointercancel={hand.pointer_cancel(event)}
   >
     children()
+    <kbd>{@shortcut}</kbd>
     if game.service.night.has_lamp() { <Lamp spot={spot}/> }
     if game.service.inspector.eyeing == spot { <Suspicion/> }
   </button>

@@ -34,7 +34,13 @@ pub view TopBar() {
       </div>
     </dl>
     <div class="controls">
-      <button class="plain" aria-label="Pause" data-tip="Pause" on.click={game.pause()}>
+      <button
+        class="plain"
+        aria-label="Pause"
+        data-tip="Pause"
+        data-tip-keys="P"
+        on.click={game.pause()}
+      >
         <Icon name={icons.pause}/>
       </button>
     </div>

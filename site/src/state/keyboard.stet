@@ -1,0 +1,62 @@
+// The keyboard is laid out like the kitchen: a row for the plates, the counter and the pantry.
+import widgets/shortcuts { Command, Keys }
+import ../rules/kitchen { Kitchen }
+import ../rules/moves { Spot, spots }
+import ../words
+import ./game
+import ./hand
+
+const plate_keys: List<Keys> = ["1", "2", "3", "4"]
+const tool_keys: List<Keys> = ["q", "w", "e", "r", "t", "y", "u"]
+const crate_keys: List<Keys> = ["a", "s", "d", "f", "g", "h", "j"]
+
+type Action = reach(Spot) | let_go | pause
+
+var listener = shortcuts.Listener()
+
+pub fn key_for(kitchen: Kitchen, spot: Spot) -> Keys {
+  match spot {
+    :plate(number) => if kitchen.ticket(number) is some(ticket) {
+      plate_keys[ticket.hook]
+    } else {
+      ""
+    }
+    :tool(tool) => tool_keys[Int(tool)]
+    :sink => "i"
+    :crate(ingredient) => crate_keys[Int(ingredient)]
+    :bin => "k"
+  }
+}
+
+fn commands(kitchen: Kitchen) -> List<Command<Action>> {
+  var all = spots(kitchen).map(spot => Command {
+    id: Action.reach(spot),
+    label: words.spot_name(spot),
+    keys: key_for(kitchen, spot),
+  })
+
+  all.push(Command { id: Action.let_go, label: "Let go", keys: "escape" })
+  all.push(Command { id: Action.pause, label: "Pause", keys: "p" })
+  all
+}
+
+pub fn press(event: KeyEvent) {
+  if not game.is_running or event.repeat { return }
+  chosen = @listener.press(event, commands(game.service.kitchen)) else return
+  match chosen {
+    :reach(spot) => reach(spot)
+    :let_go => hand.let_go()
+    :pause => game.pause()
+  }
+}
+
+// A key is a tap, except that an empty hand serves a plate that's ready.
+fn reach(spot: Spot) {
+  if hand.held is none
+      and spot is :plate(number)
+      and game.service.kitchen.ticket(number)?.is_complete() == true {
+    game.serve(number)
+  } else {
+    hand.tap(spot)
+  }
+}
