@@ -55,3 +55,12 @@ test "a guest who walks out takes their plate, and the other tickets stay where 
   expect text_of(tab, ".hook:nth-child(2) h2") == "Avocado toast"
   expect text_of(tab, "#closing") == "Last orders!"
 }
+
+test "sound stays off after a reload" {
+  tab = start_training()
+  expect tab.attribute("Sound", "aria-pressed") == "true"
+  tab.click("Sound")
+  tab.reload()
+  tab.click("Play Friday")
+  expect tab.attribute("Sound", "aria-pressed") == "false"
+}

@@ -1,10 +1,11 @@
 // The night that's being played, and its clock.
+import ./sound { Cue }
 import ./records
 import ../rules/coach { Advice }
 import ../rules/nights { Night }
 import ../rules/cases { Case }
 import ../rules/clock { second }
-import ../rules/moves { Spot }
+import ../rules/moves { Move, Spot }
 import ../rules/service { Service, Verdict }
 import ../words
 
@@ -65,19 +66,34 @@ fn tick() {
   }
 
   settled = @service.outcomes.size
+  orders = @service.kitchen.orders_taken
+  was_eyeing = @service.inspector.eyeing is not none
   @service.tick()
+  if @service.kitchen.orders_taken > orders { sound.play(:printer) }
+  if @service.inspector.eyeing is not none and not was_eyeing { sound.play(:footsteps) }
+  if @open_case is not none { sound.play(:trouble) }
   if @service.outcomes.get(settled) is some(outcome) {
     react_to(outcome.ticket.number, outcome.verdict)
   }
 }
 
 pub fn drag(from: Spot, to: Spot) {
-  _ = @service.drag(from, to) catch refusal {
+  move = @service.drag(from, to) catch refusal {
     announce(words.refusal_text(refusal), :plain)
     return
   }
 
+  sound.play(cue_for(move))
   if @remark?.tone == :plain { @remark = none }
+}
+
+fn cue_for(move: Move) -> Cue {
+  match move {
+    :put(_, _) | :discard(_) | :replace_plate(_) => :thud
+    :work(_, _, _) => :chop
+    :plate(_, _, _) => :clink
+    :wash(_) => :splash
+  }
 }
 
 pub fn serve(number: Int) {
@@ -85,6 +101,7 @@ pub fn serve(number: Int) {
 }
 
 fn react_to(number: Int, verdict: Verdict) {
+  sound.play(if verdict == :enjoyed { :bell } else { :trouble })
   announce(words.verdict_text(number, verdict), if verdict == :enjoyed { :good } else { :bad })
 }
 

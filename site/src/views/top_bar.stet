@@ -1,5 +1,6 @@
 // The night's clock and running tally.
 import icons { Icon }
+import ../state/sound
 import ../rules/clock { clock_text }
 import ../state/game
 
@@ -34,6 +35,15 @@ pub view TopBar() {
       </div>
     </dl>
     <div class="controls">
+      <button
+        class="plain"
+        aria-label="Sound"
+        aria-pressed={sound.is_on}
+        data-tip="Sound"
+        on.click={sound.toggle()}
+      >
+        <Icon name={if sound.is_on { icons.volume_2 } else { icons.volume_x }}/>
+      </button>
       <button
         class="plain"
         aria-label="Pause"
