@@ -1,5 +1,7 @@
-import test_tabs { css, wait }
-import ./player { is_holding, plate_scramble_on_toast, start_training, state_of, tap, text_of }
+import test_tabs { css, open_tab, wait }
+import ./player {
+  is_holding, plate_scramble_on_toast, serve_eggy_guacamole, start_training, state_of, tap, text_of,
+}
 
 with test_tabs
 
@@ -56,11 +58,30 @@ test "a guest who walks out takes their plate, and the other tickets stay where 
   expect text_of(tab, "#closing") == "Last orders!"
 }
 
-test "sound stays off after a reload" {
-  tab = start_training()
+test "the game plays with sound, which stays off after a reload once it's muted" {
+  set_time_limit(120s)
+  tab = open_tab("/")
+  tab.click("Play Training")
+  serve_eggy_guacamole(tab)
+  tab.click("Carry on")
   expect tab.attribute("Sound", "aria-pressed") == "true"
   tab.click("Sound")
   tab.reload()
   tab.click("Play Friday")
   expect tab.attribute("Sound", "aria-pressed") == "false"
+}
+
+test "the whole kitchen fits the window, on a phone too" {
+  set_time_limit(120s)
+  tab = start_training()
+  for (width, height) in [(375, 667), (844, 390), (820, 1100), (1366, 650)] {
+    tab.resize(width, height)
+    bin = tab.bounding_box(css("#bin"))
+    expect bin.y + bin.height <= F64(height) and not tab.overflows_horizontally(css("html"))
+  }
+}
+
+test "random clicks and keys never break the page" {
+  set_time_limit(120s)
+  start_training().run_random_steps(60)
 }

@@ -40,3 +40,19 @@ test "a second finger doesn't disturb a drag, and an interrupted drag drops noth
   tab.cancel_touch()
   expect state_of(tab, "green_board") == "clean" and not is_holding(tab)
 }
+
+test "a tap that slides is still a tap, but what's carried off and brought back is put down" {
+  tab = start_training()
+  tap(tab, "crate-nuts")
+  tab.point_at(css("#tool-oak_board"), 50.0, 50.0)
+  tab.pointer_down()
+  tab.point_at(css("#tool-oak_board"), 70.0, 60.0)
+  tab.pointer_up()
+  expect state_of(tab, "oak_board") == "nuts" and not is_holding(tab)
+
+  tab.pointer_down()
+  tab.point_at(css("#bin"), 20.0, 20.0)
+  tab.point_at(css("#tool-oak_board"), 50.0, 50.0)
+  tab.pointer_up()
+  expect state_of(tab, "oak_board") == "nuts" and not is_holding(tab)
+}

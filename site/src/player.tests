@@ -1,9 +1,12 @@
 // Steps and questions that the page's tests share.
-import test_tabs { BrowserTab, css, open_tab, wait }
+import test_tabs { BrowserTab, css, open_blank_tab, wait }
 import ./words
 
+// It's muted, since sound would move the test to Chromium, which is several times slower.
 pub fn start_training() -> BrowserTab {
-  tab = open_tab("/")
+  tab = open_blank_tab()
+  tab.store(:local, "muted", "true")
+  tab.visit("/")
   tab.click("Play Training")
   tab
 }

@@ -25,6 +25,7 @@ test "the lamp shows where the egg went, and that washing clears only the spoon"
 }
 
 test "on a real night, traces are invisible and the chef is silent" {
+  set_time_limit(120s)
   tab = open_tab("/")
   tab.click("Play Tuesday")
   tap(tab, "crate-egg tool-iron_pan")

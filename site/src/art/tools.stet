@@ -44,7 +44,9 @@ view Pan(rim: Literal, inside: Literal) {
 }
 
 pub view Burner(is_lit: Bool) {
-  <path stroke-width="6" d="M-57 0h114M0-57v114"/>
+  <circle fill="#59626c" r="15"/>
+  <circle stroke-width="4" r="36"/>
+  <path stroke-width="6" d="M-55 0h30M25 0h30M0-55v30M0 25v30"/>
   if is_lit {
     <circle class="flame" stroke="#ff8f2e" stroke-width="10" stroke-dasharray="1 12" r="49.6"/>
   }

@@ -1,15 +1,24 @@
 // The chef's advice in training. The chef can see every trace, and never takes a risk.
 import ./kitchen { Food, Kitchen }
 import ./menu { Part }
-import ./moves { Spot, is_allowed, prep_by }
+import ./moves { Spot, can_lift, is_allowed, prep_by }
 import ./things { Tool, ToolKind }
 import ./traces { Traces }
 
 pub type Advice = drag(from: Spot, to: Spot) | serve(number: Int)
 
-// Returns none if there's nothing to do but wait.
-pub fn advise(kitchen: Kitchen) -> Advice? {
-  finish_plate(kitchen) else advance_food(kitchen) else wash_up(kitchen) else start_part(kitchen)
+// Returns none if there's nothing to do but wait. `eyed` is what the inspector is about to swab.
+pub fn advise(kitchen: Kitchen, eyed: Spot?) -> Advice? {
+  next =
+    finish_plate(kitchen) else wash_up(kitchen) else advance_food(kitchen) else start_part(kitchen)
+  spot = eyed else return next
+  if spot is :tool(tool) and idle_tools(kitchen).has(tool) and is_tainted(kitchen, tool) {
+    return :drag(spot, :sink)
+  }
+
+  // What she's eyeing is best left alone, and once it has gone she may swab anything.
+  touches_it = next is some(:drag(from, to)) and (from == spot or to == spot)
+  if touches_it or not can_lift(kitchen, spot) { wash_up(kitchen) } else { next }
 }
 
 fn finish_plate(kitchen: Kitchen) -> Advice? {

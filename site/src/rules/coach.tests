@@ -5,7 +5,7 @@ import ./service { Service }
 fn obey(night: Night, seed: Int, ticks_per_move: Int) -> Tally {
   var service = Service(night, seed)
   while not service.is_over() {
-    match advise(service.kitchen) {
+    match advise(service.kitchen, service.inspector.eyeing) {
       some(:drag(from, to)) => _ = service.drag(from, to)
       some(:serve(number)) => _ = service.serve(number)
       none => {}
@@ -17,9 +17,9 @@ fn obey(night: Night, seed: Int, ticks_per_move: Int) -> Tally {
   service.tally()
 }
 
-test "a cook who obeys the chef never has a plate returned, at any pace" {
-  tally = obey(Night.all[each(0..4)], each(1, 2), each(5, 30))
-  expect tally.returned == 0 and tally.enjoyed > 0
+test "a cook who obeys the chef has no plate returned and fails no swab, fast or slow" {
+  tally = obey(Night.all[each(0..4)], each(1..=5), each(5, 10, 30))
+  expect tally.returned == 0 and tally.failed_swabs == 0 and tally.enjoyed > 0
 }
 
 test "an A can be earned on every night" { expect obey(Night.all[each(0..4)], 1, 6).grade() == :a }

@@ -1,5 +1,6 @@
 // The inspector arrives halfway through service. She eyes something, and a moment later swabs it.
 import random { Rng }
+import ./ledger { carried }
 import ./cases { Case }
 import ./clock { second }
 import ./kitchen { Kitchen }
@@ -27,6 +28,12 @@ pub fn Inspector.new(arrives_at: Int, take rng: Rng) -> Inspector { Inspector { 
 
 // Does what's due at this tick, and returns the case if a swab has just failed.
 pub fn Inspector.act(edit self, kitchen: Kitchen) -> Case? {
+  // She never makes a false accusation.
+  claim if result is some(case) {
+    case.count == kitchen.ledger.entries.size
+      and carried(kitchen.ledger.entries, case.thing).overlaps(case.banned)
+  }
+
   since_arrival = kitchen.now() - @arrives_at
   if since_arrival < 0 { return none }
   if since_arrival % swab_gap == 0 {

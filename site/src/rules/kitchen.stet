@@ -1,6 +1,7 @@
 // Where everything is, and the touches that each of the cook's moves records.
+import ./traces { Trace }
 import ./clock { second }
-import ./ledger { Ledger }
+import ./ledger { Ledger, carried }
 import ./menu { Order, Part, Prep, part_from }
 import ./moves { Move, Source, Spot, plan }
 import ./things { Ingredient, Thing, Tool }
@@ -42,6 +43,11 @@ pub fn Kitchen.is_cooking(self, tool: Tool) -> Bool {
 }
 
 pub fn Kitchen.ticket(self, number: Int) -> Ticket? {
+  claim if result is some(found) { found.number == number and @rail.has(found) }
+  claim if result is none {
+    every other in @rail { other.number != number }
+  }
+
   @rail.first_where(ticket => ticket.number == number)
 }
 
@@ -70,6 +76,12 @@ pub fn Kitchen.remove_ticket(edit self, number: Int) {
 }
 
 pub fn Kitchen.tick(edit self) {
+  // As time passes, only the tool at the front of the sink can change what it carries.
+  claim every thing: Thing {
+    is_being_washed = (old @sink).first() is some(front) and thing == :tool(front.tool)
+    is_being_washed or carried(@ledger.entries, thing) == carried(old @ledger.entries, thing)
+  }
+
   @ledger.tick()
   if @sink.first() is some(washing) and washing.done_at <= @now() {
     @ledger.wash(@sink.remove(0).tool)
@@ -79,6 +91,15 @@ pub fn Kitchen.tick(edit self) {
 // Drags what's at one spot to another, or fails with the reason that it can't go there.
 pub fn Kitchen.drag(edit self, from: Spot, to: Spot) -> Move {
   claim if fails { identical(self, old self) }
+
+  // No move takes a trace off anything, so cooking can't stand in for washing.
+  claim every thing: Thing {
+    every trace: Trace {
+      if carried(old @ledger.entries, thing).has(trace) {
+        carried(@ledger.entries, thing).has(trace)
+      }
+    }
+  }
 
   move = plan(self, from, to)
   match move {

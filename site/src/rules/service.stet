@@ -72,6 +72,12 @@ pub fn Service.serve(edit self, number: Int) -> Verdict? {
 
   // No plate comes back without a case, and no case is opened over a plate that was eaten.
   claim @cases.size == old @cases.size + (if result == :returned { 1 } else { 0 })
+  claim if result == :returned and before.ticket(number) is some(ticket) {
+    @cases.last() is some(case)
+      and case.thing == :plate(ticket.plate_id)
+      and case.banned == ticket.order.forbids
+      and case.count == before.ledger.entries.size
+  }
 
   ticket = try @kitchen.ticket(number)
   if not ticket.is_complete() { return none }

@@ -24,7 +24,7 @@ pub live open_case: Case? = @service.cases.get(@cases_read)
 pub live is_running = @screen == :kitchen and not @is_paused and @open_case is none
 
 pub live advice: Advice? = if @service.night.has_lamp() {
-  coach.advise(@service.kitchen)
+  coach.advise(@service.kitchen, @service.inspector.eyeing)
 } else {
   none
 }
@@ -51,20 +51,18 @@ pub fn close_case() {
 task keep_time {
   run while @is_running
 
-  loop {
+  while not @service.is_over() {
     await sleep(1s / second)
     if Window.is_visible() { tick() } else { pause() }
   }
+
+  // Without this wait, a double click on the last Serve could land on a button in the report.
+  await sleep(1500ms)
+  records.submit(@service.night, @service.tally())
+  @screen = :report
 }
 
 fn tick() {
-  // The clock only runs once every case has been read, so the report can't cut one short.
-  if @service.is_over() {
-    records.submit(@service.night, @service.tally())
-    @screen = :report
-    return
-  }
-
   settled = @service.outcomes.size
   orders = @service.kitchen.orders_taken
   was_eyeing = @service.inspector.eyeing is not none

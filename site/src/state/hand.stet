@@ -6,7 +6,15 @@ import ./game
 // A press that moves fewer pixels than this is a tap.
 const drag_threshold = 8.0
 
-data Press { pointer: Int, spot: Spot, x: F64, y: F64 }
+data Press {
+  pointer: Int,
+  spot: Spot,
+  x: F64,
+  y: F64,
+  held_before: Spot?,
+  has_left_spot: Bool = false,
+}
+
 pub data Drag { x: F64, y: F64, over: Spot? }
 
 var picked: Spot? = none
@@ -60,7 +68,13 @@ pub fn pointer_down(spot: Spot, event: PointerEvent) {
   is_second_finger = @drag is not none and @press?.pointer != event.id
   if event.button != 0 or is_second_finger { return }
   @was_dragged = false
-  @press = Press { pointer: event.id, spot, x: event.client_x, y: event.client_y }
+  @press = Press {
+    pointer: event.id,
+    spot,
+    x: event.client_x,
+    y: event.client_y,
+    held_before: @held,
+  }
 }
 
 pub fn pointer_move(event: PointerEvent) {
@@ -70,16 +84,22 @@ pub fn pointer_move(event: PointerEvent) {
   if @drag is none and distance < drag_threshold { return }
   @was_dragged = true
   @picked = start.spot
-  @drag = Drag { x: event.client_x, y: event.client_y, over: spot_under(event) }
+  over = spot_under(event)
+  @drag = Drag { x: event.client_x, y: event.client_y, over }
+  if over != start.spot { @press = Press { ..start, has_left_spot: true } }
 }
 
 pub fn pointer_up(event: PointerEvent) {
   if @press?.pointer != event.id { return }
-  @press = none
+  start = @press.take() else return
   if @drag is none { return }
   from = @held
   let_go()
-  if from is some(source) and spot_under(event) is some(to) and to != source {
+  if not start.has_left_spot {
+    // A hurried tap often slides a little.
+    @picked = start.held_before
+    tap(start.spot)
+  } else if from is some(source) and spot_under(event) is some(to) and to != source {
     game.drag(source, to)
   }
 }

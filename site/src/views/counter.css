@@ -35,10 +35,16 @@
 .crate-fish b { background: var(--fish) }
 .crate-egg b { background: var(--egg) }
 
-@media (max-width: 760px) {
+@media (orientation: portrait) {
   .counter { grid-template-columns: repeat(14, minmax(0, 1fr)); padding: .4em .2em }
   .place-board, .place-pan, .place-sink { grid-column: span 4 }
   .place-knife { grid-column: span 3 }
   .place-spoon { grid-column: span 2 }
   .pantry { grid-template-columns: repeat(4, minmax(0, 1fr)); gap: .35em }
+}
+
+@media (orientation: portrait), (max-height: 440px) {
+  .pantry div :global(button.station) { flex-direction: row; padding: .2em }
+  .pantry svg { min-width: 0; height: 100% }
+  .pantry b { padding-inline: .3em; font-size: .85em }
 }

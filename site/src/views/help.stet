@@ -13,7 +13,7 @@ pub view HowToPlay() {
     </li>
     <li>
       <b>"Wash"</b>
-      "Nuts, fish and raw egg pass both ways at every touch, and cooking doesn't stop them. The sink takes {wash_time / second} seconds a tool."
+      "Nuts, fish and raw egg pass both ways at every touch, and cooking doesn't stop them. The sink takes {wash_time / second} seconds a tool. If you doubt a plate, bin it and start again."
     </li>
     <li>
       <b>"Look innocent"</b>

@@ -12,7 +12,7 @@
 
 @keyframes rise { from { top: 100% } }
 
-@media (max-width: 760px) {
+@media (orientation: portrait) {
   .corner { gap: .2em }
   .corner p { max-width: 9.5em; padding: .3em .5em; font-size: .85em }
   .bust { width: 3.4em; margin: 0 .4em -.35em 0 }

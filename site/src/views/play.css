@@ -32,7 +32,7 @@
 #remark.tone-good { background: #c9f0c5; color: var(--ink) }
 #remark.tone-bad { background: var(--red) }
 
-@media (max-width: 760px) {
+@media (orientation: portrait) {
   .kitchen {
     grid-template-rows: auto auto 4.4em minmax(15em, 15fr) minmax(9em, 8fr);
     gap: .3em;
@@ -43,4 +43,8 @@
   }
 
   #remark { padding: .3em .6em; font-size: 1em }
+}
+
+@media (orientation: landscape) and (max-height: 440px) {
+  .kitchen { grid-template-rows: auto auto 3.2em minmax(8em, 2fr) minmax(4.6em, 1fr); gap: .3em; min-height: 0; padding: .3em .6em; font-size: clamp(8px, 1.28vw, 10px) }
 }

@@ -50,9 +50,13 @@ li.done { opacity: .35; text-decoration: line-through }
 
 @keyframes flutter { from { rotate: -.5deg } to { rotate: .5deg } }
 
-@media (max-width: 760px) {
+@media (orientation: portrait) {
   .rail { grid-template-columns: repeat(2, minmax(0, 1fr)); gap: .3em }
   .hook { min-height: 12.6em }
   .order { grid-template-columns: minmax(0, 1fr) 28% }
   .ticket { margin-left: .1em; padding-inline: .4em; gap: .15em }
+}
+
+@media (max-height: 440px) {
+  .hook { min-height: 11.4em }
 }

@@ -23,7 +23,7 @@ dd { margin: 0; font-size: 1.4em; font-weight: bold }
 .controls { display: flex; gap: .4em }
 .controls button { display: grid; place-items: center; width: 2.3em; height: 2.3em; min-height: 0; padding: 0; border-radius: 50%; background: #0005; color: inherit; font-size: 1em }
 
-@media (max-width: 760px) {
+@media (orientation: portrait) {
   header { flex-wrap: wrap; gap: 0 .8em }
   h1 { font-size: 1.3em }
   dl { order: 1; width: 100%; justify-content: space-between }

@@ -8,7 +8,7 @@ import ../words
 
 pub fn advice_text(kitchen: Kitchen, advice: Advice?) -> Text {
   match advice {
-    none => "Nothing to do for a moment. Breathe."
+    none => "Hold on a moment. Breathe."
     some(:serve(number)) => "Order {number} is ready. Press Serve."
     some(:drag(from, :sink)) => {
       found = traces_at(kitchen, from).map(trace => trace.label).join(" and ")
