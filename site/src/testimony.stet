@@ -20,7 +20,7 @@ pub fn question(chains: [Chain]) -> Text {
 }
 
 pub fn finding(case: Case, chains: [Chain]) -> Text {
-  found = chains.map(chain => chain.trace.label).join(" and ")
+  found = words.traces_text(chains.map(chain => chain.trace))
   time = clock_text(case.time)
   match case.cause {
     :returned(ticket) =>

@@ -1,4 +1,5 @@
 // How the kitchen's things and events are put into words.
+import ./rules/traces { Trace }
 import ./rules/service { Verdict }
 import ./rules/moves { Refusal, Spot }
 
@@ -39,3 +40,11 @@ pub fn verdict_text(number: Int, verdict: Verdict) -> Text {
     :walked_out => "Order {number} got tired of waiting, and left."
   }
 }
+
+pub fn traces_text(traces: [Trace]) -> Text {
+  var labels = traces.map(trace => trace.label)
+  final = labels.pop() else return "nothing"
+  if labels.is_empty() { final } else { "{labels.join(", ")} and {final}" }
+}
+
+expect traces_text([:fish]) == "fish" and traces_text(Trace.all) == "nuts, fish and raw egg"

@@ -32,6 +32,7 @@ pub view Report() {
       <div class="placard grade-{@earned.name}">
         <span>"Kitchen grade"</span>
         <b id="grade">{@earned.letter}</b>
+        <small id="next-grade">{next_grade_text(@earned)}</small>
       </div>
       <div class="summary">
         <h1 tabindex="-1" autofocus>"{@night.label}: the report"</h1>
@@ -52,6 +53,11 @@ pub view Report() {
     <Timeline service={game.service} on.choose_case={show_case(value)}/>
     <Cases chosen={edit @chosen_case}/>
   </main>
+}
+
+fn next_grade_text(earned: Grade) -> Text {
+  better = Grade.all.get(Int(earned) - 1) else return "The top grade"
+  "{better.letter} starts at {better.least_score}"
 }
 
 view Score(tally: Tally) {

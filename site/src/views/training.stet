@@ -11,7 +11,7 @@ pub fn advice_text(kitchen: Kitchen, advice: Advice?) -> Text {
     none => "Hold on a moment. Breathe."
     some(:serve(number)) => "Order {number} is ready. Press Serve."
     some(:drag(from, :sink)) => {
-      found = traces_at(kitchen, from).map(trace => trace.label).join(" and ")
+      found = words.traces_text(traces_at(kitchen, from))
       "The {words.spot_name(from)} has {found} on it. Drag it to the sink."
     }
     some(:drag(from, :bin)) =>
