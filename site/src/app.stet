@@ -1,8 +1,8 @@
 import widgets/tooltips
-import ./state/keyboard
-import ./views/report { Report }
 import ./state/game
+import ./state/keyboard
 import ./views/play { Play }
+import ./views/report { Report }
 import ./views/title { Title }
 
 view Page() {

@@ -1,7 +1,7 @@
 // How the kitchen's things and events are put into words.
-import ./rules/traces { Trace }
-import ./rules/service { Verdict }
 import ./rules/moves { Refusal, Spot }
+import ./rules/service { Verdict }
+import ./rules/traces { Trace }
 
 pub fn capitalized(text: Str) -> Text {
   first = text.first_bytes(1)

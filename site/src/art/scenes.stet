@@ -1,8 +1,8 @@
 // Drawings that combine food and equipment.
-import ../rules/things { Thing }
 import ../rules/kitchen { Kitchen }
-import ../rules/moves { Spot }
 import ../rules/menu { Part }
+import ../rules/moves { Spot }
+import ../rules/things { Thing }
 import ./food { FoodArt }
 import ./tools { PlateArt, ToolArt }
 

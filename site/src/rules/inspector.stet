@@ -1,9 +1,9 @@
 // The inspector arrives halfway through service. She eyes something, and a moment later swabs it.
 import random { Rng }
-import ./ledger { carried }
 import ./cases { Case }
 import ./clock { second }
 import ./kitchen { Kitchen }
+import ./ledger { carried }
 import ./moves { Spot }
 import ./things { Thing, Tool }
 import ./traces { Traces }

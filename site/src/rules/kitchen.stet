@@ -1,11 +1,11 @@
 // Where everything is, and the touches that each of the cook's moves records.
-import ./traces { Trace }
 import ./clock { second }
 import ./ledger { Ledger, carried }
 import ./menu { Order, Part, Prep, part_from }
 import ./moves { Move, Source, Spot, plan }
 import ./things { Ingredient, Thing, Tool }
 import ./tickets { Ticket }
+import ./traces { Trace }
 
 pub const wash_time = 5 * second
 const fry_time = 3 * second

@@ -1,13 +1,13 @@
 // The night that's being played, and its clock.
-import ./sound { Cue }
-import ./records
-import ../rules/coach { Advice }
-import ../rules/nights { Night }
 import ../rules/cases { Case }
 import ../rules/clock { second }
+import ../rules/coach { Advice }
 import ../rules/moves { Move, Spot }
+import ../rules/nights { Night }
 import ../rules/service { Service, Verdict }
 import ../words
+import ./records
+import ./sound { Cue }
 
 pub type Screen = title | kitchen | report
 pub type Tone = plain | good | bad

@@ -1,15 +1,15 @@
 // The screen on which a night is played.
 import widgets/dialog
-import ./training { advice_text }
-import ./help { PauseDialog }
-import ./case_file { CaseFile }
-import ./inspection { InspectorCorner }
 import ../art/scenes { Lifted }
+import ../state/game
 import ../state/hand
+import ./case_file { CaseFile }
+import ./counter { Counter, Pantry }
+import ./help { PauseDialog }
+import ./inspection { InspectorCorner }
 import ./rail { Rail }
 import ./top_bar { TopBar }
-import ../state/game
-import ./counter { Counter, Pantry }
+import ./training { advice_text }
 
 pub view Play() {
   <main class="kitchen">

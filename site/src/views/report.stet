@@ -1,12 +1,12 @@
 // The inspector's report at the end of a night.
 import widgets/tabs
-import ./timeline { Timeline }
 import ../art/portrait { Portrait }
 import ../rules/clock { clock_text }
 import ../rules/grade { Grade, Tally, returned_penalty, swab_penalty }
 import ../rules/nights { Night }
 import ../state/game
 import ./case_file { CaseFile }
+import ./timeline { Timeline }
 
 table parting_words(grade: Grade) -> Str {
   :a => "I would eat here. I don't say that often."

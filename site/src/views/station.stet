@@ -1,11 +1,11 @@
 // A spot in the kitchen, where things are picked up and put down.
-import ../state/keyboard
-import ./training { Lamp }
-import ../state/game
-import ./inspection { Suspicion }
 import ../rules/moves { Spot }
+import ../state/game
 import ../state/hand
+import ../state/keyboard
 import ../words
+import ./inspection { Suspicion }
+import ./training { Lamp }
 
 pub view Station(spot: Spot, detail: Str = "", children: view()) {
   live shortcut = keyboard.key_for(game.service.kitchen, spot).upper_ascii()

@@ -1,14 +1,14 @@
 // The first screen, where a night is chosen.
-import ../rules/grade { grade_for }
-import ../state/records
 import ../art/portrait { Portrait }
 import ../rules/cases { Chain }
 import ../rules/clock { second }
+import ../rules/grade { grade_for }
 import ../rules/ledger { Ledger }
 import ../rules/nights { Night }
 import ../rules/things { Thing }
 import ../rules/trail
 import ../state/game
+import ../state/records
 import ./case_file { Evidence }
 import ./help { HowToPlay }
 

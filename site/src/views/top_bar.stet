@@ -1,8 +1,8 @@
 // The night's clock and running tally.
 import icons { Icon }
-import ../state/sound
 import ../rules/clock { clock_text }
 import ../state/game
+import ../state/sound
 
 pub view TopBar() {
   live night = game.service.night
