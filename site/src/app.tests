@@ -47,6 +47,17 @@ test "a ticket gives its recipe, and can be served once it's complete" {
   expect text_of(tab, ".ticket h2") == "Avocado toast" and text_of(tab, ".forbids") == "No raw egg"
 }
 
+test "a plate shows only what's been put on it, and the bar shows the patience that's left" {
+  tab = start_training()
+  tap(tab, "crate-bread tool-iron_pan")
+  wait(30s)
+  expect tab.count(css("#plate-1 svg .pop")) == 0
+  tap(tab, "tool-iron_pan plate-1")
+  expect tab.count(css("#plate-1 svg .pop")) == 1
+  expect tab.name_of(css("#plate-1")) == "Plate for order 1: toast"
+  expect tab.attribute(css(".patience div"), "style")?.contains("75%") == true
+}
+
 test "a guest who walks out takes their plate, and the other tickets stay where they are" {
   tab = start_training()
   tap(tab, "plate-1")

@@ -59,6 +59,10 @@ test "the chart shows how long each tool carried egg, and leads to the cases" {
   expect tab.name_of(board) == "raw egg from 0:06 to 3:40"
   expect tab.attribute(board, "x") == "{600.0 / 220.0}%"
   expect tab.attribute(board, "width") == "{21400.0 / 220.0}%"
+
+  // The pan's wash is marked after its two touches, by the egg and the spoon.
+  wash = css("#lane-iron_pan .track svg svg:nth-of-type(3)")
+  expect tab.attribute(wash, "x") == "{1400.0 / 220.0}%"
   expect text_of(tab, "#lane-plates button") == "1"
   tab.click("Show case 2")
   expect text_of(tab, ".finding") == "A swab at 1:03 found raw egg on the spoon."
