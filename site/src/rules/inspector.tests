@@ -1,4 +1,6 @@
 import ./menu { Order }
+import ./things { Ingredient }
+import ./traces { Trace }
 
 const board = Spot.tool(:oak_board)
 const spoon = Spot.tool(:spoon)
@@ -58,4 +60,68 @@ test "food excuses its own trace, only where it sits" {
   _ = kitchen.drag(board, :plate(1))
   expect excused_at(kitchen, board) == Traces {}
   expect excused_at(kitchen, :plate(1)) == Traces { fish: true }
+}
+
+// Has her swab this spot at once, and returns the traces that her case blames, or none if it
+// passes.
+fn blamed_at(kitchen: Kitchen, spot: Spot) -> List<Trace>? {
+  arrives_at = kitchen.now() - warning_time
+  var inspector = Inspector { arrives_at, eyeing: spot, rng: random.new(1) }
+  opened = inspector.act(kitchen)
+  expect inspector.swabs == [Swab { time: kitchen.now(), spot, is_clean: opened is none }]
+  case = try opened
+  expect case.cause == :swab(spot)
+  case.chains(kitchen.ledger).map(chain => chain.trace)
+}
+
+// Fish is sliced for a ceviche, on a board that had these foods on it before.
+fn sashimi_after(earlier: [Ingredient]) -> Kitchen {
+  var kitchen = Kitchen()
+  kitchen.add_ticket(Order { dish: :ceviche }, 600)
+  for ingredient in earlier {
+    _ = kitchen.drag(:crate(ingredient), board)
+    _ = kitchen.drag(board, :bin)
+  }
+
+  _ = kitchen.drag(:crate(:fish), board)
+  _ = kitchen.drag(:tool(:knife), board)
+  kitchen
+}
+
+test "fish on a clean board passes, but the knife that cut it doesn't" {
+  kitchen = sashimi_after([])
+  expect blamed_at(kitchen, board) is none
+  expect blamed_at(kitchen, :tool(:knife)) is some([:fish])
+}
+
+test "fish on a nutty board fails, for the nuts alone" {
+  expect blamed_at(sashimi_after([:nuts]), board) is some([:nuts])
+}
+
+test "a plate of fish passes, but the board that the fish has left doesn't" {
+  var kitchen = sashimi_after([])
+  _ = kitchen.drag(board, :plate(1))
+  expect blamed_at(kitchen, :plate(1)) is none
+  expect blamed_at(kitchen, board) is some([:fish])
+}
+
+test "a plate fails for each stray trace, even if its guest has no allergies" {
+  var kitchen = sashimi_after([:egg, :nuts])
+  _ = kitchen.drag(board, :plate(1))
+  expect blamed_at(kitchen, :plate(1)) is some([:nuts, :egg])
+}
+
+test "a plate is excused by all the food that's on it, and not by food that's still to come" {
+  var kitchen = Kitchen()
+  kitchen.add_ticket(Order { dish: :trout_amandine }, 600)
+  _ = kitchen.drag(:crate(:fish), board)
+  _ = kitchen.drag(board, :tool(:iron_pan))
+  _ = kitchen.drag(:crate(:nuts), board)
+  _ = kitchen.drag(:tool(:knife), board)
+  _ = kitchen.drag(board, :plate(1))
+  expect blamed_at(kitchen, :plate(1)) is some([:fish])
+
+  for _ in 0..3 * second { kitchen.tick() }
+  _ = kitchen.drag(:tool(:iron_pan), :plate(1))
+  expect blamed_at(kitchen, :plate(1)) is none
 }
