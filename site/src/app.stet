@@ -1,9 +1,12 @@
 import widgets/tooltips
+import ./state/dice { Dice, FairDice }
 import ./state/game
 import ./state/keyboard
 import ./views/play { Play }
 import ./views/report { Report }
 import ./views/title { Title }
+
+with Dice = FairDice {}
 
 view Page() {
   <div class="light wall" on.keydown={keyboard.press(event)}>

@@ -1,13 +1,22 @@
 // Steps and questions that the page's tests share.
 import test_tabs { BrowserTab, css, open_blank_tab, wait }
+import ./state/dice { Dice }
 import ./words
 
+pub data LoadedDice { always: Int }
+
+pub LoadedDice is Dice {
+  fn seed(self) -> Int { @always }
+}
+
+pub fn start_training() -> BrowserTab { start_night("Training") }
+
 // It's muted, since sound would move the test to Chromium, which is several times slower.
-pub fn start_training() -> BrowserTab {
+pub fn start_night(label: Str) -> BrowserTab {
   tab = open_blank_tab()
   tab.store(:local, "muted", "true")
   tab.visit("/")
-  tab.click("Play Training")
+  tab.click("Play {label}")
   tab
 }
 

@@ -40,6 +40,11 @@ pub fn Traces.overlaps(self, other: Traces) -> Bool {
   (@nuts and other.nuts) or (@fish and other.fish) or (@egg and other.egg)
 }
 
-pub fn Traces.list(self) -> List<Trace> { Trace.all.filter(trace => @has(trace)) }
+pub fn Traces.list(self) -> List<Trace> {
+  // A ticket prints this list, so none may be left off it.
+  claim every trace: Trace { result.has(trace) == @has(trace) }
+
+  Trace.all.filter(trace => @has(trace))
+}
 
 expect Traces { egg: true, nuts: true }.list() == [:nuts, :egg]

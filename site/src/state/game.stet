@@ -6,6 +6,7 @@ import ../rules/moves { Move, Spot }
 import ../rules/nights { Night }
 import ../rules/service { Service, Verdict }
 import ../words
+import ./dice { Dice }
 import ./records
 import ./sound { Cue }
 
@@ -30,7 +31,7 @@ pub live advice: Advice? = if @service.night.has_lamp() {
 }
 
 pub fn start(night: Night) {
-  @service = Service(night, Random.below(Int.max_value()))
+  @service = Service(night, Dice.seed())
   @cases_read = 0
   @remark = none
   @is_paused = false

@@ -1,0 +1,46 @@
+import test_tabs { BrowserTab, css, wait }
+import ./player { LoadedDice, start_night, text_of }
+import ./state/dice { Dice }
+
+with test_tabs
+
+// On this Saturday, the first four guests have three, one, no and two allergies.
+const mixed_crowd = LoadedDice { always: 10 }
+
+fn full_rail() -> BrowserTab {
+  tab = start_night("Saturday")
+  wait(34s)
+  tab
+}
+
+test "each ticket shows all of its own guest's allergies" with Dice = mixed_crowd {
+  tab = full_rail()
+  expect text_of(tab, "#order-1 .forbids > *") == "No nuts | No fish | No raw egg"
+  expect text_of(tab, "#order-2 .forbids > *") == "No nuts"
+  expect text_of(tab, "#order-3 .forbids > *") == "No allergies"
+  expect text_of(tab, "#order-4 .forbids > *") == "No fish | No raw egg"
+}
+
+// A ticket is masked to its torn edge, so what spilled over it couldn't be seen.
+test "three allergies fit on a ticket, on a phone too" with Dice = mixed_crowd {
+  set_time_limit(120s)
+  tab = full_rail()
+  for (width, height) in [(375, 667), (844, 390), (820, 1100), (1366, 650)] {
+    tab.resize(width, height)
+    paper = tab.bounding_box(css("#order-1 .ticket"))
+    labels = tab.bounding_boxes(css("#order-1 .forbids b"))
+    expect labels.size == 3
+    for label in labels {
+      expect paper.x <= label.x and label.x + label.width <= paper.x + paper.width
+      expect paper.y <= label.y and label.y + label.height <= paper.y + paper.height
+    }
+
+    bin = tab.bounding_box(css("#bin"))
+    expect bin.y + bin.height <= F64(height)
+  }
+}
+
+test "with the real dice, another night has other guests" {
+  first = text_of(full_rail(), ".ticket h2, .forbids")
+  expect text_of(full_rail(), ".ticket h2, .forbids") != first
+}
