@@ -15,6 +15,10 @@ pub fn Event.involves(self, tool: Tool) -> Bool {
   }
 }
 
+pub spec fn Entry.is_touch(self, time: Int, first: Thing, second: Thing) -> Bool {
+  @time == time and @event is :touch(touch) and touch.first == first and touch.second == second
+}
+
 // The brief's rule, stated slowly: what a thing carries after these entries. It ignores the notes
 // on a touch, and works everything out from who touched whom.
 pub spec fn carried(entries: [Entry], thing: Thing) -> Traces {
@@ -41,8 +45,20 @@ pub type Ledger { pub readonly entries: List<Entry> = [], pub readonly now: Int 
     every earlier in 0..later { @entries[earlier].time <= @entries[later].time }
   }
   claim every entry in @entries { entry.time <= @now }
+  claim every method { @continues(old self) }
 
-pub fn Ledger.new() -> Ledger { Ledger {} }
+// The past is as it was: no entry is changed or removed, and no new one is backdated.
+pub spec fn Ledger.continues(self, earlier: Ledger) -> Bool {
+  earlier.entries.is_prefix_of(@entries)
+    and earlier.now <= @now
+    and every i in earlier.entries.size..@entries.size { @entries[i].time >= earlier.now }
+}
+
+pub fn Ledger.new() -> Ledger {
+  claim result.entries.is_empty() and result.now == 0
+
+  Ledger {}
+}
 
 // The ledger keeps the kitchen's clock, so that an entry can't be backdated.
 pub fn Ledger.tick(edit self) {
@@ -87,7 +103,9 @@ pub fn Ledger.touch(edit self, first: Thing, second: Thing) {
     other == first or other == second or carried(@entries, other) == carried(old @entries, other)
   }
 
+  // One entry is added, which names these two and has the present time.
   claim @entries.size == old @entries.size + 1 and @entries[..@entries.size - 1] == old @entries
+  claim @now == old @now and @entries[@entries.size - 1].is_touch(@now, first, second)
 
   touch = Touch { first, second, on_first: @traces_on(first), on_second: @traces_on(second) }
   @entries.push(Entry { time: @now, event: :touch(touch) })
@@ -100,7 +118,9 @@ pub fn Ledger.wash(edit self, tool: Tool) {
     other == :tool(tool) or carried(@entries, other) == carried(old @entries, other)
   }
 
+  // One entry is added, which names this tool and has the present time.
   claim @entries.size == old @entries.size + 1 and @entries[..@entries.size - 1] == old @entries
+  claim @now == old @now and @entries.last() == Entry { time: @now, event: :wash(tool) }
 
   @entries.push(Entry { time: @now, event: :wash(tool) })
 }

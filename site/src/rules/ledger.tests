@@ -28,3 +28,14 @@ test "washing the knife leaves the board as it was" {
   expect ledger.traces_on(board) == Traces { nuts: true }
   expect ledger.traces_after(2, knife) == Traces { nuts: true }
 }
+
+test "each entry has the time at which it was made, even when several share a tick" {
+  var ledger = Ledger()
+  ledger.touch(knife, nuts)
+  for _ in 0..7 { ledger.tick() }
+  ledger.wash(:knife)
+  ledger.touch(knife, tomato)
+  ledger.tick()
+  ledger.touch(knife, board)
+  expect ledger.entries.map(entry => entry.time) == [0, 7, 7, 8]
+}
