@@ -1,11 +1,11 @@
 // Where everything is, and the touches that each of the cook's moves records.
 import ./clock { second }
-import ./ledger { Ledger, carried }
+import ./ledger { Ledger, carried, knows_none_after }
 import ./menu { Order, Part, Prep, part_from }
 import ./moves { Move, Source, Spot, plan }
 import ./things { Ingredient, Thing, Tool }
 import ./tickets { Ticket }
-import ./traces { Trace }
+import ./traces { Trace, Traces }
 
 pub const wash_time = 5 * second
 const fry_time = 3 * second
@@ -32,6 +32,48 @@ pub type Kitchen {
   pub readonly rail: List<Ticket> = [],
   pub readonly orders_taken: Int = 0,
   last_id: Int = 0,
+}
+  // No two things in the kitchen share an id, and no two tickets share a number.
+  claim every surface, food in @foods {
+    every elsewhere, other in @foods { surface == elsewhere or food.id != other.id }
+  }
+  claim every _, food in @foods {
+    every ticket in @rail { food.id != ticket.plate_id }
+  }
+  claim every later in 0..@rail.size {
+    every earlier in 0..later {
+      @rail[earlier].plate_id != @rail[later].plate_id
+        and @rail[earlier].number < @rail[later].number
+    }
+  }
+  // The ids and numbers that are still to come are unknown, both in the kitchen and in the ledger.
+  claim every _, food in @foods { food.id <= @last_id }
+  claim every ticket in @rail {
+    ticket.plate_id <= @last_id and ticket.number <= @orders_taken
+  }
+  claim knows_none_after(@ledger.entries, @last_id)
+  // A plate is clean until food is put on it, even if it replaces one that was binned.
+  claim every ticket in @rail {
+    if ticket.plated.is_empty() {
+      carried(@ledger.entries, :plate(ticket.plate_id)) == Traces {}
+    }
+  }
+  // What has left never comes back, and what arrives has no traces but its own.
+  claim every pub method {
+    @last_id >= old @last_id and every thing: Thing {
+      if @has(thing) and not (old self).has(thing) {
+        thing.is_newer_than(old @last_id)
+          and carried(old @ledger.entries, thing) == thing.own_traces()
+      }
+    }
+  }
+
+spec fn Kitchen.has(self, thing: Thing) -> Bool {
+  match thing {
+    :tool(_) => true
+    :food(_, _) => any _, food in @foods { thing == :food(food.ingredient, food.id) }
+    :plate(id) => any ticket in @rail { ticket.plate_id == id }
+  }
 }
 
 pub fn Kitchen.new() -> Kitchen { Kitchen {} }

@@ -32,6 +32,26 @@ pub spec fn carried(entries: [Entry], thing: Thing) -> Traces {
   }
 }
 
+// Whether no touch names a food or a plate that's newer than this id.
+pub spec fn knows_none_after(entries: [Entry], last_id: Int) -> Bool {
+  every entry in entries {
+    if entry.event is :touch(touch) {
+      not touch.first.is_newer_than(last_id) and not touch.second.is_newer_than(last_id)
+    }
+  }
+}
+
+pub proof fn new_things_are_untouched(entries: [Entry], last_id: Int, thing: Thing) {
+  require knows_none_after(entries, last_id) and thing.is_newer_than(last_id)
+
+  about knows_none_after(entries, last_id), carried(entries, thing)
+  claim carried(entries, thing) == thing.own_traces()
+
+  if entries.size > 0 {
+    new_things_are_untouched(entries[..entries.size - 1], last_id, thing)
+  }
+}
+
 pub type Ledger { pub readonly entries: List<Entry> = [], pub readonly now: Int = 0 }
   // The notes on every touch are true.
   claim every i, entry in @entries {

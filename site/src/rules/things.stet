@@ -26,8 +26,15 @@ pub table Tool | label: Str    | kind: ToolKind {
 // Food sits on a surface. The other tools are utensils, which are brought to the food.
 pub fn Tool.is_surface(self) -> Bool { @kind is :board | :pan }
 
-// Each piece of food and each plate has its own id, and is never used again once it has left.
+// Each piece of food and each plate has its own id, as the claims on Kitchen say.
 pub type Thing = tool(Tool) | food(ingredient: Ingredient, id: Int) | plate(id: Int)
+
+pub spec fn Thing.is_newer_than(self, last_id: Int) -> Bool {
+  match self {
+    :food(_, id) | :plate(id) => id > last_id
+    :tool(_) => false
+  }
+}
 
 // What a thing carries before anything has touched it.
 pub fn Thing.own_traces(self) -> Traces {
