@@ -1,5 +1,6 @@
 // Where everything is, and the touches that each of the cook's moves records.
 import ./clock { second }
+import ./effects { changes_plates, moves_food, records_touches }
 import ./ledger { Ledger, carried, knows_none_after }
 import ./menu { Order, Part, Prep, part_from }
 import ./moves { Move, Source, Spot, plan }
@@ -76,6 +77,15 @@ spec fn Kitchen.has(self, thing: Thing) -> Bool {
   }
 }
 
+spec fn Kitchen.has_at(self, spot: Spot, thing: Thing) -> Bool {
+  match spot {
+    :tool(tool) =>
+      thing == :tool(tool) or (@foods.get(tool) is some(food) and thing == food.thing())
+    :plate(number) => any ticket in @rail { ticket.number == number and thing == ticket.plate() }
+    else => false
+  }
+}
+
 pub fn Kitchen.new() -> Kitchen { Kitchen {} }
 pub fn Kitchen.now(self) -> Int { @ledger.now }
 pub fn Kitchen.is_washing(self, tool: Tool) -> Bool { @sink.any(washing => washing.tool == tool) }
@@ -133,6 +143,23 @@ pub fn Kitchen.tick(edit self) {
 // Drags what's at one spot to another, or fails with the reason that it can't go there.
 pub fn Kitchen.drag(edit self, from: Spot, to: Spot) -> Move {
   claim if fails { identical(self, old self) }
+
+  // It's the move that was asked for, and it does just what such a move should.
+  claim if succeeds { result.answers(from, to) }
+  claim if succeeds { records_touches(old self, self, result) }
+  claim if succeeds { moves_food(old self, self, result) }
+  claim if succeeds { changes_plates(old self, self, result) }
+
+  // A move gives no trace to anything that isn't at one end of the drag.
+  claim every thing: Thing {
+    has_part = (old self).has_at(from, thing) or (old self).has_at(to, thing) or @has_at(to, thing)
+    has_part or carried(@ledger.entries, thing) == carried(old @ledger.entries, thing)
+  }
+
+  // A tool that's in the sink is out of use.
+  claim every washing in old @sink {
+    if succeeds { from != :tool(washing.tool) and to != :tool(washing.tool) }
+  }
 
   // No move takes a trace off anything, so cooking can't stand in for washing.
   claim every thing: Thing {

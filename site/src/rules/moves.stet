@@ -17,6 +17,20 @@ pub type Move =
   | discard(surface: Tool)
   | replace_plate(number: Int)
 
+// Whether this is the move that the cook asked for, by dragging from one spot to the other.
+pub spec fn Move.answers(self, from: Spot, to: Spot) -> Bool {
+  match self {
+    :put(:crate(ingredient), surface) => from == :crate(ingredient) and to == :tool(surface)
+    :put(:surface(other), surface) => from == :tool(other) and to == :tool(surface)
+    :work(utensil, surface, _) => (from == :tool(utensil) and to == :tool(surface))
+      or (from == :tool(surface) and to == :tool(utensil))
+    :plate(surface, number, _) => from == :tool(surface) and to == :plate(number)
+    :wash(tool) => from == :tool(tool) and to == :sink
+    :discard(surface) => from == :tool(surface) and to == :bin
+    :replace_plate(number) => from == :plate(number) and to is :bin | :sink
+  }
+}
+
 pub type Refusal =
   | in_sink(Tool)
   | occupied(Tool)
