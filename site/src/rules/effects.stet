@@ -1,8 +1,10 @@
-// What each move must do to the kitchen, stated apart from the code that does it.
+// What each move and each tick must do to the kitchen, stated apart from the code that does it.
+import ./clock { second }
 import ./kitchen { Kitchen }
 import ./moves { Move }
 import ./things { Thing, Tool }
 import ./tickets { Ticket }
+import ./ledger { Entry }
 
 spec fn food_on(kitchen: Kitchen, surface: Tool) -> Thing? {
   food = try kitchen.foods.get(surface)
@@ -65,5 +67,25 @@ pub spec fn changes_plates(before: Kitchen, after: Kitchen, move: Move) -> Bool 
         == Ticket { ..was, plate_id: ticket.plate_id, plated: [] }
       else => ticket == was
     }
+  }
+}
+
+// A tool that's sent to be washed joins the back of the queue, and no other move changes that.
+pub spec fn fills_sink(before: Kitchen, after: Kitchen, move: Move) -> Bool {
+  :wash(tool) = move else return after.sink == before.sink
+  added = after.sink.last() else return false
+  after.sink == before.sink + [added]
+    and added.tool == tool
+    and if before.sink.is_empty() { added.done_at == before.ledger.now + 5 * second }
+}
+
+pub spec fn passes_tick(before: Kitchen, after: Kitchen) -> Bool {
+  now = after.ledger.now
+  if now != before.ledger.now + 1 or not identical(after.foods, before.foods) { return false }
+  if before.sink.first() is some(front) and front.done_at == now {
+    after.ledger.entries == before.ledger.entries + [Entry { time: now, event: :wash(front.tool) }]
+      and after.sink == before.sink[1..]
+  } else {
+    after.ledger.entries == before.ledger.entries and after.sink == before.sink
   }
 }

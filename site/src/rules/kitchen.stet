@@ -1,6 +1,6 @@
 // Where everything is, and the touches that each of the cook's moves records.
 import ./clock { second }
-import ./effects { changes_plates, moves_food, records_touches }
+import ./effects { changes_plates, fills_sink, moves_food, passes_tick, records_touches }
 import ./ledger { Ledger, carried, knows_none_after }
 import ./menu { Order, Part, Prep, part_from }
 import ./moves { Move, Source, Spot, plan }
@@ -58,6 +58,16 @@ pub type Kitchen {
     if ticket.plated.is_empty() {
       carried(@ledger.entries, :plate(ticket.plate_id)) == Traces {}
     }
+  }
+  // A tool in the sink holds no food, and is due five seconds after the one that's ahead of it.
+  claim every washing in @sink { not @foods.has(washing.tool) }
+  claim if @sink.first() is some(front) { 0 < front.done_at - @ledger.now <= 5 * second }
+  claim every i in 1..@sink.size { @sink[i].done_at == @sink[i - 1].done_at + 5 * second }
+  // Only a move or the passing of time writes in the ledger, and neither rewrites it.
+  claim every pub method { @ledger.continues(old @ledger) }
+  claim every pub method except [tick] { @ledger.now == old @ledger.now }
+  claim every pub method except [drag, tick] {
+    @ledger == old @ledger and @sink == old @sink and identical(@foods, old @foods)
   }
   // What has left never comes back, and what arrives has no traces but its own.
   claim every pub method {
@@ -134,8 +144,11 @@ pub fn Kitchen.tick(edit self) {
     is_being_washed or carried(@ledger.entries, thing) == carried(old @ledger.entries, thing)
   }
 
+  // It's washed at the very tick that it's due, and nothing else is recorded or moved.
+  claim passes_tick(old self, self) and @rail == old @rail
+
   @ledger.tick()
-  if @sink.first() is some(washing) and washing.done_at <= @now() {
+  if @sink.first() is some(washing) and washing.done_at <= @ledger.now {
     @ledger.wash(@sink.remove(0).tool)
   }
 }
@@ -149,6 +162,7 @@ pub fn Kitchen.drag(edit self, from: Spot, to: Spot) -> Move {
   claim if succeeds { records_touches(old self, self, result) }
   claim if succeeds { moves_food(old self, self, result) }
   claim if succeeds { changes_plates(old self, self, result) }
+  claim if succeeds { fills_sink(old self, self, result) }
 
   // A move gives no trace to anything that isn't at one end of the drag.
   claim every thing: Thing {
@@ -159,6 +173,11 @@ pub fn Kitchen.drag(edit self, from: Spot, to: Spot) -> Move {
   // A tool that's in the sink is out of use.
   claim every washing in old @sink {
     if succeeds { from != :tool(washing.tool) and to != :tool(washing.tool) }
+  }
+
+  // Any other tool can be washed once it's empty, so the cook is never stuck with a trace.
+  claim if from is :tool(tool) and to == :sink {
+    succeeds == (not (old @foods).has(tool) and every washing in old @sink { washing.tool != tool })
   }
 
   // No move takes a trace off anything, so cooking can't stand in for washing.
@@ -184,6 +203,8 @@ pub fn Kitchen.drag(edit self, from: Spot, to: Spot) -> Move {
 }
 
 fn Kitchen.put(edit self, source: Source, surface: Tool) {
+  proved require not @is_washing(surface)
+
   var food = match source {
     :crate(ingredient) => Food { id: @next_id(), ingredient }
     :surface(other) => @lift(other)
@@ -214,6 +235,8 @@ fn Kitchen.plate(edit self, surface: Tool, number: Int, part: Part) {
 }
 
 fn Kitchen.start_washing(edit self, tool: Tool) {
+  proved require not @foods.has(tool)
+
   free_at = @sink.last()?.done_at else @now()
   @sink.push(Washing { tool, done_at: free_at + wash_time })
 }
