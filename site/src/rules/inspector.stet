@@ -6,7 +6,7 @@ import ./kitchen { Kitchen }
 import ./ledger { carried }
 import ./moves { Spot }
 import ./things { Thing, Tool }
-import ./traces { Traces }
+import ./traces { Trace, Traces }
 
 pub const warning_time = 3 * second
 const swab_gap = 12 * second
@@ -26,12 +26,73 @@ pub type Inspector {
 
 pub fn Inspector.new(arrives_at: Int, take rng: Rng) -> Inspector { Inspector { arrives_at, rng } }
 
+// The rule for a swab, stated apart from the code. She can reach a tool that isn't in the sink, and
+// a plate that's been started.
+pub spec fn swabbed_at(kitchen: Kitchen, spot: Spot) -> Thing? {
+  match spot {
+    :tool(tool) if not kitchen.is_washing(tool) => Thing.tool(tool)
+    :plate(number) if kitchen.ticket(number) is some(ticket) and ticket.plated.size > 0 =>
+      Thing.plate(ticket.plate_id)
+    else => none
+  }
+}
+
+// A trace is excused only if some food that's sitting there has it by nature.
+pub spec fn is_excused(kitchen: Kitchen, spot: Spot, trace: Trace) -> Bool {
+  match spot {
+    :tool(tool) => kitchen.foods.get(tool) is some(food) and food.ingredient.traces.has(trace)
+    :plate(number) => kitchen.ticket(number) is some(ticket)
+      and any part in ticket.plated { part.ingredient.traces.has(trace) }
+    else => false
+  }
+}
+
+// The swab is of something within reach, and passes exactly when all that it carries is excused.
+pub spec fn Swab.is_fair(self, kitchen: Kitchen) -> Bool {
+  thing = swabbed_at(kitchen, @spot) else return false
+  is_innocent = every trace: Trace {
+    if carried(kitchen.ledger.entries, thing).has(trace) { is_excused(kitchen, @spot, trace) }
+  }
+
+  @time == kitchen.ledger.now and @is_clean == is_innocent
+}
+
 // Does what's due at this tick, and returns the case if a swab has just failed.
 pub fn Inspector.act(edit self, kitchen: Kitchen) -> Case? {
   // She never makes a false accusation.
   claim if result is some(case) {
     case.count == kitchen.ledger.entries.size
       and carried(kitchen.ledger.entries, case.thing).overlaps(case.banned)
+  }
+
+  // She swabs three seconds after she arrives and then every twelve, if anything is within reach.
+  spec waited = kitchen.ledger.now - old @arrives_at
+  spec is_due = waited >= 0 and waited % (12 * second) == 3 * second
+  spec has_swabbed = is_due and any spot: Spot { swabbed_at(kitchen, spot) is not none }
+  claim @arrives_at == old @arrives_at
+  claim if not has_swabbed { @swabs == old @swabs and result is none }
+
+  // A swab is fair, and opens a case exactly when it fails.
+  claim if has_swabbed {
+    @swabs.last() is some(swab)
+      and @swabs == old @swabs + [swab]
+      and swab.is_fair(kitchen)
+      and swab.is_clean == (result is none)
+  }
+
+  // The case is about what she swabbed, and bans just the traces that weren't excused.
+  claim if result is some(case) and @swabs.last() is some(swab) {
+    case.cause == :swab(swab.spot)
+      and case.thing == swabbed_at(kitchen, swab.spot)
+      and case.time == kitchen.ledger.now
+      and every trace: Trace {
+        case.banned.has(trace) != is_excused(kitchen, swab.spot, trace)
+      }
+  }
+
+  // Her warning is honest: she swabs what she was eyeing, unless it's out of reach.
+  claim if has_swabbed and old @eyeing is some(spot) and swabbed_at(kitchen, spot) is not none {
+    @swabs.last()?.spot == spot
   }
 
   since_arrival = kitchen.now() - @arrives_at
@@ -56,24 +117,60 @@ pub fn Inspector.act(edit self, kitchen: Kitchen) -> Case? {
   }
 }
 
+spec fn Target.is_true_of(self, kitchen: Kitchen) -> Bool {
+  @thing == swabbed_at(kitchen, @spot)
+    and every trace: Trace { @excused.has(trace) == is_excused(kitchen, @spot, trace) }
+}
+
 fn choose(edit rng: Rng, kitchen: Kitchen, preferred: Spot?) -> Target? {
+  claim if result is some(target) { target.is_true_of(kitchen) }
+  claim if result is none {
+    every spot: Spot { swabbed_at(kitchen, spot) is none }
+  }
+
+  claim if preferred is some(spot) and swabbed_at(kitchen, spot) is not none {
+    result?.spot == spot
+  }
+
   within_reach = targets(kitchen)
   if within_reach.first_where(target => target.spot == preferred) is some(target) { return target }
   rng.choice(within_reach)
 }
 
+spec fn covers(found: [Target], kitchen: Kitchen, spot: Spot) -> Bool {
+  swabbed_at(kitchen, spot) is none or any target in found { target.spot == spot }
+}
+
 fn targets(kitchen: Kitchen) -> List<Target> {
+  claim every target in result { target.is_true_of(kitchen) }
+  claim every spot: Spot { covers(result, kitchen, spot) }
+
   var found = List<Target>()
-  for tool in Tool.all {
+  for i, tool in Tool.all {
+    invariant every target in found { target.is_true_of(kitchen) }
+    invariant every seen in Tool.all[..i] { covers(found, kitchen, :tool(seen)) }
+
     if kitchen.is_washing(tool) { continue }
     excused = kitchen.foods.get(tool).map(food => food.ingredient.traces) else Traces {}
     found.push(Target { spot: :tool(tool), thing: :tool(tool), excused })
   }
 
-  for ticket in kitchen.rail {
+  for i, ticket in kitchen.rail {
+    invariant every target in found { target.is_true_of(kitchen) }
+    invariant every tool: Tool { covers(found, kitchen, :tool(tool)) }
+    invariant every seen in kitchen.rail[..i] { covers(found, kitchen, :plate(seen.number)) }
+
     if ticket.plated.is_empty() { continue }
     var excused = Traces {}
-    for part in ticket.plated { excused = excused.union(part.ingredient.traces) }
+    for done, part in ticket.plated {
+      invariant every trace: Trace {
+        excused.has(trace)
+          == any seen in ticket.plated[..done] { seen.ingredient.traces.has(trace) }
+      }
+
+      excused = excused.union(part.ingredient.traces)
+    }
+
     found.push(Target { spot: :plate(ticket.number), thing: ticket.plate(), excused })
   }
 

@@ -110,6 +110,10 @@ pub fn Kitchen.ticket(self, number: Int) -> Ticket? {
     every other in @rail { other.number != number }
   }
 
+  claim every other in @rail {
+    if other.number == number { result == other }
+  }
+
   @rail.first_where(ticket => ticket.number == number)
 }
 
