@@ -6,13 +6,20 @@ import ./things { Thing, Tool }
 import ./tickets { Ticket }
 import ./ledger { Entry }
 
+pub spec fn makes_move(before: Kitchen, after: Kitchen, move: Move) -> Bool {
+  records_touches(before, after, move)
+    and moves_food(before, after, move)
+    and changes_plates(before, after, move)
+    and fills_sink(before, after, move)
+}
+
 spec fn food_on(kitchen: Kitchen, surface: Tool) -> Thing? {
   food = try kitchen.foods.get(surface)
   Thing.food(food.ingredient, food.id)
 }
 
 // The ledger gains the move's touches, in order and at the present time, and nothing more.
-pub spec fn records_touches(before: Kitchen, after: Kitchen, move: Move) -> Bool {
+spec fn records_touches(before: Kitchen, after: Kitchen, move: Move) -> Bool {
   now = before.ledger.now
   entries = after.ledger.entries
   start = before.ledger.entries.size
@@ -34,7 +41,7 @@ pub spec fn records_touches(before: Kitchen, after: Kitchen, move: Move) -> Bool
 }
 
 // Food is still the same piece after it's moved or cut, so it can't shed its traces that way.
-pub spec fn moves_food(before: Kitchen, after: Kitchen, move: Move) -> Bool {
+spec fn moves_food(before: Kitchen, after: Kitchen, move: Move) -> Bool {
   every tool: Tool {
     was = food_on(before, tool)
     food = food_on(after, tool)
@@ -52,7 +59,7 @@ pub spec fn moves_food(before: Kitchen, after: Kitchen, move: Move) -> Bool {
 
 // A plate gains a part only from food of that kind, and is swapped only when it's thrown out.
 // Nothing else about a ticket changes.
-pub spec fn changes_plates(before: Kitchen, after: Kitchen, move: Move) -> Bool {
+spec fn changes_plates(before: Kitchen, after: Kitchen, move: Move) -> Bool {
   after.rail.size == before.rail.size and every i, was in before.rail {
     ticket = after.rail[i]
     match move {
@@ -71,7 +78,7 @@ pub spec fn changes_plates(before: Kitchen, after: Kitchen, move: Move) -> Bool 
 }
 
 // A tool that's sent to be washed joins the back of the queue, and no other move changes that.
-pub spec fn fills_sink(before: Kitchen, after: Kitchen, move: Move) -> Bool {
+spec fn fills_sink(before: Kitchen, after: Kitchen, move: Move) -> Bool {
   :wash(tool) = move else return after.sink == before.sink
   added = after.sink.last() else return false
   after.sink == before.sink + [added]

@@ -1,6 +1,6 @@
 // Where everything is, and the touches that each of the cook's moves records.
 import ./clock { second }
-import ./effects { changes_plates, fills_sink, moves_food, passes_tick, records_touches }
+import ./effects { makes_move, passes_tick }
 import ./ledger { Ledger, carried, knows_none_after }
 import ./menu { Order, Part, Prep, part_from }
 import ./moves { Move, Source, Spot, plan }
@@ -138,6 +138,11 @@ pub fn Kitchen.add_ticket(edit self, order: Order, patience: Int) {
 }
 
 pub fn Kitchen.remove_ticket(edit self, number: Int) {
+  claim @rail == (old @rail).filter(ticket => ticket.number != number)
+  claim every ticket: Ticket {
+    @rail.has(ticket) == ((old @rail).has(ticket) and ticket.number != number)
+  }
+
   @rail.retain(ticket => ticket.number != number)
 }
 
@@ -162,11 +167,9 @@ pub fn Kitchen.drag(edit self, from: Spot, to: Spot) -> Move {
   claim if fails { identical(self, old self) }
 
   // It's the move that was asked for, and it does just what such a move should.
-  claim if succeeds { result.answers(from, to) }
-  claim if succeeds { records_touches(old self, self, result) }
-  claim if succeeds { moves_food(old self, self, result) }
-  claim if succeeds { changes_plates(old self, self, result) }
-  claim if succeeds { fills_sink(old self, self, result) }
+  claim if succeeds {
+    result.answers(from, to) and makes_move(old self, self, result)
+  }
 
   // A move gives no trace to anything that isn't at one end of the drag.
   claim every thing: Thing {

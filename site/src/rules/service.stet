@@ -2,12 +2,13 @@
 import random { Rng }
 import ./cases { Case }
 import ./clock { second }
+import ./effects { makes_move, passes_tick }
 import ./grade { Tally }
 import ./inspector { Inspector }
 import ./kitchen { Kitchen }
 import ./ledger { carried }
 import ./menu { random_order }
-import ./moves { Move, Spot }
+import ./moves { Move, Spot, is_allowed }
 import ./nights { Night }
 import ./tickets { Ticket }
 import ./traces { Trace }
@@ -29,6 +30,18 @@ pub type Service {
   next_order_at: Int = 0,
   rng: Rng,
 }
+  // What has happened stays as it was, so the report can be trusted.
+  claim every pub method { @kitchen.ledger.continues(old @kitchen.ledger) }
+  claim every pub method {
+    (old @cases).is_prefix_of(@cases)
+      and (old @outcomes).is_prefix_of(@outcomes)
+      and (old @inspector.swabs).is_prefix_of(@inspector.swabs)
+  }
+  claim every pub method except [drag, tick] { @kitchen.ledger == old @kitchen.ledger }
+  // No plate reaches a guest without being checked by `serve`.
+  claim every pub method except [serve] {
+    every i in old @outcomes.size..@outcomes.size { @outcomes[i].verdict == :walked_out }
+  }
 
 pub fn Service.new(night: Night, seed: Int) -> Service {
   inspector = Inspector(night.length / 2, random.stream(seed, 1))
@@ -54,7 +67,17 @@ pub fn Service.tally(self) -> Tally {
   }
 }
 
-pub fn Service.drag(edit self, from: Spot, to: Spot) -> Move { @kitchen.drag(from, to) }
+pub fn Service.drag(edit self, from: Spot, to: Spot) -> Move {
+  claim succeeds == is_allowed(old @kitchen, from, to)
+  claim if succeeds {
+    result.answers(from, to) and makes_move(old @kitchen, @kitchen, result)
+  }
+
+  claim if fails { identical(self, old self) }
+  claim identical(self, Service { ..old self, kitchen: @kitchen }) and @now() == old @now()
+
+  @kitchen.drag(from, to)
+}
 
 // Sends out a ticket's plate. Returns none, and does nothing, unless its dish is complete.
 pub fn Service.serve(edit self, number: Int) -> Verdict? {
@@ -74,9 +97,16 @@ pub fn Service.serve(edit self, number: Int) -> Verdict? {
   claim @cases.size == old @cases.size + (if result == :returned { 1 } else { 0 })
   claim if result == :returned and before.ticket(number) is some(ticket) {
     @cases.last() is some(case)
+      and case.cause == :returned(ticket)
+      and case.time == before.now()
       and case.thing == :plate(ticket.plate_id)
       and case.banned == ticket.order.forbids
       and case.count == before.ledger.entries.size
+  }
+
+  // That ticket leaves the rail, and the others are as they were.
+  claim if result is not none {
+    @kitchen.rail == before.rail.filter(other => other.number != number)
   }
 
   ticket = try @kitchen.ticket(number)
@@ -91,11 +121,40 @@ pub fn Service.serve(edit self, number: Int) -> Verdict? {
 }
 
 pub fn Service.tick(edit self) {
+  spec before = old @kitchen
+  claim if old @is_over() { identical(self, old self) } else { passes_tick(before, @kitchen) }
+
+  // A guest stays, with the same ticket and plate, until their patience runs out.
+  claim every ticket in before.rail { @kitchen.rail.has(ticket) == (ticket.leaves_at > @now()) }
+  claim every ticket in @kitchen.rail {
+    before.rail.has(ticket) or (ticket.number > before.orders_taken and ticket.plated.is_empty())
+  }
+
+  // The inspector has one turn, after the sink's and before any guest leaves, and her case is kept.
+  claim Inspector.act.calls.size <= 1
+  claim if not old @is_over() {
+    any Inspector.act(_, seen) returned opened {
+      passes_tick(before, seen)
+        and seen.rail == before.rail
+        and if opened is some(case) { @cases == old @cases + [case] } else { @cases == old @cases }
+    }
+  }
+
   if @is_over() { return }
   @kitchen.tick()
   if @inspector.act(@kitchen) is some(case) { @cases.push(case) }
   now = @now()
-  for ticket in @kitchen.rail.filter(ticket => ticket.leaves_at <= now) {
+  leaving = @kitchen.rail.filter(ticket => ticket.leaves_at <= now)
+  prove every later in 0..leaving.size {
+    every earlier in 0..later { leaving[earlier].number < leaving[later].number }
+  }
+
+  for gone, ticket in leaving {
+    invariant @kitchen.orders_taken == before.orders_taken
+    invariant every other: Ticket {
+      @kitchen.rail.has(other) == (before.rail.has(other) and not leaving[..gone].has(other))
+    }
+
     @settle(ticket, :walked_out)
   }
 
@@ -105,6 +164,11 @@ pub fn Service.tick(edit self) {
 }
 
 fn Service.take_order(edit self) {
+  claim @kitchen.rail.last() is some(added)
+    and @kitchen.rail == old @kitchen.rail + [added]
+    and added.number == old @kitchen.orders_taken + 1
+    and added.plated.is_empty()
+
   scripted = @night.opening_orders()
   order = scripted.get(@kitchen.orders_taken) else random_order(edit @rng, @night.allergy_percent)
   @kitchen.add_ticket(order, @night.patience)
@@ -112,6 +176,11 @@ fn Service.take_order(edit self) {
 }
 
 fn Service.settle(edit self, ticket: Ticket, verdict: Verdict) {
+  proved require @kitchen.rail.has(ticket)
+  claim every other: Ticket {
+    @kitchen.rail.has(other) == ((old @kitchen.rail).has(other) and other != ticket)
+  }
+
   @outcomes.push(Outcome { time: @now(), ticket, verdict })
   @kitchen.remove_ticket(ticket.number)
   if @kitchen.rail.is_empty() { @next_order_at = min(@next_order_at, @now() + breather) }
