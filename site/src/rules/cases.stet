@@ -13,6 +13,28 @@ pub data Case { cause: Cause, thing: Thing, banned: Traces, time: Int, count: In
 
 pub data Chain { key trace: Trace, links: List<Link> }
 
+// Whether the ledger bears a case out: `count` is where it stood at `time`, and a tool or a plate
+// then carried something that was banned.
+pub spec fn Case.stands(self, ledger: Ledger) -> Bool {
+  0 <= @count <= ledger.entries.size
+    and @time <= ledger.now
+    and every i, entry in ledger.entries {
+      if i < @count { entry.time <= @time } else { entry.time >= @time }
+    }
+    and @thing is not :food(_, _)
+    and carried(ledger.entries[..@count], @thing).overlaps(@banned)
+}
+
+// Nothing that happens later, such as washing the evidence, can undo a case.
+pub proof fn still_stands(case: Case, earlier: Ledger, later: Ledger) {
+  require case.stands(earlier) and later.continues(earlier)
+
+  about case.stands(earlier), later.continues(earlier)
+  claim case.stands(later)
+
+  prove later.entries[..case.count] == earlier.entries[..case.count]
+}
+
 pub fn Case.open(ledger: Ledger, cause: Cause, thing: Thing, banned: Traces) -> Case {
   Case { cause, thing, banned, time: ledger.now, count: ledger.entries.size }
 }
@@ -27,6 +49,14 @@ pub fn Case.chains(self, ledger: Ledger) -> List<Chain> {
   claim every trace: Trace {
     (any chain in result { chain.trace == trace })
       == (@banned.has(trace) and carried(ledger.entries[..@count], @thing).has(trace))
+  }
+
+  // She never pins up an empty case or an empty chain, or blames a touch that came after the case.
+  claim if @stands(ledger) { not result.is_empty() }
+  claim if @stands(ledger) {
+    every chain in result {
+      not chain.links.is_empty() and every link in chain.links { link.time <= @time }
+    }
   }
 
   found = ledger.traces_after(@count, @thing)

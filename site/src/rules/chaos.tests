@@ -1,7 +1,7 @@
 // A cook makes random moves for a whole night, beside a plain model that has no ledger. The proofs
 // say what follows from the recorded touches, and this checks that the right ones are recorded.
 import random { Rng }
-import ./cases { Case }
+import ./cases { Case, Chain }
 import ./kitchen { Kitchen }
 import ./moves { Move, Spot, is_allowed }
 import ./service { Service, Verdict, rail_size }
@@ -68,6 +68,7 @@ fn check_case(case: Case, kitchen: Kitchen) {
 test "a chaotic night agrees with the model" {
   seed = each(0..6)
   var service = Service(:friday, seed), model = Model {}, rng = random.new(seed)
+  var first_told = List<List<Chain>>()
   while not service.is_over() {
     if random_drag(edit rng, service.kitchen) is some((from, to)) {
       model.apply(service.drag(from, to))
@@ -84,6 +85,9 @@ test "a chaotic night agrees with the model" {
     )
     expect service.kitchen.rail.size <= rail_size
     check_plates(edit service, model)
+    for case in service.cases[first_told.size..] {
+      first_told.push(case.chains(service.kitchen.ledger))
+    }
   }
 
   tally = service.tally()
@@ -91,4 +95,7 @@ test "a chaotic night agrees with the model" {
   expect service.cases.size == tally.returned + tally.failed_swabs
   expect tally.enjoyed + tally.returned > 0 and tally.failed_swabs > 0
   for case in service.cases { check_case(case, service.kitchen) }
+
+  // The report tells each case just as it was told when it opened.
+  expect service.cases.map(case => case.chains(service.kitchen.ledger)) == first_told
 }

@@ -38,6 +38,7 @@ pub type Service {
       and (old @inspector.swabs).is_prefix_of(@inspector.swabs)
   }
   claim every pub method except [drag, tick] { @kitchen.ledger == old @kitchen.ledger }
+  claim every case in @cases { case.stands(@kitchen.ledger) }
   // No plate reaches a guest without being checked by `serve`.
   claim every pub method except [serve] {
     every i in old @outcomes.size..@outcomes.size { @outcomes[i].verdict == :walked_out }
