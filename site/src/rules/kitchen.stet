@@ -34,7 +34,7 @@ pub type Kitchen {
   pub readonly orders_taken: Int = 0,
   last_id: Int = 0,
 }
-  // No two things in the kitchen share an id, and no two tickets share a number.
+  // No two things in the kitchen share an id, and no two tickets share a number or a hook.
   claim every surface, food in @foods {
     every elsewhere, other in @foods { surface == elsewhere or food.id != other.id }
   }
@@ -46,6 +46,9 @@ pub type Kitchen {
       @rail[earlier].plate_id != @rail[later].plate_id
         and @rail[earlier].number < @rail[later].number
     }
+  }
+  claim every ticket in @rail {
+    every other in @rail { ticket.number == other.number or ticket.hook != other.hook }
   }
   // The ids and numbers that are still to come are unknown, both in the kitchen and in the ledger.
   claim every _, food in @foods { food.id <= @last_id }
@@ -118,15 +121,34 @@ pub fn Kitchen.ticket(self, number: Int) -> Ticket? {
 }
 
 pub fn Kitchen.ticket_on(self, hook: Int) -> Ticket? {
+  claim if result is some(found) { found.hook == hook and @rail.has(found) }
+  claim every other in @rail {
+    if other.hook == hook { result == other }
+  }
+
   @rail.first_where(ticket => ticket.hook == hook)
 }
 
 pub fn Kitchen.add_ticket(edit self, order: Order, patience: Int) {
+  claim @orders_taken == old @orders_taken + 1
+  claim @rail.last() is some(added)
+    and @rail == old @rail + [added]
+    and added.number == @orders_taken
+    and added.order == order
+    and added.plated.is_empty()
+    and added.leaves_at == @ledger.now + patience
+    and 0 <= added.hook < @rail.size
+
   @orders_taken += 1
   plate_id = @next_id()
   now = @now()
   var hook = 0
-  while @ticket_on(hook) is not none { hook += 1 }
+  while @ticket_on(hook) is not none {
+    invariant hook >= 0 and @rail.count(ticket => ticket.hook < hook) >= hook
+
+    hook += 1
+  }
+
   @rail.push(Ticket {
     number: @orders_taken,
     hook,
@@ -142,6 +164,8 @@ pub fn Kitchen.remove_ticket(edit self, number: Int) {
   claim every ticket: Ticket {
     @rail.has(ticket) == ((old @rail).has(ticket) and ticket.number != number)
   }
+
+  claim @rail.size == old @rail.size - (if (old self).ticket(number) is none { 0 } else { 1 })
 
   @rail.retain(ticket => ticket.number != number)
 }

@@ -38,13 +38,28 @@ pub type Service {
       and (old @inspector.swabs).is_prefix_of(@inspector.swabs)
   }
   claim every pub method except [drag, tick] { @kitchen.ledger == old @kitchen.ledger }
+  claim every pub method except [tick] { identical(@inspector, old @inspector) }
   claim every case in @cases { case.stands(@kitchen.ledger) }
   // No plate reaches a guest without being checked by `serve`.
   claim every pub method except [serve] {
     every i in old @outcomes.size..@outcomes.size { @outcomes[i].verdict == :walked_out }
   }
+  // Every guest has had a verdict, or has a ticket on one of the hooks that the page draws.
+  claim @kitchen.orders_taken == @outcomes.size + @kitchen.rail.size
+  claim every ticket in @kitchen.rail { 0 <= ticket.hook < rail_size }
+  // There's one case for each returned plate and failed swab.
+  claim every pub method { @cases_owed() == old @cases_owed() }
+
+spec fn Service.cases_owed(self) -> Int {
+  returned = @outcomes.count(outcome => outcome.verdict == :returned)
+  returned + @inspector.swabs.count(swab => not swab.is_clean) - @cases.size
+}
 
 pub fn Service.new(night: Night, seed: Int) -> Service {
+  // A night starts spotless, and the inspector is due halfway through.
+  claim result.kitchen.ledger.entries.is_empty() and result.now() == 0 and result.cases_owed() == 0
+  claim result.night == night and 2 * result.inspector.arrives_at == night.length
+
   inspector = Inspector(night.length / 2, random.stream(seed, 1))
   var service = Service { night, inspector, rng: random.stream(seed, 0) }
   service.take_order()
@@ -144,6 +159,32 @@ pub fn Service.tick(edit self) {
   if @is_over() { return }
   @kitchen.tick()
   if @inspector.act(@kitchen) is some(case) { @cases.push(case) }
+  @lose_impatient_guests()
+  if @is_taking_orders() and @now() >= @next_order_at and @kitchen.rail.size < rail_size {
+    @take_order()
+  }
+}
+
+// Guests come and go without any effect on the cooking or the inspection.
+spec fn Service.differs_only_in_guests(self, earlier: Service) -> Bool {
+  @kitchen.ledger == earlier.kitchen.ledger
+    and @kitchen.sink == earlier.kitchen.sink
+    and identical(@kitchen.foods, earlier.kitchen.foods)
+    and identical(@inspector, earlier.inspector)
+    and @cases == earlier.cases
+}
+
+fn Service.lose_impatient_guests(edit self) {
+  spec waiting = old @kitchen.rail
+  claim @differs_only_in_guests(old self) and @cases_owed() == old @cases_owed()
+  claim @kitchen.orders_taken == old @kitchen.orders_taken
+  claim every ticket: Ticket {
+    @kitchen.rail.has(ticket) == (waiting.has(ticket) and ticket.leaves_at > @now())
+  }
+
+  claim (old @outcomes).is_prefix_of(@outcomes)
+  claim every i in old @outcomes.size..@outcomes.size { @outcomes[i].verdict == :walked_out }
+
   now = @now()
   leaving = @kitchen.rail.filter(ticket => ticket.leaves_at <= now)
   prove every later in 0..leaving.size {
@@ -151,20 +192,18 @@ pub fn Service.tick(edit self) {
   }
 
   for gone, ticket in leaving {
-    invariant @kitchen.orders_taken == before.orders_taken
+    invariant every i in old @outcomes.size..@outcomes.size { @outcomes[i].verdict == :walked_out }
     invariant every other: Ticket {
-      @kitchen.rail.has(other) == (before.rail.has(other) and not leaving[..gone].has(other))
+      @kitchen.rail.has(other) == (waiting.has(other) and not leaving[..gone].has(other))
     }
 
     @settle(ticket, :walked_out)
   }
-
-  if @is_taking_orders() and now >= @next_order_at and @kitchen.rail.size < rail_size {
-    @take_order()
-  }
 }
 
 fn Service.take_order(edit self) {
+  proved require @kitchen.rail.size < rail_size
+  claim @differs_only_in_guests(old self) and @outcomes == old @outcomes
   claim @kitchen.rail.last() is some(added)
     and @kitchen.rail == old @kitchen.rail + [added]
     and added.number == old @kitchen.orders_taken + 1
@@ -178,6 +217,7 @@ fn Service.take_order(edit self) {
 
 fn Service.settle(edit self, ticket: Ticket, verdict: Verdict) {
   proved require @kitchen.rail.has(ticket)
+  claim @outcomes == old @outcomes + [Outcome { time: @now(), ticket, verdict }]
   claim every other: Ticket {
     @kitchen.rail.has(other) == ((old @kitchen.rail).has(other) and other != ticket)
   }
