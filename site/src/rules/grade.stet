@@ -22,11 +22,19 @@ pub fn Tally.guests(self) -> Int { @enjoyed + @returned + @walked_out }
 
 // The percentage of guests who were fed, rounded down.
 pub fn Tally.percent_fed(self) -> Int {
+  spec seated = @enjoyed + @returned + @walked_out
+  claim if seated == 0 {
+    result == 0
+  } else {
+    result * seated <= 100 * @enjoyed < (result + 1) * seated
+  }
+
   if @guests() == 0 { 0 } else { 100 * @enjoyed / @guests() }
 }
 
 pub fn Tally.score(self) -> Int {
   claim 0 <= result <= 100
+  claim result == max(0, @percent_fed() - 12 * @returned - 5 * @failed_swabs)
 
   max(0, @percent_fed() - returned_penalty * @returned - swab_penalty * @failed_swabs)
 }
@@ -41,6 +49,11 @@ pub fn Tally.grade(self) -> Grade {
 }
 
 pub fn grade_for(score: Int) -> Grade {
+  claim (result == :a) == (score >= 90)
+  claim (result == :b) == (75 <= score < 90)
+  claim (result == :c) == (55 <= score < 75)
+  claim (result == :d) == (35 <= score < 55)
+
   Grade.all.first_where(grade => score >= grade.least_score) else :f
 }
 

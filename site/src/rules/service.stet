@@ -47,7 +47,7 @@ pub type Service {
   // Every guest has had a verdict, or has a ticket on one of the hooks that the page draws.
   claim @kitchen.orders_taken == @outcomes.size + @kitchen.rail.size
   claim every ticket in @kitchen.rail { 0 <= ticket.hook < rail_size }
-  // There's one case for each returned plate and failed swab.
+  // There's one case for each returned plate and failed swab: a night starts with none owed.
   claim every pub method { @cases_owed() == old @cases_owed() }
 
 spec fn Service.cases_owed(self) -> Int {
@@ -75,6 +75,12 @@ pub fn Service.count(self, verdict: Verdict) -> Size {
 }
 
 pub fn Service.tally(self) -> Tally {
+  // The grade counts every guest who has left, and charges for just the cases that were opened.
+  claim result.enjoyed + result.returned + result.walked_out == @outcomes.size
+  claim result.enjoyed == @outcomes.count(outcome => outcome.verdict == :enjoyed)
+  claim result.returned == @outcomes.count(outcome => outcome.verdict == :returned)
+  claim result.returned + result.failed_swabs == @cases.size + @cases_owed()
+
   Tally {
     enjoyed: @count(:enjoyed),
     returned: @count(:returned),

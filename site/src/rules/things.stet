@@ -38,6 +38,11 @@ pub spec fn Thing.is_newer_than(self, last_id: Int) -> Bool {
 
 // What a thing carries before anything has touched it.
 pub fn Thing.own_traces(self) -> Traces {
+  // Every other claim takes this on trust, so it's said again here without the table.
+  claim result.has(:nuts) == (self is :food(:nuts, _))
+  claim result.has(:fish) == (self is :food(:fish, _))
+  claim result.has(:egg) == (self is :food(:egg, _))
+
   match self {
     :food(ingredient, _) => ingredient.traces
     :tool(_) | :plate(_) => Traces {}
