@@ -1,0 +1,147 @@
+// A careless cook plays a whole night on the page, beside a twin of the same service. The proofs
+// are about the twin, and this checks that the page does and shows the same.
+import random { Rng }
+import test_tabs { BrowserTab, css, wait }
+import ./player { LoadedDice, start_night, tap, text_of }
+import ./rules/cases { Case }
+import ./rules/clock { clock_text, second }
+import ./rules/menu { Part }
+import ./rules/moves { Spot }
+import ./rules/service { Service }
+import ./rules/things { Thing, Tool, ToolKind }
+import ./rules/traces { Trace }
+import ./state/dice { Dice }
+
+const seed = 10
+
+type Cook { tab: BrowserTab, twin: Service, rng: Rng, cases_read: Int = 0 }
+
+fn id_of(spot: Spot) -> Text {
+  match spot {
+    :crate(ingredient) => "crate-{ingredient.name}"
+    :tool(tool) => "tool-{tool.name}"
+    :plate(number) => "plate-{number}"
+    :sink => "sink"
+    :bin => "bin"
+  }
+}
+
+fn caption_of(thing: Thing) -> Text {
+  match thing {
+    :tool(tool) => tool.label
+    :food(ingredient, _) => ingredient.label
+    :plate(_) => "plate"
+  }
+}
+
+fn Cook.check_case(self, case: Case) {
+  chains = case.chains(@twin.kitchen.ledger)
+  expect @tab.count(css(".chain")) == chains.size
+  expect text_of(@tab, ".finding").contains(" at {clock_text(case.time)} ")
+  expect text_of(@tab, ".stamp") == if case.cause is :swab(_) { "Failed swab" } else { "Returned" }
+  for chain in chains {
+    drawn = ".chain.trace-{chain.trace.name}"
+    things = chain.links.map(link => link.from) + [case.thing]
+    expect text_of(@tab, "{drawn} .trace") == chain.trace.label
+    expect @tab.texts(css("{drawn} figcaption")) == things.map(caption_of)
+    expect @tab.texts(css("{drawn} time")) == chain.links.map(link => clock_text(link.time))
+  }
+}
+
+fn Cook.check_kitchen(edit self) {
+  if @twin.cases.get(@cases_read) is some(case) {
+    @check_case(case)
+    @tab.click("Carry on")
+    @cases_read += 1
+  }
+
+  tally = @twin.tally()
+  expect @tab.count(css("dialog")) == 0
+  expect text_of(@tab, "#tally dd")
+    == "{tally.enjoyed} | {tally.returned} | {tally.walked_out} | {tally.failed_swabs}"
+  expect @tab.count(css(".ticket")) == @twin.kitchen.rail.size
+  for ticket in @twin.kitchen.rail {
+    forbidden = Trace.all.filter(trace => ticket.order.forbids.has(trace))
+    expect text_of(@tab, "#order-{ticket.number} h2") == ticket.order.dish.label
+    expect @tab.texts(css("#order-{ticket.number} .forbids b"))
+      == forbidden.map(trace => "No {trace.label}")
+  }
+
+  // She stands over what she's eyeing, unless it's a plate that has just left.
+  match @twin.inspector.eyeing {
+    some(:plate(number)) if @twin.kitchen.ticket(number) is none =>
+      expect @tab.count(css(".suspicion")) == 0
+    some(spot) => expect @tab.count(css("#{id_of(spot)} .suspicion")) == 1
+      and @tab.count(css(".suspicion")) == 1
+    none => expect @tab.count(css(".suspicion")) == 0
+  }
+}
+
+fn Cook.pass_seconds(edit self, seconds: Int) {
+  end = @twin.now() + seconds * second
+  while @twin.now() < end and not @twin.is_over() {
+    wait(1s)
+    for _ in 0..second {
+      if @twin.cases.size == @cases_read { @twin.tick() }
+    }
+
+    @check_kitchen()
+  }
+}
+
+fn Cook.drag(edit self, from: Spot, to: Spot) {
+  tap(@tab, "{id_of(from)} {id_of(to)}")
+  _ = @twin.drag(from, to)
+}
+
+fn Cook.any_tool(edit self, kind: ToolKind) -> Spot {
+  :tool(@rng.choice(Tool.all.filter(tool => tool.kind == kind)) else panic("each kind has a tool"))
+}
+
+fn Cook.make(edit self, part: Part, number: Int) {
+  surface = @any_tool(if part.prep is :fried | :stirred { :pan } else { :board })
+  @drag(:crate(part.ingredient), surface)
+  @pass_seconds(1)
+  if part.prep != :fried {
+    utensil = @any_tool(if part.prep == :chopped { :knife } else { :spoon })
+    @drag(utensil, surface)
+  }
+
+  @pass_seconds(2)
+  @drag(surface, :plate(number))
+  if @rng.below(2) == 0 { @drag(surface, :sink) }
+  @pass_seconds(5)
+}
+
+test "the page shows every ticket and chain of a careless night as it is"
+    with test_tabs, Dice = LoadedDice { always: seed } {
+  set_time_limit(120s)
+  tab = start_night("Saturday")
+
+  // This cook's seed was chosen for a night that has every kind of case.
+  var cook = Cook { tab, twin: Service(:saturday, seed), rng: random.new(5) }
+  while not cook.twin.is_over() {
+    // The newest guest has time to wait, and the others are left to walk out.
+    if copy cook.twin.kitchen.rail.last() is some(ticket)
+        and ticket.leaves_at > cook.twin.now() + 20 * second {
+      for part in ticket.order.dish.parts() { cook.make(part, ticket.number) }
+      tab.click("Serve order {ticket.number}")
+      _ = cook.twin.serve(ticket.number)
+      cook.check_kitchen()
+    }
+
+    cook.pass_seconds(1)
+  }
+
+  // The night had cases of every kind, and the report shows each of them again.
+  cases = cook.twin.cases
+  expect cases.any(case => case.cause is :returned(_))
+  expect cases.any(case => case.cause is :swab(:tool(_)))
+  expect cases.any(case => case.cause is :swab(:plate(_)))
+  expect cases.any(case => case.chains(cook.twin.kitchen.ledger).size == 3)
+  wait(2s)
+  for i, case in cases {
+    tab.click("Case {i + 1}, {clock_text(case.time)}")
+    cook.check_case(case)
+  }
+}
