@@ -68,7 +68,9 @@ pub fn Inspector.act(edit self, kitchen: Kitchen) -> Case? {
   // She swabs three seconds after she arrives and then every twelve, if anything is within reach.
   spec waited = kitchen.ledger.now - old @arrives_at
   spec is_due = waited >= 0 and waited % (12 * second) == 3 * second
-  spec has_swabbed = is_due and any spot: Spot { swabbed_at(kitchen, spot) is not none }
+  spec is_looking_around = waited >= 0 and waited % (12 * second) == 0
+  spec can_reach_any = any spot: Spot { swabbed_at(kitchen, spot) is not none }
+  spec has_swabbed = is_due and can_reach_any
   claim @arrives_at == old @arrives_at
   claim if not has_swabbed { @swabs == old @swabs and result is none }
 
@@ -90,7 +92,15 @@ pub fn Inspector.act(edit self, kitchen: Kitchen) -> Case? {
       }
   }
 
-  // Her warning is honest: she swabs what she was eyeing, unless it's out of reach.
+  // Her warning is honest. She eyes something for three seconds, and swabs it if it's still there.
+  claim if is_looking_around {
+    if @eyeing is some(spot) { swabbed_at(kitchen, spot) is not none } else { not can_reach_any }
+  } else if is_due {
+    @eyeing is none
+  } else {
+    @eyeing == old @eyeing
+  }
+
   claim if has_swabbed and old @eyeing is some(spot) and swabbed_at(kitchen, spot) is not none {
     @swabs.last()?.spot == spot
   }

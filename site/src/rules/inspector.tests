@@ -125,3 +125,16 @@ test "a plate is excused by all the food that's on it, and not by food that's st
   _ = kitchen.drag(:tool(:iron_pan), :plate(1))
   expect blamed_at(kitchen, :plate(1)) is none
 }
+
+test "given time, she swabs every tool and every started plate" {
+  var kitchen = Kitchen(), inspector = Inspector(1, random.new(1))
+  for number in 1..=4 {
+    kitchen.add_ticket(Order { dish: :bruschetta }, 600)
+    _ = kitchen.drag(:crate(:tomato), board)
+    _ = kitchen.drag(:tool(:knife), board)
+    _ = kitchen.drag(board, :plate(number))
+  }
+
+  expect watch(edit inspector, edit kitchen, 100 * swab_gap) == []
+  expect Set.of(inspector.swabs.map(swab => swab.spot)).size == 7 + 4
+}

@@ -46,6 +46,7 @@ test "food stays in the pan for three seconds" {
   var kitchen = after([(:crate(:bread), pan)])
   wait(edit kitchen, 29)
   expect kitchen.drag(pan, :plate(1)) fails Refusal.still_cooking
+  expect kitchen.drag(pan, board) fails Refusal.still_cooking
   wait(edit kitchen, 1)
   expect kitchen.drag(pan, :plate(1)) == :plate(:iron_pan, 1, :toast)
 }
@@ -59,7 +60,7 @@ test "a binned plate is replaced by a clean one" {
     (board, :plate(1)),
   ])
   expect kitchen.ledger.traces_on(kitchen.rail[0].plate()) == Traces { egg: true }
-  _ = kitchen.drag(:plate(1), :bin)
+  _ = kitchen.drag(:plate(1), each(Spot.bin, Spot.sink))
   expect kitchen.ledger.traces_on(kitchen.rail[0].plate()) == Traces {}
   expect kitchen.rail[0].plated == []
 }
@@ -76,4 +77,11 @@ test "a move that makes no sense is refused with its reason" {
   expect kitchen.drag(knife, board) fails Refusal.already_prepared
   expect kitchen.drag(board, :plate(1)) fails Refusal.not_ordered(:guacamole)
   expect kitchen.drag(board, :plate(2)) fails Refusal.ticket_gone
+}
+
+test "food that's been cut or mashed can't go in a pan" {
+  var kitchen = after([(:crate(:tomato), board), (knife, board)])
+  expect kitchen.drag(board, pan) fails Refusal.already_prepared
+  kitchen = after([(:crate(:potato), board), (spoon, board)])
+  expect kitchen.drag(board, pan) fails Refusal.already_prepared
 }

@@ -18,10 +18,14 @@ pub data Ticket {
 pub fn Ticket.plate(self) -> Thing { :plate(@plate_id) }
 
 pub fn Ticket.needs(self, part: Part) -> Bool {
+  claim result == ((part == @order.dish.main or part == @order.dish.side) and not @plated.has(part))
+
   @order.dish.parts().has(part) and not @plated.has(part)
 }
 
 pub fn Ticket.is_complete(self) -> Bool {
+  claim result == every part: Part { not @needs(part) }
+
   @plated.has(@order.dish.main) and @plated.has(@order.dish.side)
 }
 
