@@ -1,5 +1,5 @@
 import test_tabs { BrowserTab, css, wait }
-import ./player { LoadedDice, start_night, text_of }
+import ./player { LoadedDice, start_night, tap, text_of }
 import ./state/dice { Dice }
 
 with test_tabs
@@ -19,6 +19,19 @@ test "each ticket shows all of its own guest's allergies" with Dice = mixed_crow
   expect text_of(tab, "#order-2 .forbids > *") == "No nuts"
   expect text_of(tab, "#order-3 .forbids > *") == "No allergies"
   expect text_of(tab, "#order-4 .forbids > *") == "No fish | No raw egg"
+}
+
+test "a returned plate is blamed only for the allergy that was on it" with Dice = mixed_crowd {
+  tab = start_night("Saturday")
+  tap(tab, "crate-fish tool-oak_board tool-oak_board bin")
+  tap(tab, "crate-potato tool-oak_board tool-oak_board tool-copper_pan")
+  tap(tab, "crate-tomato tool-iron_pan tool-spoon tool-iron_pan")
+  wait(3s)
+  tap(tab, "tool-iron_pan plate-1 tool-copper_pan plate-1")
+  tab.click("Serve order 1")
+  expect text_of(tab, "dialog h2") == "Who touched the oak board?"
+  expect text_of(tab, ".finding") == "Order 1 (Patatas bravas) came back at 0:03 with fish on it."
+  expect text_of(tab, ".chain figcaption") == "fish | oak board | potato | plate"
 }
 
 // A ticket is masked to its torn edge, so what spilled over it couldn't be seen.

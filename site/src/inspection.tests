@@ -39,12 +39,29 @@ test "a swab that finds two traces shows a chain for each" {
   tap(tab, "crate-nuts tool-green_board tool-spoon tool-green_board")
   wait(61s)
   expect text_of(tab, ".finding") == "A swab at 1:03 found nuts and fish on the spoon."
+  expect text_of(tab, "dialog h2") == "Who touched the spoon?"
   expect text_of(tab, ".chain.trace-nuts figcaption") == "nuts | spoon"
   expect text_of(tab, ".chain.trace-fish figcaption") == "fish | green board | nuts | spoon"
   expect text_of(tab, ".chain.trace-fish time") == "0:00 | 0:02 | 0:02"
   tab.press("escape")
   expect text_of(tab, "#tally dd") == "0 | 0 | 0 | 1"
   expect text_of(tab, "#inspector") == "The spoon goes in my report."
+}
+
+test "a case is named for its last tool, and each photograph is of the thing that it names" {
+  tab = start_training()
+  outlines = ["crate-egg", "tool-oak_board", "crate-avocado", "tool-spoon"].map(
+    id => tab.attribute(css("#{id} path:first-of-type"), "d") else panic("each has an outline")
+  )
+  tap(tab, "crate-egg tool-oak_board tool-oak_board bin")
+  tap(tab, "crate-avocado tool-oak_board tool-spoon tool-oak_board")
+  wait(63s)
+  expect text_of(tab, "dialog h2") == "Who touched the spoon?"
+  expect text_of(tab, ".chain figcaption") == "egg | oak board | avocado | spoon"
+  for i, outline in outlines {
+    expect tab.attribute(css(".chain li:nth-child({i + 1}) figure path:first-of-type"), "d")
+      == outline
+  }
 }
 
 test "a case that opens in the middle of a drag ends the drag" {

@@ -57,6 +57,10 @@ test "a touch is described the same way in both directions" {
     (board, Thing.tool(:cleaver), "The cleaver scraped the oak board."),
     (board, fish, "The fish landed on the oak board."),
     (fish, Thing.tool(:knife), "The knife cut the fish."),
+    (fish, Thing.tool(:cleaver), "The cleaver cut the fish."),
+    (fish, Thing.tool(:green_board), "The fish landed on the green board."),
+    (fish, Thing.tool(:copper_pan), "The fish went into the copper pan."),
+    (Thing.tool(:spoon), Thing.tool(:iron_pan), "The spoon scraped the iron pan."),
     (fish, Thing.plate(2), "The fish went onto the plate."),
   )
   expect touch_text(Link { entry: 0, time: 0, from: first, to: second }) == expected
