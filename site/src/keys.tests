@@ -1,5 +1,5 @@
 import test_tabs { css, wait }
-import ./player { is_holding, start_training, state_of, text_of }
+import ./player { is_holding, plate_scramble_on_toast, start_training, state_of, text_of }
 
 with test_tabs
 
@@ -10,6 +10,15 @@ test "an order can be cooked and served by the keys that the stations show" {
   wait(3s)
   for key in "y 1 u 1 1 t i".split(' ') { tab.press(key) }
   expect text_of(tab, "#tally dd") == "1 | 0 | 0 | 0" and state_of(tab, "spoon") == "back in 5"
+}
+
+test "a plate's key belongs to its hook, and not to its order's number" {
+  tab = start_training()
+  plate_scramble_on_toast(tab)
+  tab.press("1")
+  wait(1s)
+  tab.press("1")
+  expect text_of(tab, "#plate-2 kbd") == "1" and is_holding(tab)
 }
 
 test "Enter picks up what has the focus, and Escape lets go" {

@@ -1,5 +1,5 @@
 import test_tabs { css, open_tab, wait }
-import ./player { plate_scramble_on_toast, start_training, tap, text_of }
+import ./player { plate_scramble_on_toast, start_training, state_of, tap, text_of }
 
 with test_tabs
 
@@ -22,6 +22,13 @@ test "the lamp shows where the egg went, and that washing clears only the spoon"
   wait(5s)
   expect text_of(tab, "#plate-1 .lamp, #tool-iron_pan .lamp") == "raw egg | raw egg"
   expect tab.count(css(".lamp .trace")) == 2
+}
+
+test "the lamp shows all that a tool carries" {
+  tab = start_training()
+  for food in ["egg", "fish", "nuts"] { tap(tab, "crate-{food} tool-oak_board tool-oak_board bin") }
+  expect text_of(tab, "#tool-oak_board .lamp .trace") == "nuts | fish | raw egg"
+  expect state_of(tab, "oak_board") == "used"
 }
 
 test "on a real night, traces are invisible and the chef is silent" {

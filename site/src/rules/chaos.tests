@@ -2,11 +2,12 @@
 // say what follows from the recorded touches, and this checks that the right ones are recorded.
 import random { Rng }
 import ./cases { Case, Chain }
+import ./history { Lane, MarkKind, lanes }
 import ./kitchen { Kitchen }
 import ./moves { Move, Spot, is_allowed }
 import ./service { Service, Verdict, rail_size }
 import ./things { Ingredient, Tool }
-import ./traces { Traces }
+import ./traces { Trace, Traces }
 
 type Place = tool(Tool) | food_on(Tool) | plate(Int)
 type Model { traces: Map<Place, Traces> = Map() }
@@ -65,15 +66,38 @@ fn check_case(case: Case, kitchen: Kitchen) {
   }
 }
 
+fn times_of(lane: Lane, kind: MarkKind) -> List<Int> {
+  lane.marks.filter(mark => mark.kind == kind).map(mark => mark.time)
+}
+
+// `on_tools` has what the model said that each tool carried, at each tick.
+fn check_chart(service: Service, on_tools: [List<Traces>]) {
+  for lane in lanes(service) {
+    passes = service.inspector.swabs.filter(
+      swab => swab.is_clean and match lane.tool {
+        some(tool) => swab.spot == :tool(tool)
+        none => swab.spot is :plate(_)
+      }
+    )
+    expect times_of(lane, :clean_swab) == passes.map(swab => swab.time)
+    tool = lane.tool else continue
+    for time, traces in on_tools {
+      drawn = lane.stains.filter(stain => stain.start <= time < stain.end)
+      expect drawn.map(stain => stain.trace) == traces[Int(tool)].list()
+    }
+  }
+}
+
 test "a chaotic night agrees with the model" {
   seed = each(0..6)
   var service = Service(:friday, seed), model = Model {}, rng = random.new(seed)
-  var first_told = List<List<Chain>>()
+  var first_told = List<List<Chain>>(), on_tools = List<List<Traces>>()
   while not service.is_over() {
     if random_drag(edit rng, service.kitchen) is some((from, to)) {
       model.apply(service.drag(from, to))
     }
 
+    on_tools.push(Tool.all.map(tool => model.at(:tool(tool))))
     washing = copy service.kitchen.sink
     service.tick()
     for wash in washing {
@@ -95,6 +119,7 @@ test "a chaotic night agrees with the model" {
   expect service.cases.size == tally.returned + tally.failed_swabs
   expect tally.enjoyed + tally.returned > 0 and tally.failed_swabs > 0
   for case in service.cases { check_case(case, service.kitchen) }
+  check_chart(service, on_tools)
 
   // The report tells each case just as it was told when it opened.
   expect service.cases.map(case => case.chains(service.kitchen.ledger)) == first_told

@@ -112,6 +112,9 @@ pub fn Ledger.traces_on(self, thing: Thing) -> Traces {
 
 // Whether anything has touched a tool since it was last washed.
 pub fn Ledger.is_used(self, tool: Tool) -> Bool {
+  // The page calls an unused tool clean, and the cook trusts that.
+  claim result or carried(@entries, :tool(tool)) == Traces {}
+
   @entries.last_where(entry => entry.event.involves(tool))?.event is some(:touch(_))
 }
 
