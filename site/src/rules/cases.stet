@@ -31,8 +31,6 @@ pub proof fn still_stands(case: Case, earlier: Ledger, later: Ledger) {
 
   about case.stands(earlier), later.continues(earlier)
   claim case.stands(later)
-
-  prove later.entries[..case.count] == earlier.entries[..case.count]
 }
 
 pub fn Case.open(ledger: Ledger, cause: Cause, thing: Thing, banned: Traces) -> Case {

@@ -198,7 +198,6 @@ fn Service.lose_impatient_guests(edit self) {
   }
 
   for gone, ticket in leaving {
-    invariant every i in old @outcomes.size..@outcomes.size { @outcomes[i].verdict == :walked_out }
     invariant every other: Ticket {
       @kitchen.rail.has(other) == (waiting.has(other) and not leaving[..gone].has(other))
     }
