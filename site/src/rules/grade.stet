@@ -44,6 +44,7 @@ pub fn Tally.grade(self) -> Grade {
   claim if @returned > 0 { result != :a }
   claim if @enjoyed == 0 { result == :f }
   claim if @enjoyed > 0 and @enjoyed == @guests() and @failed_swabs == 0 { result == :a }
+  claim result == grade_for(@score())
 
   grade_for(@score())
 }

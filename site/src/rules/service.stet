@@ -30,6 +30,9 @@ pub type Service {
   next_order_at: Int = 0,
   rng: Rng,
 }
+  claim every pub method {
+    @night == old @night and @inspector.arrives_at == old @inspector.arrives_at
+  }
   // What has happened stays as it was, so the report can be trusted.
   claim every pub method { @kitchen.ledger.continues(old @kitchen.ledger) }
   claim every pub method {
