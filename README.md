@@ -24,22 +24,36 @@ The clock stops while a case is open or the tab is hidden. The browser keeps you
 Every touch and wash goes in one ledger, and nothing else stores what a thing carries.
 
 **A trace moves only through a recorded contact, and washing clears only the washed object.**
-- Proved: what a thing carries is exactly what follows from the recorded touches and washes. A touch gives both sides all that either had, a wash leaves its tool clean, and neither changes anything else. No move by the cook removes a trace, and as time passes only the tool at the front of the sink can lose one.
-- Only tested: that each move records the right touches, that the sink finishes on time, and which foods bring which traces. Whole nights of random cooking are compared with a plain model.
+- Proved of the ledger: what a thing carries is exactly what follows from the recorded touches and washes. Only nuts, fish and egg bring a trace, each its own. A touch gives both sides all that either had, a wash leaves its tool clean, and neither changes anything else.
+- Proved of a move: it's the one that the drag asked for, and records its own touches and no others. It removes no trace, and gives none to anything that isn't at one end of the drag. A refused drag changes nothing.
+- Proved of the sink: any empty tool can be sent there, and is out of use until it's done. Tools are washed in turn, for five seconds each, and time passing records nothing else. A tool that's unused since its last wash carries nothing.
+- Proved of food and plates: each has an id of its own, which is never used again. Food keeps its id when it's moved or cut, new food has only its own trace, and a plate is clean until something is put on it.
+- Only tested: which other drags are allowed, what each tool turns food into, and how long frying takes. Whole nights of random cooking are also compared with a plain model.
 
 **A plate is refused exactly when it carries something its ticket forbids.**
-- Proved: a served plate is returned if it carries a forbidden trace, and is enjoyed otherwise. A returned plate opens one case, about that plate and its ticket's allergies.
-- Only tested: that a plate takes only the food that was ordered, and what makes a dish complete. A wrong or unfinished dish can't be served at all.
+- Proved: a plate takes only the parts that were ordered, and can be served exactly when it has them all. It's then returned if it carries a forbidden trace, and enjoyed otherwise. A returned plate opens one case, about that plate and its ticket's allergies.
+- Proved: each waiting guest has a ticket on one of the rail's hooks, and their order never changes. A guest who isn't served walks out just when their patience ends.
+- Only tested: that a ticket shows all of its allergies, on a phone too, and that Serve sends that ticket's plate.
 
 **Every chain the inspector shows is real and runs in time order.**
-- Proved: a case's chain starts at a food that has the trace by nature, and ends at the thing that was examined. Each link is a recorded touch with its true time, comes after the one before, and starts where that one ended, with no wash of that thing in between. A case has a chain for each banned trace that was there, and for no other.
-- Only tested: that the page draws and words those chains as they are.
+- Proved: a case's chain starts at a food that has the trace by nature, and ends at the thing that was examined. Each link is a recorded touch with the time at which it was made, comes after the one before, and starts where that one ended, with no wash of that thing in between. None is later than the case.
+- Proved: a case has a chain for each banned trace that was there, and for no other. It always has at least one, and no chain is empty.
+- Proved: nothing later in the night changes an old entry, case, swab or verdict, so all this still holds in the report.
+- Only tested: that the page draws and words those chains as they are. One test plays a whole careless night, and reads back every ticket and case, and then the report's cases.
 
-It's also proved that a swab opens a case only if the thing carries a trace that the case bans, that a tally with a returned plate never earns an A, and that one with nobody fed earns an F. What a swab excuses, the inspector's schedule, the tally, the exact score, the chart, the chef's advice and the controls are only tested. The sounds are played in a test, but nobody has listened to them.
+**A swab fails on any trace, unless it's the own trace of the food that's sitting there.**
+- Proved: that's exactly when it fails, for tools and plates alike. A failed swab opens one case, which blames the traces that weren't excused and no others.
+- Proved: from halfway, and every twelve seconds, she eyes a tool that isn't in the sink or a plate that's been started, if there is one. Three seconds later she swabs it, or something else if it has gone.
+- Only tested: that she starts with the spoon, and gets around to everything.
+
+**The grade.**
+- Proved: the tally counts each guest who has left, and each case, once. The score and its letter are as given above, so a returned plate rules out an A, and feeding nobody earns an F.
+
+The proofs stop at `Service`, the night that the page holds, and say nothing of a call that panics. They count time in ticks. It's only tested that the page ticks ten times a second, stops the clock when it should, passes on the drag that you made, and shows what the service holds. The same goes for when orders come and the night ends, the chart, the lamp, the chef's advice and the best results. At run time, an order is checked not to forbid its own dish. The sounds are played in a test, but nobody has listened to them.
 
 ## The code
 
-It's all in site/src. rules/ has the game and its claims, with no vars or views, and ledger.stet and trail.stet are the place to start. state/ has the page's vars, views/ its screens, and art/ its drawings.
+It's all in site/src. rules/ has the game and its claims, with no vars or views, and ledger.stet and trail.stet are the place to start. effects.stet says what each move must do, and is kept apart from the code that it checks. state/ has the page's vars, views/ its screens, and art/ its drawings.
 
 The page uses Stet's look, icons, dialog, tabs, tooltips and shortcuts. It leaves three parts that might have fitted:
 - extra/sortable puts rows in order, but a drag here uses one thing on another.
