@@ -1,5 +1,5 @@
 import test_tabs { css, wait }
-import ./player { is_holding, start_training, state_of, tap, text_of }
+import ./player { is_holding, start_night, start_training, state_of, tap, text_of }
 
 with test_tabs
 
@@ -55,4 +55,20 @@ test "a tap that slides is still a tap, but what's carried off and brought back 
   tab.point_at(css("#tool-oak_board"), 50.0, 50.0)
   tab.pointer_up()
   expect state_of(tab, "oak_board") == "nuts" and not is_holding(tab)
+}
+
+test "a finger can still cook after the plate that it was dragging has left with its guest" {
+  set_time_limit(120s)
+  tab = start_night("Saturday")
+  wait(43s)
+  tab.finger_down(css("#plate-1"), 30.0, 30.0)
+  tab.finger_move(css("h1"), 5.0, 5.0)
+  wait(1s)
+  tab.finger_up()
+  expect text_of(tab, "#tally dd") == "0 | 0 | 1 | 0"
+
+  tab.finger_down(css("#crate-fish"), 30.0, 30.0)
+  tab.finger_move(css("#tool-oak_board"), 50.0, 50.0)
+  tab.finger_up()
+  expect state_of(tab, "oak_board") == "fish"
 }
