@@ -1,0 +1,53 @@
+import test_tabs { BrowserTab, css }
+import ./player { is_holding, plate_scramble_on_toast, start_training, state_of }
+
+with test_tabs
+
+type Pointer = mouse | finger
+type Interruption = plate_leaves | pause | escape
+
+fn Pointer.press(self, tab: BrowserTab, selector: Str) {
+  if self == :finger {
+    tab.finger_down(css(selector), 20.0, 20.0)
+  } else {
+    tab.point_at(css(selector), 20.0, 20.0)
+    tab.pointer_down()
+  }
+}
+
+fn Pointer.move_to(self, tab: BrowserTab, selector: Str) {
+  match self {
+    :finger => tab.finger_move(css(selector), 20.0, 20.0)
+    :mouse => tab.point_at(css(selector), 20.0, 20.0)
+  }
+}
+
+fn Pointer.release(self, tab: BrowserTab) {
+  if self == :finger { tab.finger_up() } else { tab.pointer_up() }
+}
+
+test "however a press is cut short, the next two taps do what they always do" {
+  set_time_limit(240s)
+  pointer = each(Pointer.mouse, Pointer.finger)
+  tab = start_training()
+  plate_scramble_on_toast(tab)
+  pointer.press(tab, "#plate-1")
+  has_moved = each(false, true)
+  if has_moved { pointer.move_to(tab, "h1") }
+  match each(Interruption.plate_leaves, Interruption.pause, Interruption.escape) {
+    :plate_leaves => tab.press_in("Serve order 1", "enter")
+    :pause => for key in ["p", "enter"] { tab.press(key) }
+    :escape => tab.press("escape")
+  }
+
+  // It's let go over the wall, where no station hears of it.
+  pointer.move_to(tab, "h1")
+  pointer.release(tab)
+  expect not is_holding(tab) and tab.count(css(".carried")) == 0
+  for station in ["#crate-fish", "#tool-oak_board"] {
+    pointer.press(tab, station)
+    pointer.release(tab)
+  }
+
+  expect state_of(tab, "oak_board") == "fish" and not is_holding(tab)
+}
