@@ -12,17 +12,17 @@ data Press {
   x: F64,
   y: F64,
   held_before: Spot?,
+  drag: Drag? = none,
   has_left_spot: Bool = false,
 }
 
 pub data Drag { x: F64, y: F64, over: Spot? }
 
 var picked: Spot? = none
-var press: Press? = none
-pub var drag: Drag? = none
+var pressed: Press? = none
 
-// A browser follows a mouse's drag with a click, which mustn't count as a tap.
-var was_dragged = false
+// A browser ends a mouse's press with a click, which isn't a tap if it was a drag or was cut short.
+var ignores_click = false
 
 // A plate can leave with its guest while it's being held.
 pub live held: Spot? = if @picked is some(spot) and can_lift(game.service.kitchen, spot) {
@@ -30,6 +30,15 @@ pub live held: Spot? = if @picked is some(spot) and can_lift(game.service.kitche
 } else {
   none
 }
+
+// A press ends with its station, which is no longer there to hear the pointer lift.
+live press: Press? = if @pressed is some(start) and spots(game.service.kitchen).has(start.spot) {
+  start
+} else {
+  none
+}
+
+pub live drag: Drag? = @press?.drag
 
 task let_go_when_interrupted {
   run while not game.is_running
@@ -54,21 +63,21 @@ pub fn tap(spot: Spot) {
 }
 
 pub fn let_go() {
+  if @press is not none { @ignores_click = true }
   @picked = none
-  @press = none
-  @drag = none
+  @pressed = none
 }
 
 pub fn click(spot: Spot, event: PointerEvent) {
   is_from_keyboard = event.click_count == 0
-  if is_from_keyboard or not @was_dragged { tap(spot) }
+  if is_from_keyboard or not @ignores_click { tap(spot) }
 }
 
 pub fn pointer_down(spot: Spot, event: PointerEvent) {
   is_second_finger = @drag is not none and @press?.pointer != event.id
   if event.button != 0 or is_second_finger { return }
-  @was_dragged = false
-  @press = Press {
+  @ignores_click = false
+  @pressed = Press {
     pointer: event.id,
     spot,
     x: event.client_x,
@@ -82,17 +91,20 @@ pub fn pointer_move(event: PointerEvent) {
   if start.pointer != event.id { return }
   distance = (event.client_x - start.x).hypot(event.client_y - start.y)
   if @drag is none and distance < drag_threshold { return }
-  @was_dragged = true
+  @ignores_click = true
   @picked = start.spot
   over = spot_under(event)
-  @drag = Drag { x: event.client_x, y: event.client_y, over }
-  if over != start.spot { @press = Press { ..start, has_left_spot: true } }
+  @pressed = Press {
+    ..start,
+    drag: Drag { x: event.client_x, y: event.client_y, over },
+    has_left_spot: start.has_left_spot or over != start.spot,
+  }
 }
 
 pub fn pointer_up(event: PointerEvent) {
   if @press?.pointer != event.id { return }
-  start = @press.take() else return
-  if @drag is none { return }
+  start = @pressed.take() else return
+  if start.drag is none { return }
   from = @held
   let_go()
   if not start.has_left_spot {
