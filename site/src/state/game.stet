@@ -30,6 +30,13 @@ pub live advice: Advice? = if @service.night.has_lamp() {
   none
 }
 
+// Whenever the page is left, a night that was played to its end has been counted.
+tested claim if @service.is_over() {
+  tally = @service.tally()
+  records.best(@service.night) is some(best)
+    and (best.score, best.fed) >= (tally.score(), tally.enjoyed)
+}
+
 pub fn start(night: Night) {
   @service = Service(night, Dice.seed())
   @cases_read = 0
