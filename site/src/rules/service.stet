@@ -52,6 +52,12 @@ pub type Service {
   claim every ticket in @kitchen.rail { 0 <= ticket.hook < rail_size }
   // There's one case for each returned plate and failed swab: a night starts with none owed.
   claim every pub method { @cases_owed() == old @cases_owed() }
+  // A night that's over stays over, and its result is final.
+  claim every pub method {
+    if old @is_over() {
+      @is_over() and @outcomes == old @outcomes and @inspector.swabs == old @inspector.swabs
+    }
+  }
 
 spec fn Service.cases_owed(self) -> Int {
   returned = @outcomes.count(outcome => outcome.verdict == :returned)

@@ -66,8 +66,13 @@ task keep_time {
 
   // Without this wait, a double click on the last Serve could land on a button in the report.
   await sleep(1500ms)
-  records.submit(@service.night, @service.tally())
   @screen = :report
+}
+
+task keep_result {
+  run while @service.is_over()
+
+  records.submit(@service.night, @service.tally())
 }
 
 fn tick() {
