@@ -77,3 +77,11 @@ test "a case that opens in the middle of a drag ends the drag" {
   tab.click("Carry on")
   expect state_of(tab, "oak_board") == "clean" and not is_holding(tab)
 }
+
+test "she stops naming and marking the spoon once it's been whisked away" {
+  tab = start_training()
+  wait(61s)
+  tap(tab, "tool-spoon sink")
+  expect text_of(tab, "#inspector") == "Gone, is it? I'll find something else…"
+  expect tab.count(css(".suspicion")) == 0 and tab.count(css(".bust > svg")) == 1
+}
