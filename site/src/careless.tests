@@ -68,12 +68,12 @@ fn Cook.check_kitchen(edit self) {
   }
 
   // She stands over what she's eyeing, unless it's a plate that has just left.
-  match @twin.inspector.eyeing {
-    some(:plate(number)) if @twin.kitchen.ticket(number) is none =>
+  match @twin.gaze() {
+    :eyeing(:plate(number)) if @twin.kitchen.ticket(number) is none =>
       expect @tab.count(css(".suspicion")) == 0
-    some(spot) => expect @tab.count(css("#{id_of(spot)} .suspicion")) == 1
+    :eyeing(spot) => expect @tab.count(css("#{id_of(spot)} .suspicion")) == 1
       and @tab.count(css(".suspicion")) == 1
-    none => expect @tab.count(css(".suspicion")) == 0
+    :idle | :searching => expect @tab.count(css(".suspicion")) == 0
   }
 }
 

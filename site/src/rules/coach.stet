@@ -1,4 +1,5 @@
 // The chef's advice in training. The chef can see every trace, and never takes a risk.
+import ./inspector { Gaze }
 import ./kitchen { Food, Kitchen }
 import ./menu { Part }
 import ./moves { Spot, can_lift, is_allowed, prep_by }
@@ -7,11 +8,11 @@ import ./traces { Traces }
 
 pub type Advice = drag(from: Spot, to: Spot) | serve(number: Int)
 
-// Returns none if there's nothing to do but wait. `eyed` is what the inspector is about to swab.
-pub fn advise(kitchen: Kitchen, eyed: Spot?) -> Advice? {
+// Returns none if there's nothing to do but wait.
+pub fn advise(kitchen: Kitchen, gaze: Gaze) -> Advice? {
   next =
     finish_plate(kitchen) else wash_up(kitchen) else advance_food(kitchen) else start_part(kitchen)
-  spot = eyed else return next
+  :eyeing(spot) = gaze else return next
   if spot is :tool(tool) and idle_tools(kitchen).has(tool) and is_tainted(kitchen, tool) {
     return :drag(spot, :sink)
   }

@@ -5,7 +5,7 @@ import ./service { Service }
 fn obey(night: Night, seed: Int, ticks_per_move: Int) -> Tally {
   var service = Service(night, seed)
   while not service.is_over() {
-    match advise(service.kitchen, service.inspector.eyeing) {
+    match advise(service.kitchen, service.gaze()) {
       some(:drag(from, to)) => _ = service.drag(from, to)
       some(:serve(number)) => _ = service.serve(number)
       none => {}

@@ -16,9 +16,12 @@ data Target { spot: Spot, thing: Thing, excused: Traces }
 
 pub data Swab { time: Int, spot: Spot, is_clean: Bool }
 
+// She's `searching` if what she was eyeing has been whisked away, and may then swab anything.
+pub type Gaze = idle | eyeing(Spot) | searching
+
 pub type Inspector {
   pub readonly arrives_at: Int,
-  pub readonly eyeing: Spot? = none,
+  eyeing: Spot? = none,
   pub readonly swabs: List<Swab> = [],
   rng: Rng,
 }
@@ -55,6 +58,18 @@ pub spec fn Swab.is_fair(self, kitchen: Kitchen) -> Bool {
   }
 
   @time == kitchen.ledger.now and @is_clean == is_innocent
+}
+
+pub fn Inspector.gaze(self, kitchen: Kitchen) -> Gaze {
+  // The cook is warned about a thing exactly when it's the one that she's bound to swab.
+  claim every spot: Spot {
+    (result == :eyeing(spot)) == (@eyeing == spot and swabbed_at(kitchen, spot) is not none)
+  }
+
+  claim (result == :idle) == (@eyeing is none)
+
+  spot = @eyeing else return :idle
+  :eyeing(spot)
 }
 
 // Does what's due at this tick, and returns the case if a swab has just failed.

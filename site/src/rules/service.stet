@@ -4,7 +4,7 @@ import ./cases { Case }
 import ./clock { second }
 import ./effects { makes_move, passes_tick }
 import ./grade { Tally }
-import ./inspector { Inspector }
+import ./inspector { Gaze, Inspector }
 import ./kitchen { Kitchen }
 import ./ledger { carried }
 import ./menu { random_order }
@@ -76,6 +76,7 @@ pub fn Service.new(night: Night, seed: Int) -> Service {
 }
 
 pub fn Service.now(self) -> Int { @kitchen.now() }
+pub fn Service.gaze(self) -> Gaze { @inspector.gaze(@kitchen) }
 pub fn Service.is_taking_orders(self) -> Bool { @now() < @night.length }
 pub fn Service.is_over(self) -> Bool { not @is_taking_orders() and @kitchen.rail.is_empty() }
 

@@ -24,8 +24,10 @@ var cases_read = 0
 pub live open_case: Case? = @service.cases.get(@cases_read)
 pub live is_running = @screen == :kitchen and not @is_paused and @open_case is none
 
+pub live gaze = @service.gaze()
+
 pub live advice: Advice? = if @service.night.has_lamp() {
-  coach.advise(@service.kitchen, @service.inspector.eyeing)
+  coach.advise(@service.kitchen, @gaze)
 } else {
   none
 }
@@ -78,10 +80,10 @@ task keep_result {
 fn tick() {
   settled = @service.outcomes.size
   orders = @service.kitchen.orders_taken
-  was_eyeing = @service.inspector.eyeing is not none
+  was_idle = @service.gaze() == :idle
   @service.tick()
   if @service.kitchen.orders_taken > orders { sound.play(:printer) }
-  if @service.inspector.eyeing is not none and not was_eyeing { sound.play(:footsteps) }
+  if was_idle and @service.gaze() != :idle { sound.play(:footsteps) }
   if @open_case is not none { sound.play(:trouble) }
   if @service.outcomes.get(settled) is some(outcome) {
     react_to(outcome.ticket.number, outcome.verdict)

@@ -1,16 +1,16 @@
 // The inspector's corner of the kitchen, and the mark on what she's about to swab.
 import ../art/portrait { Portrait }
 import ../rules/clock { clock_text }
-import ../rules/inspector { Inspector }
+import ../rules/inspector { Gaze, Inspector }
 import ../state/game
 import ../words
 
-fn speech(inspector: Inspector, now: Int) -> Text {
+fn speech(inspector: Inspector, gaze: Gaze, now: Int) -> Text {
   if now < inspector.arrives_at {
     return "The inspector is due at {clock_text(inspector.arrives_at)}."
   }
 
-  if inspector.eyeing is some(spot) { return "Let's have a look at that {words.spot_name(spot)}…" }
+  if gaze is :eyeing(spot) { return "Let's have a look at that {words.spot_name(spot)}…" }
   swab = inspector.swabs.last() else return "Don't mind me."
   if swab.is_clean {
     "The {words.spot_name(swab.spot)} passes. For now."
@@ -24,9 +24,9 @@ pub view InspectorCorner() {
   live is_cross = @inspector.swabs.last()?.is_clean == false
 
   <div class="corner" class.absent={game.service.now() < @inspector.arrives_at}>
-    <p id="inspector" role="status">{speech(@inspector, game.service.now())}</p>
+    <p id="inspector" role="status">{speech(@inspector, game.gaze, game.service.now())}</p>
     <div class="bust">
-      if @inspector.eyeing is none { <Portrait is_cross={@is_cross}/> }
+      if game.gaze == :idle { <Portrait is_cross={@is_cross}/> }
     </div>
   </div>
 }

@@ -29,6 +29,6 @@ pub view Station(spot: Spot, detail: Str = "", children: view()) {
     children()
     <kbd>{@shortcut}</kbd>
     if game.service.night.has_lamp() { <Lamp spot={spot}/> }
-    if game.service.inspector.eyeing == spot { <Suspicion/> }
+    if game.gaze == :eyeing(spot) { <Suspicion/> }
   </button>
 }
