@@ -67,10 +67,8 @@ fn Cook.check_kitchen(edit self) {
       == forbidden.map(trace => "No {trace.label}")
   }
 
-  // She stands over what she's eyeing, unless it's a plate that has just left.
+  // She stands over what she's eyeing.
   match @twin.gaze() {
-    :eyeing(:plate(number)) if @twin.kitchen.ticket(number) is none =>
-      expect @tab.count(css(".suspicion")) == 0
     :eyeing(spot) => expect @tab.count(css("#{id_of(spot)} .suspicion")) == 1
       and @tab.count(css(".suspicion")) == 1
     :idle | :searching => expect @tab.count(css(".suspicion")) == 0

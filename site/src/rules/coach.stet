@@ -2,7 +2,7 @@
 import ./inspector { Gaze }
 import ./kitchen { Food, Kitchen }
 import ./menu { Part }
-import ./moves { Spot, can_lift, is_allowed, prep_by }
+import ./moves { Spot, is_allowed, prep_by }
 import ./things { Tool, ToolKind }
 import ./traces { Traces }
 
@@ -10,6 +10,7 @@ pub type Advice = drag(from: Spot, to: Spot) | serve(number: Int)
 
 // Returns none if there's nothing to do but wait.
 pub fn advise(kitchen: Kitchen, gaze: Gaze) -> Advice? {
+  if gaze == :searching { return wash_up(kitchen) }
   next =
     finish_plate(kitchen) else wash_up(kitchen) else advance_food(kitchen) else start_part(kitchen)
   :eyeing(spot) = gaze else return next
@@ -17,9 +18,9 @@ pub fn advise(kitchen: Kitchen, gaze: Gaze) -> Advice? {
     return :drag(spot, :sink)
   }
 
-  // What she's eyeing is best left alone, and once it has gone she may swab anything.
+  // What she's eyeing is best left alone.
   touches_it = next is some(:drag(from, to)) and (from == spot or to == spot)
-  if touches_it or not can_lift(kitchen, spot) { wash_up(kitchen) } else { next }
+  if touches_it { wash_up(kitchen) } else { next }
 }
 
 fn finish_plate(kitchen: Kitchen) -> Advice? {

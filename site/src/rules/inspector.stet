@@ -69,7 +69,7 @@ pub fn Inspector.gaze(self, kitchen: Kitchen) -> Gaze {
   claim (result == :idle) == (@eyeing is none)
 
   spot = @eyeing else return :idle
-  :eyeing(spot)
+  if targets(kitchen).any(target => target.spot == spot) { :eyeing(spot) } else { :searching }
 }
 
 // Does what's due at this tick, and returns the case if a swab has just failed.

@@ -11,6 +11,7 @@ fn speech(inspector: Inspector, gaze: Gaze, now: Int) -> Text {
   }
 
   if gaze is :eyeing(spot) { return "Let's have a look at that {words.spot_name(spot)}…" }
+  if gaze == :searching { return "Gone, is it? I'll find something else…" }
   swab = inspector.swabs.last() else return "Don't mind me."
   if swab.is_clean {
     "The {words.spot_name(swab.spot)} passes. For now."
@@ -26,7 +27,7 @@ pub view InspectorCorner() {
   <div class="corner" class.absent={game.service.now() < @inspector.arrives_at}>
     <p id="inspector" role="status">{speech(@inspector, game.gaze, game.service.now())}</p>
     <div class="bust">
-      if game.gaze == :idle { <Portrait is_cross={@is_cross}/> }
+      if game.gaze is not :eyeing(_) { <Portrait is_cross={@is_cross}/> }
     </div>
   </div>
 }
