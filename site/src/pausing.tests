@@ -1,4 +1,4 @@
-import test_tabs { wait }
+import test_tabs { css, wait }
 import ./player { is_holding, serve_eggy_guacamole, start_training, state_of, tap, text_of }
 
 with test_tabs
@@ -35,4 +35,14 @@ test "a night that's given up leaves nothing behind" {
   expect state_of(tab, "spoon") == "clean" and not is_holding(tab)
   serve_eggy_guacamole(tab)
   expect tab.is_visible("Who touched the spoon?")
+}
+
+test "the inspector's countdown waits while the night is paused" {
+  set_time_limit(120s)
+  tab = start_training()
+  wait(61s)
+  tab.click("Pause")
+  wait(5s)
+  expect tab.bounding_box(css(".countdown")).height
+    < tab.bounding_box(css(".suspicion")).height / 2.0
 }

@@ -33,5 +33,5 @@ pub view InspectorCorner() {
 }
 
 pub view Suspicion() {
-  <span class="suspicion"><span class="peering"><Portrait/></span></span>
+  <span class="suspicion"><span class="countdown"></span><span class="peering"><Portrait/></span></span>
 }
