@@ -46,3 +46,25 @@ test "the inspector's countdown waits while the night is paused" {
   expect tab.bounding_box(css(".countdown")).height
     < tab.bounding_box(css(".suspicion")).height / 2.0
 }
+
+test "every gauge shows the game's own time, however long it has been stopped" {
+  set_time_limit(120s)
+  tab = start_training()
+  wait(60s)
+  for seconds in [60.6, 61.2, 61.8, 62.4] {
+    wait(600ms)
+    tab.click("Pause")
+    wait(5s)
+    tab.click("Back to work")
+    [night, passed] = tab.bounding_boxes(css(".track, .track div")) else panic("one night's bar")
+    [patience, left] = tab.bounding_boxes(css("#order-1 :is(.patience, .patience div)"))
+      else panic("one guest's bar")
+    [mark, red] = tab.bounding_boxes(css(".suspicion, .countdown")) else panic("one mark")
+    inside_border = mark.height - (mark.width - red.width)
+
+    // Each is drawn to a whole percent.
+    expect (passed.width / night.width - seconds / 120.0).abs() < 0.01
+    expect (left.width / patience.width - (120.0 - seconds) / 120.0).abs() < 0.01
+    expect (red.height / inside_border - (seconds - 60.0) / 3.0).abs() < 0.01
+  }
+}
