@@ -72,6 +72,8 @@ pub fn Inspector.gaze(self, kitchen: Kitchen) -> Gaze {
   if targets(kitchen).any(target => target.spot == spot) { :eyeing(spot) } else { :searching }
 }
 
+pub fn Inspector.time_spent_eyeing(self, now: Int) -> Int { (now - @arrives_at) % swab_gap }
+
 // Does what's due at this tick, and returns the case if a swab has just failed.
 pub fn Inspector.act(edit self, kitchen: Kitchen) -> Case? {
   // She never makes a false accusation.

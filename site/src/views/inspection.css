@@ -7,10 +7,8 @@
 .suspicion { position: absolute; inset: 0; z-index: 2; border: 3px dashed var(--red); border-radius: inherit; pointer-events: none }
 
 /* The red rises for as long as the inspector's warning lasts. */
-.countdown { position: absolute; inset: 0; border-radius: .8em; background: #e8543f55; animation: rise 3s linear }
+.countdown { position: absolute; inset: auto 0 0; border-radius: .8em; background: #e8543f55; transition: height .1s linear }
 .peering { position: absolute; top: -2em; left: 50%; width: 4.2em; translate: -50%; animation: pop .3s }
-
-@keyframes rise { from { top: 100% } }
 
 @media (orientation: portrait) {
   .corner { gap: .2em }

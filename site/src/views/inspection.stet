@@ -1,7 +1,7 @@
 // The inspector's corner of the kitchen, and the mark on what she's about to swab.
 import ../art/portrait { Portrait }
 import ../rules/clock { clock_text }
-import ../rules/inspector { Gaze, Inspector }
+import ../rules/inspector { Gaze, Inspector, warning_time }
 import ../state/game
 import ../words
 
@@ -33,5 +33,7 @@ pub view InspectorCorner() {
 }
 
 pub view Suspicion() {
-  <span class="suspicion"><span class="countdown"></span><span class="peering"><Portrait/></span></span>
+  live waited = game.service.inspector.time_spent_eyeing(game.service.now())
+
+  <span class="suspicion"><span class="countdown" style.height="{100 * @waited / warning_time}%"></span><span class="peering"><Portrait/></span></span>
 }
