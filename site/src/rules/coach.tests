@@ -23,3 +23,14 @@ test "a cook who obeys the chef has no plate returned and fails no swab, fast or
 }
 
 test "an A can be earned on every night" { expect obey(Night.all[each(0..4)], 1, 6).grade() == :a }
+
+test "the chef doesn't wait while she eyes a fishy board that has a potato on it" {
+  var kitchen = Kitchen()
+  board = Spot.tool(:oak_board)
+  _ = kitchen.drag(:crate(:fish), board)
+  _ = kitchen.drag(board, :bin)
+  _ = kitchen.drag(:crate(:potato), board)
+  expect advise(kitchen, :eyeing(board)) == :drag(board, :bin)
+  _ = kitchen.drag(board, :bin)
+  expect advise(kitchen, :eyeing(board)) == :drag(board, :sink)
+}
