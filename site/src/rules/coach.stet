@@ -1,5 +1,5 @@
 // The chef's advice in training. The chef can see every trace, and never takes a risk.
-import ./inspector { Gaze }
+import ./inspector { Gaze, has_stray_trace }
 import ./kitchen { Food, Kitchen }
 import ./menu { Part }
 import ./moves { Spot, is_allowed, prep_by }
@@ -10,6 +10,22 @@ pub type Advice = drag(from: Spot, to: Spot) | serve(number: Int)
 
 // Returns none if there's nothing to do but wait.
 pub fn advise(kitchen: Kitchen, gaze: Gaze) -> Advice? {
+  // The chef never stands by while a swab is about to fail.
+  claim if gaze is :eyeing(eyed) and has_stray_trace(kitchen, eyed) {
+    match result {
+      some(:drag(from, to)) => from == eyed and to is :sink | :bin and is_allowed(kitchen, from, to)
+      some(:serve(number)) => eyed == :plate(number)
+      none => false
+    }
+  }
+
+  // Nor is a plate sent out that's unfinished, or would come back.
+  claim if result is some(:serve(number)) {
+    kitchen.ticket(number) is some(ticket)
+      and ticket.is_complete()
+      and not ticket.is_refused(kitchen.ledger)
+  }
+
   if gaze == :searching { return wash_up(kitchen) }
   next =
     finish_plate(kitchen) else wash_up(kitchen) else advance_food(kitchen) else start_part(kitchen)

@@ -50,14 +50,18 @@ pub spec fn is_excused(kitchen: Kitchen, spot: Spot, trace: Trace) -> Bool {
   }
 }
 
+pub spec fn has_stray_trace(kitchen: Kitchen, spot: Spot) -> Bool {
+  thing = swabbed_at(kitchen, spot) else return false
+  any trace: Trace {
+    carried(kitchen.ledger.entries, thing).has(trace) and not is_excused(kitchen, spot, trace)
+  }
+}
+
 // The swab is of something within reach, and passes exactly when all that it carries is excused.
 pub spec fn Swab.is_fair(self, kitchen: Kitchen) -> Bool {
-  thing = swabbed_at(kitchen, @spot) else return false
-  is_innocent = every trace: Trace {
-    if carried(kitchen.ledger.entries, thing).has(trace) { is_excused(kitchen, @spot, trace) }
-  }
-
-  @time == kitchen.ledger.now and @is_clean == is_innocent
+  swabbed_at(kitchen, @spot) is not none
+    and @time == kitchen.ledger.now
+    and @is_clean != has_stray_trace(kitchen, @spot)
 }
 
 pub fn Inspector.gaze(self, kitchen: Kitchen) -> Gaze {

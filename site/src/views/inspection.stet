@@ -35,5 +35,8 @@ pub view InspectorCorner() {
 pub view Suspicion() {
   live waited = game.service.inspector.time_spent_eyeing(game.service.now())
 
-  <span class="suspicion"><span class="countdown" style.height="{100 * @waited / warning_time}%"></span><span class="peering"><Portrait/></span></span>
+  <span class="suspicion">
+    <span class="countdown" style.height="{100 * @waited / warning_time}%"></span>
+    <span class="peering"><Portrait/></span>
+  </span>
 }
