@@ -1,5 +1,5 @@
 // The chef's advice in training. The chef can see every trace, and never takes a risk.
-import ./inspector { Gaze, has_stray_trace }
+import ./inspector { Gaze, has_stray_trace, would_fail }
 import ./kitchen { Food, Kitchen }
 import ./menu { Part }
 import ./moves { Spot, is_allowed, prep_by }
@@ -30,13 +30,22 @@ pub fn advise(kitchen: Kitchen, gaze: Gaze) -> Advice? {
   next =
     finish_plate(kitchen) else wash_up(kitchen) else advance_food(kitchen) else start_part(kitchen)
   :eyeing(spot) = gaze else return next
-  if spot is :tool(tool) and idle_tools(kitchen).has(tool) and is_tainted(kitchen, tool) {
-    return :drag(spot, :sink)
-  }
+  if would_fail(kitchen, spot) { return clear_away(kitchen, spot) }
 
-  // What she's eyeing is best left alone.
+  // What's about to pass is best left alone.
   touches_it = next is some(:drag(from, to)) and (from == spot or to == spot)
   if touches_it { wash_up(kitchen) } else { next }
+}
+
+fn clear_away(kitchen: Kitchen, spot: Spot) -> Advice {
+  match spot {
+    :tool(tool) if not kitchen.foods.has(tool) => :drag(spot, :sink)
+    :plate(number)
+      if kitchen.ticket(number) is some(ticket)
+        and ticket.is_complete()
+        and not ticket.is_refused(kitchen.ledger) => :serve(number)
+    else => :drag(spot, :bin)
+  }
 }
 
 fn finish_plate(kitchen: Kitchen) -> Advice? {

@@ -1,4 +1,5 @@
 import ./grade { Tally }
+import ./menu { Order }
 import ./nights { Night }
 import ./service { Service }
 
@@ -33,4 +34,23 @@ test "the chef doesn't wait while she eyes a fishy board that has a potato on it
   expect advise(kitchen, :eyeing(board)) == :drag(board, :bin)
   _ = kitchen.drag(board, :bin)
   expect advise(kitchen, :eyeing(board)) == :drag(board, :sink)
+}
+
+test "a plate that would fail its swab is served if it can be enjoyed, and otherwise binned" {
+  is_allergic = each(false, true)
+  var kitchen = Kitchen()
+  kitchen.add_ticket(Order { dish: :ceviche, forbids: Traces { nuts: is_allergic } }, 600)
+  (board, plate) = (Spot.tool(:oak_board), Spot.plate(1))
+  _ = kitchen.drag(:crate(:nuts), board)
+  _ = kitchen.drag(board, :bin)
+  var advice = List<Advice?>()
+  for crate in [Spot.crate(:fish), Spot.crate(:tomato)] {
+    _ = kitchen.drag(crate, board)
+    _ = kitchen.drag(:tool(:knife), board)
+    _ = kitchen.drag(board, plate)
+    advice.push(advise(kitchen, :eyeing(plate)))
+  }
+
+  expect advice[0] == :drag(plate, :bin)
+  expect advice[1] == if is_allergic { Advice.drag(plate, :bin) } else { Advice.serve(1) }
 }

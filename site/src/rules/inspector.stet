@@ -138,14 +138,23 @@ pub fn Inspector.act(edit self, kitchen: Kitchen) -> Case? {
   // If what she was eyeing has been whisked away, she swabs something else at once.
   eyed = @eyeing.take()
   target = try choose(edit @rng, kitchen, eyed)
-  banned = target.excused.complement()
-  is_clean = not kitchen.ledger.traces_on(target.thing).overlaps(banned)
+  is_clean = target.passes(kitchen)
   @swabs.push(Swab { time: kitchen.now(), spot: target.spot, is_clean })
   if is_clean {
     none
   } else {
-    Case.open(kitchen.ledger, :swab(target.spot), target.thing, banned)
+    Case.open(kitchen.ledger, :swab(target.spot), target.thing, target.excused.complement())
   }
+}
+
+pub fn would_fail(kitchen: Kitchen, spot: Spot) -> Bool {
+  claim result == has_stray_trace(kitchen, spot)
+
+  targets(kitchen).any(target => target.spot == spot and not target.passes(kitchen))
+}
+
+fn Target.passes(self, kitchen: Kitchen) -> Bool {
+  not kitchen.ledger.traces_on(@thing).overlaps(@excused.complement())
 }
 
 spec fn Target.is_true_of(self, kitchen: Kitchen) -> Bool {
