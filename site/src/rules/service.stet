@@ -40,7 +40,11 @@ pub type Service {
       and (old @outcomes).is_prefix_of(@outcomes)
       and (old @inspector.swabs).is_prefix_of(@inspector.swabs)
   }
-  claim every pub method except [drag, tick] { @kitchen.ledger == old @kitchen.ledger }
+  claim every pub method except [drag, tick] {
+    @kitchen.ledger == old @kitchen.ledger
+      and @kitchen.sink == old @kitchen.sink
+      and identical(@kitchen.foods, old @kitchen.foods)
+  }
   claim every pub method except [tick] { identical(@inspector, old @inspector) }
   claim every case in @cases { case.stands(@kitchen.ledger) }
   // No plate reaches a guest without being checked by `serve`.
@@ -68,6 +72,7 @@ pub fn Service.new(night: Night, seed: Int) -> Service {
   // A night starts spotless, and the inspector is due halfway through.
   claim result.kitchen.ledger.entries.is_empty() and result.now() == 0 and result.cases_owed() == 0
   claim result.night == night and 2 * result.inspector.arrives_at == night.length
+  claim every ticket in result.kitchen.rail { ticket.leaves_at == night.patience }
 
   inspector = Inspector(night.length / 2, random.stream(seed, 1))
   var service = Service { night, inspector, rng: random.stream(seed, 0) }
@@ -159,7 +164,8 @@ pub fn Service.tick(edit self) {
   // A guest stays, with the same ticket and plate, until their patience runs out.
   claim every ticket in before.rail { @kitchen.rail.has(ticket) == (ticket.leaves_at > @now()) }
   claim every ticket in @kitchen.rail {
-    before.rail.has(ticket) or (ticket.number > before.orders_taken and ticket.plated.is_empty())
+    is_new = ticket.number > before.orders_taken and ticket.plated.is_empty()
+    before.rail.has(ticket) or (is_new and ticket.leaves_at == @now() + @night.patience)
   }
 
   // The inspector has one turn, after the sink's and before any guest leaves, and her case is kept.
@@ -223,6 +229,7 @@ fn Service.take_order(edit self) {
     and @kitchen.rail == old @kitchen.rail + [added]
     and added.number == old @kitchen.orders_taken + 1
     and added.plated.is_empty()
+    and added.leaves_at == @now() + @night.patience
 
   scripted = @night.opening_orders()
   order = scripted.get(@kitchen.orders_taken) else random_order(edit @rng, @night.allergy_percent)
