@@ -64,6 +64,35 @@ pub spec fn Swab.is_fair(self, kitchen: Kitchen) -> Bool {
     and @is_clean != has_stray_trace(kitchen, @spot)
 }
 
+// What one tick must make of the inspector, in this kitchen.
+pub spec fn Inspector.has_taken_turn(self, before: Inspector, kitchen: Kitchen) -> Bool {
+  waited = kitchen.ledger.now - before.arrives_at
+  can_reach_any = any spot: Spot { swabbed_at(kitchen, spot) is not none }
+
+  // When she arrives, and then every twelve seconds, she eyes something that's within reach.
+  if waited >= 0 and waited % (12 * second) == 0 {
+    return @swabs == before.swabs
+      and if @eyeing is some(spot) {
+        swabbed_at(kitchen, spot) is not none
+      } else {
+        not can_reach_any
+      }
+  }
+
+  is_due = waited >= 0 and waited % (12 * second) == 3 * second
+  if not is_due { return @swabs == before.swabs and @eyeing == before.eyeing }
+  if not can_reach_any { return @swabs == before.swabs and @eyeing is none }
+
+  // Three seconds later she takes one fair swab, of that thing if it's still there.
+  swab = @swabs.last() else return false
+  @swabs == before.swabs + [swab]
+    and swab.is_fair(kitchen)
+    and @eyeing is none
+    and if before.eyeing is some(spot) and swabbed_at(kitchen, spot) is not none {
+      swab.spot == spot
+    }
+}
+
 pub fn Inspector.gaze(self, kitchen: Kitchen) -> Gaze {
   // The cook is warned about a thing exactly when it's the one that she's bound to swab.
   claim every spot: Spot {
@@ -86,22 +115,10 @@ pub fn Inspector.act(edit self, kitchen: Kitchen) -> Case? {
       and carried(kitchen.ledger.entries, case.thing).overlaps(case.banned)
   }
 
-  // She swabs three seconds after she arrives and then every twelve, if anything is within reach.
-  spec waited = kitchen.ledger.now - old @arrives_at
-  spec is_due = waited >= 0 and waited % (12 * second) == 3 * second
-  spec is_looking_around = waited >= 0 and waited % (12 * second) == 0
-  spec can_reach_any = any spot: Spot { swabbed_at(kitchen, spot) is not none }
-  spec has_swabbed = is_due and can_reach_any
-  claim @arrives_at == old @arrives_at
-  claim if not has_swabbed { @swabs == old @swabs and result is none }
+  claim @arrives_at == old @arrives_at and @has_taken_turn(old self, kitchen)
 
-  // A swab is fair, and opens a case exactly when it fails.
-  claim if has_swabbed {
-    @swabs.last() is some(swab)
-      and @swabs == old @swabs + [swab]
-      and swab.is_fair(kitchen)
-      and swab.is_clean == (result is none)
-  }
+  // A case is opened exactly when a swab fails.
+  claim (result is not none) == (@swabs.size > old @swabs.size and @swabs.last()?.is_clean == false)
 
   // The case is about what she swabbed, and bans just the traces that weren't excused.
   claim if result is some(case) and @swabs.last() is some(swab) {
@@ -111,19 +128,6 @@ pub fn Inspector.act(edit self, kitchen: Kitchen) -> Case? {
       and every trace: Trace {
         case.banned.has(trace) != is_excused(kitchen, swab.spot, trace)
       }
-  }
-
-  // Her warning is honest. She eyes something for three seconds, and swabs it if it's still there.
-  claim if is_looking_around {
-    if @eyeing is some(spot) { swabbed_at(kitchen, spot) is not none } else { not can_reach_any }
-  } else if is_due {
-    @eyeing is none
-  } else {
-    @eyeing == old @eyeing
-  }
-
-  claim if has_swabbed and old @eyeing is some(spot) and swabbed_at(kitchen, spot) is not none {
-    @swabs.last()?.spot == spot
   }
 
   since_arrival = kitchen.now() - @arrives_at

@@ -175,6 +175,7 @@ pub fn Service.tick(edit self) {
       passes_tick(before, seen)
         and seen.rail == before.rail
         and if opened is some(case) { @cases == old @cases + [case] } else { @cases == old @cases }
+        and @inspector.has_taken_turn(old @inspector, seen)
     }
   }
 
