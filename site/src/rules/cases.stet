@@ -4,7 +4,7 @@ import ./moves { Spot }
 import ./things { Thing }
 import ./tickets { Ticket }
 import ./traces { Trace, Traces }
-import ./trail { Link, follow, is_real }
+import ./trail { Link, all_mattered, follow, is_real }
 
 pub type Cause = returned(Ticket) | swab(Spot)
 
@@ -41,12 +41,17 @@ pub fn Case.chains(self, ledger: Ledger) -> List<Chain> {
   require 0 <= @count <= ledger.entries.size
   claim every chain in result {
     is_real(ledger.entries, @count, @thing, chain.trace, chain.links)
+      and all_mattered(ledger.entries, chain.trace, chain.links)
   }
 
-  // Each banned trace that was there is explained, and nothing else is held against the cook.
+  // Each banned trace that was there is explained once, and nothing else is held against the cook.
   claim every trace: Trace {
     (any chain in result { chain.trace == trace })
       == (@banned.has(trace) and carried(ledger.entries[..@count], @thing).has(trace))
+  }
+
+  claim every later in 0..result.size {
+    every earlier in 0..later { result[earlier].trace != result[later].trace }
   }
 
   // She never pins up an empty case or an empty chain, or blames a touch that came after the case.

@@ -44,11 +44,19 @@ spec fn leads_to(entries: [Entry], earlier: Link, later: Link) -> Bool {
     and is_unwashed(entries, earlier.to, earlier.entry, later.entry)
 }
 
+// Whether each of these touches brought the trace to something that didn't have it.
+pub spec fn all_mattered(entries: [Entry], trace: Trace, links: [Link]) -> Bool {
+  every link in links {
+    0 <= link.entry < entries.size and not carried(entries[..link.entry], link.to).has(trace)
+  }
+}
+
 // The touches that brought a trace to a thing, earliest first, as of `count` entries.
 pub fn follow(ledger: Ledger, count: Int, thing: Thing, trace: Trace) -> List<Link> {
   require 0 <= count <= ledger.entries.size
   proved require carried(ledger.entries[..count], thing).has(trace)
   claim is_real(ledger.entries, count, thing, trace, result)
+  claim all_mattered(ledger.entries, trace, result)
 
   link = arrival(ledger, count, thing, trace) else return []
   var links = follow(ledger, link.entry, link.from, trace)
