@@ -8,16 +8,26 @@ It's written in Stet, whose pages are experimental. It has been tried only in Ch
     stet prove --thorough
     stet test --thorough --scripts   # some of the tests need Chromium
 
+## Open questions
+
+The spec doesn't settle these.
+
+- **Should a swab fail a plate that its guest could safely eat?** Today any stray trace fails, even that of a part of the same dish that isn't plated yet. She could go by the ticket instead.
+- **Should food excuse a trace that was there before it?** Today a fresh fish on a fishy board passes, so a cook can dodge a failed swab without washing. She could ask how the trace first got there.
+- **Should a case be harder to dismiss?** Today Enter or Escape closes it at once, so a key that was meant for the kitchen can skip it, though it's still in the report. It could ignore keys for its first half second.
+- **Should two thumbs work at once?** Today taps that overlap are both ignored.
+- **Should the kitchen fit a smaller phone?** It fits 375 by 667. At 320 by 568, you have to scroll to half of the pantry.
+
 ## How to play
 
 Start with Training, where a lamp shows the traces and the chef gives advice. On the other three nights you have to remember.
 
 - **Cook.** Drag food to a board or a pan, bring a knife or the spoon to it if the ticket asks, drag it to its plate, and press Serve. You can also tap twice, or press the key that each station shows. With an empty hand, a finished plate's key serves it. P pauses.
-- **Wash.** Drag an empty tool to the sink, which takes five seconds for each, one at a time. Cooking removes no trace. Food or a plate that you doubt can go in the bin.
-- **Mind the inspector.** She eyes a tool or a started plate for three seconds, and then swabs it. Any trace fails, unless it's the own trace of the food that's sitting there. If you whisk the thing away, she swabs something else.
+- **Wash.** Drag an empty tool to the sink, which takes five seconds for each, one at a time. Cooking removes no trace. Food or a plate that you doubt can go in the bin. A plate that's put in the bin or the sink is replaced at once, empty.
+- **Mind the inspector.** She eyes a tool or a started plate for three seconds, and then swabs it. Any trace fails, unless it's the own trace of the food that's sitting there. If you whisk the thing away, she swabs something else, and doesn't say what.
 - **The score** is the percentage of guests who were fed, less 12 for each returned plate and 5 for each failed swab. A starts at 90, B at 75, C at 55 and D at 35. A returned plate loses its guest.
 
-The clock stops while a case is open or the tab is hidden. The browser keeps your best result for each night, but not a night in progress.
+The clock stops while a case is open or the tab is hidden. The browser keeps your best result for each night from the moment that it ends, but not a night in progress.
 
 ## The rules, and how they're kept
 
@@ -32,24 +42,26 @@ Every touch and wash goes in one ledger, and nothing else stores what a thing ca
 
 **A plate is refused exactly when it carries something its ticket forbids.**
 - Proved: a plate takes only the parts that were ordered, and can be served exactly when it has them all. It's then returned if it carries a forbidden trace, and enjoyed otherwise. A returned plate opens one case, about that plate and its ticket's allergies.
-- Proved: each waiting guest has a ticket on one of the rail's hooks, and their order never changes. A guest who isn't served walks out just when their patience ends.
+- Proved: each waiting guest has a ticket on one of the rail's hooks, and their order never changes. A guest who isn't served walks out just when they've waited as long as that night allows.
 - Only tested: that a ticket shows all of its allergies, on a phone too, and that Serve sends that ticket's plate.
 
 **Every chain the inspector shows is real and runs in time order.**
-- Proved: a case's chain starts at a food that has the trace by nature, and ends at the thing that was examined. Each link is a recorded touch with the time at which it was made, comes after the one before, and starts where that one ended, with no wash of that thing in between. None is later than the case.
-- Proved: a case has a chain for each banned trace that was there, and for no other. It always has at least one, and no chain is empty.
+- Proved: a case's chain starts at a food that has the trace by nature, and ends at the thing that was examined. Each link is a recorded touch with the time at which it was made, comes after the one before, and starts where that one ended, with no wash of that thing in between. Each brought the trace to something that didn't have it, and none is later than the case.
+- Proved: a case has one chain for each banned trace that was there, and for no other. It always has at least one, and no chain is empty.
 - Proved: nothing later in the night changes an old entry, case, swab or verdict, so all this still holds in the report.
 - Only tested: that the page draws and words those chains as they are. One test plays a whole careless night, and reads back every ticket and case, and then the report's cases.
 
 **A swab fails on any trace, unless it's the own trace of the food that's sitting there.**
 - Proved: that's exactly when it fails, for tools and plates alike. A failed swab opens one case, which blames the traces that weren't excused and no others.
 - Proved: from halfway, and every twelve seconds, she eyes a tool that isn't in the sink or a plate that's been started, if there is one. Three seconds later she swabs it, or something else if it has gone.
-- Only tested: that she starts with the spoon, and gets around to everything.
+- Proved: her warning names that thing for just as long as she can still swab it. If it would fail, the chef's advice is to wash, bin or serve it. The chef never serves a plate that would come back.
+- Only tested: that she starts with the spoon and gets around to everything, and that her words, her mark and its countdown follow her warning.
 
 **The grade.**
-- Proved: the tally counts each guest who has left, and each case, once. The score and its letter are as given above, so a returned plate rules out an A, and feeding nobody earns an F.
+- Proved: the tally counts each guest who has left, and each case, once. The score and its letter are as given above, so a returned plate rules out an A, and feeding nobody earns an F. Once a night is over, no verdict or swab is added.
+- Only tested: that a finished night has been counted toward the best result. That's checked after every event of the page's tests.
 
-The proofs stop at `Service`, the night that the page holds, and say nothing of a call that panics. They count time in ticks. It's only tested that the page ticks ten times a second, stops the clock when it should, passes on the drag that you made, and shows what the service holds. The same goes for when orders come and the night ends, the chart, the lamp, the chef's advice and the best results. At run time, an order is checked not to forbid its own dish. The sounds are played in a test, but nobody has listened to them.
+The proofs stop at `Service`, the night that the page holds, and say nothing of a call that panics. They count time in ticks. It's only tested that the page ticks ten times a second, stops the clock when it should, passes on the drag that you made, and shows what the service holds. The same goes for when orders come and the night ends, the chart, the lamp and the rest of the chef's advice. At run time, an order is checked not to forbid its own dish. The sounds are played in a test, but nobody has listened to them.
 
 ## The code
 
