@@ -64,7 +64,17 @@ pub fn Case.chains(self, ledger: Ledger) -> List<Chain> {
 
   found = ledger.traces_after(@count, @thing)
   var chains = List<Chain>()
-  for trace in Trace.all {
+  for i, trace in Trace.all {
+    invariant every chain in chains {
+      Int(chain.trace) < i and @banned.has(chain.trace) and found.has(chain.trace)
+    }
+
+    invariant every seen in Trace.all[..i] {
+      if @banned.has(seen) and found.has(seen) {
+        any chain in chains { chain.trace == seen }
+      }
+    }
+
     if @banned.has(trace) and found.has(trace) {
       chains.push(Chain { trace, links: follow(ledger, @count, @thing, trace) })
     }
