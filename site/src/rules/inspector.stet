@@ -40,12 +40,14 @@ pub spec fn swabbed_at(kitchen: Kitchen, spot: Spot) -> Thing? {
   }
 }
 
-// A trace is excused only if some food that's sitting there has it by nature.
+// A trace is excused on a tool if the food that's sitting there has it by nature, and on a plate if
+// any part of the ordered dish does, plated or not.
 pub spec fn is_excused(kitchen: Kitchen, spot: Spot, trace: Trace) -> Bool {
   match spot {
     :tool(tool) => kitchen.foods.get(tool) is some(food) and food.ingredient.traces.has(trace)
     :plate(number) => kitchen.ticket(number) is some(ticket)
-      and any part in ticket.plated { part.ingredient.traces.has(trace) }
+      and (ticket.order.dish.main.ingredient.traces.has(trace)
+        or ticket.order.dish.side.ingredient.traces.has(trace))
     else => false
   }
 }
@@ -128,6 +130,16 @@ pub fn Inspector.act(edit self, kitchen: Kitchen) -> Case? {
       and every trace: Trace {
         case.banned.has(trace) != is_excused(kitchen, swab.spot, trace)
       }
+  }
+
+  // No plate is blamed for what its guest ordered, and none passes that its guest would refuse.
+  claim if result is some(case) and case.cause is :swab(:plate(number)) {
+    kitchen.ticket(number) is some(ticket) and not case.banned.overlaps(ticket.order.dish.traces())
+  }
+
+  claim if @swabs.size > old @swabs.size and @swabs.last()?.spot is some(:plate(number)) {
+    kitchen.ticket(number) is some(ticket)
+      and if ticket.is_refused(kitchen.ledger) { result is not none }
   }
 
   since_arrival = kitchen.now() - @arrives_at
