@@ -12,8 +12,6 @@ It's written in Stet, whose pages are experimental. It has been tried only in Ch
 
 The spec doesn't settle these.
 
-- **Should a swab fail a plate that its guest could safely eat?** Today any stray trace fails, even that of a part of the same dish that isn't plated yet. She could go by the ticket instead.
-- **Should food excuse a trace that was there before it?** Today a fresh fish on a fishy board passes, so a cook can dodge a failed swab without washing. She could ask how the trace first got there.
 - **Should a case be harder to dismiss?** Today Enter or Escape closes it at once, so a key that was meant for the kitchen can skip it, though it's still in the report. It could ignore keys for its first half second.
 - **Should two thumbs work at once?** Today taps that overlap are both ignored.
 - **Should the kitchen fit a smaller phone?** It fits 375 by 667. At 320 by 568, you have to scroll to half of the pantry.
@@ -24,7 +22,7 @@ Start with Training, where a lamp shows the traces and the chef gives advice. On
 
 - **Cook.** Drag food to a board or a pan, bring a knife or the spoon to it if the ticket asks, drag it to its plate, and press Serve. You can also tap twice, or press the key that each station shows. With an empty hand, a finished plate's key serves it. P pauses.
 - **Wash.** Drag an empty tool to the sink, which takes five seconds for each, one at a time. Cooking removes no trace. Food or a plate that you doubt can go in the bin. A plate that's put in the bin or the sink is replaced at once, empty.
-- **Mind the inspector.** She eyes a tool or a started plate for three seconds, and then swabs it. Any trace fails, unless it's the own trace of the food that's sitting there. If you whisk the thing away, she swabs something else, and doesn't say what.
+- **Mind the inspector.** She eyes a tool or a started plate for three seconds, and then swabs it. A tool may carry only the own trace of the food that's sitting on it, so a fresh fish on a fishy board passes. A plate may carry only what its ordered dish has by nature, whether or not that part is plated yet. Any other trace fails, even if the guest could eat it. If you whisk the thing away, she swabs something else, and doesn't say what.
 - **The score** is the percentage of guests who were fed, less 12 for each returned plate and 5 for each failed swab. A starts at 90, B at 75, C at 55 and D at 35. A returned plate loses its guest.
 
 The clock stops while a case is open or the tab is hidden. The browser keeps your best result for each night from the moment that it ends, but not a night in progress.
@@ -51,8 +49,8 @@ Every touch and wash goes in one ledger, and nothing else stores what a thing ca
 - Proved: nothing later in the night changes an old entry, case, swab or verdict, so all this still holds in the report.
 - Only tested: that the page draws and words those chains as they are. One test plays a whole careless night, and reads back every ticket and case, and then the report's cases.
 
-**A swab fails on any trace, unless it's the own trace of the food that's sitting there.**
-- Proved: that's exactly when it fails, for tools and plates alike. A failed swab opens one case, which blames the traces that weren't excused and no others.
+**A plate fails a swab exactly when it carries a trace that its ordered dish doesn't have by nature, and a tool when it carries any but the own trace of the food that's on it.**
+- Proved: that's exactly when each fails. No plate is blamed for what its guest ordered, and none passes that its guest would refuse. A failed swab opens one case, which blames the traces that weren't excused and no others.
 - Proved: from halfway, and every twelve seconds, she eyes a tool that isn't in the sink or a plate that's been started, if there is one. Three seconds later she swabs it, or something else if it has gone.
 - Proved: her warning names that thing for just as long as she can still swab it. If it would fail, the chef's advice is to wash, bin or serve it. The chef never serves a plate that would come back.
 - Only tested: that she starts with the spoon and gets around to everything, and that her words, her mark and its countdown follow her warning.

@@ -11,7 +11,7 @@ import ./traces { Trace, Traces }
 pub const warning_time = 3 * second
 const swab_gap = 12 * second
 
-// Something that she can swab. The food that's on it excuses that food's own traces, and no others.
+// Something that she can swab, and the traces that she won't hold against it.
 data Target { spot: Spot, thing: Thing, excused: Traces }
 
 pub data Swab { time: Int, spot: Spot, is_clean: Bool }
@@ -217,16 +217,7 @@ fn targets(kitchen: Kitchen) -> List<Target> {
     invariant every seen in kitchen.rail[..i] { covers(found, kitchen, :plate(seen.number)) }
 
     if ticket.plated.is_empty() { continue }
-    var excused = Traces {}
-    for done, part in ticket.plated {
-      invariant every trace: Trace {
-        excused.has(trace)
-          == any seen in ticket.plated[..done] { seen.ingredient.traces.has(trace) }
-      }
-
-      excused = excused.union(part.ingredient.traces)
-    }
-
+    excused = ticket.order.dish.traces()
     found.push(Target { spot: :plate(ticket.number), thing: ticket.plate(), excused })
   }
 

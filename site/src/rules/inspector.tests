@@ -111,7 +111,7 @@ test "a plate fails for each stray trace, even if its guest has no allergies" {
   expect blamed_at(kitchen, :plate(1)) is some([:nuts, :egg])
 }
 
-test "a plate is excused by all the food that's on it, and not by food that's still to come" {
+test "a plate is excused by all of its dish, even the part that's still to come" {
   var kitchen = Kitchen()
   kitchen.add_ticket(Order { dish: :trout_amandine }, 600)
   _ = kitchen.drag(:crate(:fish), board)
@@ -119,7 +119,7 @@ test "a plate is excused by all the food that's on it, and not by food that's st
   _ = kitchen.drag(:crate(:nuts), board)
   _ = kitchen.drag(:tool(:knife), board)
   _ = kitchen.drag(board, :plate(1))
-  expect blamed_at(kitchen, :plate(1)) is some([:fish])
+  expect blamed_at(kitchen, :plate(1)) is none
 
   for _ in 0..3 * second { kitchen.tick() }
   _ = kitchen.drag(:tool(:iron_pan), :plate(1))

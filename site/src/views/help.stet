@@ -17,7 +17,7 @@ pub view HowToPlay() {
     </li>
     <li>
       <b>"Look innocent"</b>
-      "From halfway, the inspector swabs things at {warning_time / second} seconds' notice. Any trace fails, unless it belongs to the food that's sitting there."
+      "From halfway, the inspector swabs things at {warning_time / second} seconds' notice. A tool may carry only the trace of the food that's sitting on it, and a plate only those of the dish that was ordered, plated yet or not. Any other trace fails."
     </li>
   </ol>
 }
