@@ -1,6 +1,6 @@
 // Which presses close a case.
 import test_tabs { BrowserTab, css, wait }
-import ./player { is_holding, start_training, tap, text_of }
+import ./player { is_holding, serve_eggy_guacamole, start_training, tap, text_of }
 
 with test_tabs
 
@@ -33,4 +33,97 @@ test "a case outlasts the presses of its first second, and a new Escape closes i
   expect is_open(tab) and text_of(tab, "[role=timer]") == "1:03"
   tab.press("escape")
   expect not is_open(tab) and not is_holding(tab)
+}
+
+type Press = escape | enter | space | mouse | finger
+
+fn Press.begin(self, tab: BrowserTab) {
+  target = if is_open(tab) { css("dialog footer button") } else { css("#bin") }
+  match self {
+    :mouse => {
+      tab.point_at(target, 20.0, 20.0)
+      tab.pointer_down()
+    }
+    :finger => tab.finger_down(target, 20.0, 20.0)
+    else => tab.key_down(@name)
+  }
+}
+
+fn Press.end(self, tab: BrowserTab) {
+  match self {
+    :mouse => tab.pointer_up()
+    :finger => tab.finger_up()
+    else => {
+      for _ in 0..3 { tab.key_repeat(@name) }
+      tab.key_up(@name)
+    }
+  }
+}
+
+// On a phone, Carry on appears over the bin. Each time is counted from when the case opens.
+test "a press of any kind closes a case exactly when it began after the first second" {
+  set_time_limit(600s)
+  press = Press.all[each(0..Press.all.size)]
+  (began, ended) = each((-100, 1500), (500, 600), (950, 3000), (1050, 1100))
+  tab = await_case()
+  tab.resize(375, 667)
+  wait(Duration.from_ms(500 + began))
+  press.begin(tab)
+  wait(Duration.from_ms(ended - began))
+  press.end(tab)
+  expect is_open(tab) == (began < 1000) and text_of(tab, "[role=timer]") == "1:03"
+  if began < 1000 {
+    press.begin(tab)
+    press.end(tab)
+  }
+
+  expect not is_open(tab) and not is_holding(tab)
+}
+
+test "an ignored press does nothing in the kitchen, even if it outlasts the case" {
+  set_time_limit(240s)
+  press = each(Press.enter, Press.space, Press.mouse, Press.finger)
+  tab = await_case()
+  tab.resize(375, 667)
+  wait(1s)
+  press.begin(tab)
+  wait(1s)
+  tab.press("escape")
+  press.end(tab)
+  expect not is_open(tab) and not is_holding(tab)
+}
+
+// A browser closes a dialog by itself if Escape is refused twice running.
+test "hammering on Escape doesn't close a new case, even after a click outside it" {
+  set_time_limit(120s)
+  tab = await_case()
+  tab.point_at(css("h1"), 2.0, 2.0)
+  wait(1s)
+  tab.pointer_down()
+  tab.pointer_up()
+  for _ in 0..3 { tab.press("escape") }
+  Press.escape.begin(tab)
+  wait(1s)
+  Press.escape.end(tab)
+  expect is_open(tab)
+  tab.press("escape")
+  expect not is_open(tab)
+}
+
+test "each case has a first second of its own, and the pause dialog has none" {
+  tab = start_training()
+  serve_eggy_guacamole(tab)
+  for time_until_case in [0s, 54s] {
+    wait(time_until_case + 500ms)
+    tab.press("enter")
+    expect is_open(tab)
+    wait(500ms)
+    tab.press("enter")
+    expect not is_open(tab)
+  }
+
+  tab.press("p")
+  expect tab.is_visible("Back to work")
+  tab.press("escape")
+  expect not tab.is_visible("Back to work")
 }
