@@ -12,7 +12,6 @@ It's written in Stet, whose pages are experimental. It has been tried only in Ch
 
 The spec doesn't settle these.
 
-- **Should a case be harder to dismiss?** Today Enter or Escape closes it at once, so a key that was meant for the kitchen can skip it, though it's still in the report. It could ignore keys for its first half second.
 - **Should two thumbs work at once?** Today taps that overlap are both ignored.
 - **Should the kitchen fit a smaller phone?** It fits 375 by 667. At 320 by 568, you have to scroll to half of the pantry.
 
@@ -25,7 +24,7 @@ Start with Training, where a lamp shows the traces and the chef gives advice. On
 - **Mind the inspector.** She eyes a tool or a started plate for three seconds, and then swabs it. A tool may carry only the own trace of the food that's sitting on it, so a fresh fish on a fishy board passes. A plate may carry only what its ordered dish has by nature, whether or not that part is plated yet. Any other trace fails, even if the guest could eat it. If you whisk the thing away, she swabs something else, and doesn't say what.
 - **The score** is the percentage of guests who were fed, less 12 for each returned plate and 5 for each failed swab. A starts at 90, B at 75, C at 55 and D at 35. A returned plate loses its guest.
 
-The clock stops while a case is open or the tab is hidden. The browser keeps your best result for each night from the moment that it ends, but not a night in progress.
+The clock stops while a case is open or the tab is hidden. Escape, Enter or Carry on closes a case, but a press that began before the case had been open for a second does nothing, however long it's held. The browser keeps your best result for each night from the moment that it ends, but not a night in progress.
 
 ## The rules, and how they're kept
 
@@ -54,6 +53,9 @@ Every touch and wash goes in one ledger, and nothing else stores what a thing ca
 - Proved: from halfway, and every twelve seconds, she eyes a tool that isn't in the sink or a plate that's been started, if there is one. Three seconds later she swabs it, or something else if it has gone.
 - Proved: her warning names that thing for just as long as she can still swab it. If it would fail, the chef's advice is to wash, bin or serve it. The chef never serves a plate that would come back.
 - Only tested: that she starts with the spoon and gets around to everything, and that her words, her mark and its countdown follow her warning.
+
+**No press closes a case unless it began after the case's first second.**
+- Only tested, with Escape, Enter, Space, the mouse and a finger, each begun before, during and after that second.
 
 **The grade.**
 - Proved: the tally counts each guest who has left, and each case, once. The score and its letter are as given above, so a returned plate rules out an A, and feeding nobody earns an F. Once a night is over, no verdict or swab is added.

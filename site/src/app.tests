@@ -1,6 +1,7 @@
 import test_tabs { css, open_tab, wait }
 import ./player {
-  is_holding, plate_scramble_on_toast, serve_eggy_guacamole, start_training, state_of, tap, text_of,
+  carry_on, is_holding, plate_scramble_on_toast, serve_eggy_guacamole, start_training, state_of,
+  tap, text_of,
 }
 
 with test_tabs
@@ -74,7 +75,7 @@ test "the game plays with sound, which stays off after a reload once it's muted"
   tab = open_tab("/")
   tab.click("Play Training")
   serve_eggy_guacamole(tab)
-  tab.click("Carry on")
+  carry_on(tab)
   expect tab.attribute("Sound", "aria-pressed") == "true"
   tab.click("Sound")
   tab.reload()

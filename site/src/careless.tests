@@ -2,7 +2,7 @@
 // are about the twin, and this checks that the page does and shows the same.
 import random { Rng }
 import test_tabs { BrowserTab, css, wait }
-import ./player { LoadedDice, start_night, tap, text_of }
+import ./player { LoadedDice, carry_on, start_night, tap, text_of }
 import ./rules/cases { Case }
 import ./rules/clock { clock_text, second }
 import ./rules/menu { Part }
@@ -51,7 +51,7 @@ fn Cook.check_case(self, case: Case) {
 fn Cook.check_kitchen(edit self) {
   if @twin.cases.get(@cases_read) is some(case) {
     @check_case(case)
-    @tab.click("Carry on")
+    carry_on(@tab)
     @cases_read += 1
   }
 

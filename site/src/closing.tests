@@ -73,6 +73,7 @@ test "a press of any kind closes a case exactly when it began after the first se
   press.end(tab)
   expect is_open(tab) == (began < 1000) and text_of(tab, "[role=timer]") == "1:03"
   if began < 1000 {
+    wait(500ms)
     press.begin(tab)
     press.end(tab)
   }

@@ -1,5 +1,7 @@
 import test_tabs { css, wait }
-import ./player { is_holding, serve_eggy_guacamole, start_training, state_of, tap, text_of }
+import ./player {
+  carry_on, is_holding, serve_eggy_guacamole, start_training, state_of, tap, text_of,
+}
 
 with test_tabs
 
@@ -28,7 +30,7 @@ test "a returned plate unrolls its chain, and the clock waits" {
     "0:09 The avocado went onto the plate.",
   ]
   wait(30s)
-  tab.click("Carry on")
+  carry_on(tab)
   expect text_of(tab, "[role=timer]") == "0:09" and text_of(tab, "#tally dd") == "1 | 1 | 0 | 0"
 }
 
@@ -74,7 +76,7 @@ test "a case that opens in the middle of a drag ends the drag" {
   tab.point_at(css("#tool-oak_board"), 50.0, 50.0)
   wait(2s)
   tab.pointer_up()
-  tab.click("Carry on")
+  carry_on(tab)
   expect state_of(tab, "oak_board") == "clean" and not is_holding(tab)
 }
 

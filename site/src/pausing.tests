@@ -1,5 +1,7 @@
 import test_tabs { css, wait }
-import ./player { is_holding, serve_eggy_guacamole, start_training, state_of, tap, text_of }
+import ./player {
+  carry_on, is_holding, serve_eggy_guacamole, start_training, state_of, tap, text_of,
+}
 
 with test_tabs
 
@@ -26,7 +28,7 @@ test "hiding the tab pauses the night" {
 test "a night that's given up leaves nothing behind" {
   tab = start_training()
   serve_eggy_guacamole(tab)
-  tab.click("Carry on")
+  carry_on(tab)
   tap(tab, "tool-spoon")
   tab.click("Pause")
   tab.click("Give up the night")

@@ -47,13 +47,19 @@ pub fn plate_scramble_on_toast(tab: BrowserTab) {
   tap(tab, "tool-iron_pan plate-1 tool-copper_pan plate-1")
 }
 
+// Closes the open case, once it can be closed. The night's clock is stopped meanwhile.
+pub fn carry_on(tab: BrowserTab) {
+  wait(1s)
+  tab.click("Carry on")
+}
+
 // Stands idle until the report appears, and returns the findings that were shown on the way.
 pub fn finish_night(tab: BrowserTab) -> List<Text> {
   var findings = List<Text>()
   while tab.count(css("#grade")) == 0 {
     if tab.count(css("dialog")) > 0 {
       findings.push(text_of(tab, ".finding"))
-      tab.click("Carry on")
+      carry_on(tab)
     }
 
     wait(10s)

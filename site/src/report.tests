@@ -1,5 +1,7 @@
 import test_tabs { css }
-import ./player { finish_night, obey_chef, serve_eggy_guacamole, start_training, tap, text_of }
+import ./player {
+  carry_on, finish_night, obey_chef, serve_eggy_guacamole, start_training, tap, text_of,
+}
 
 with test_tabs
 
@@ -21,7 +23,7 @@ test "one returned plate costs its guest and twelve points" {
   set_time_limit(120s)
   tab = start_training()
   serve_eggy_guacamole(tab)
-  tab.click("Carry on")
+  carry_on(tab)
   fed = 1 + obey_chef(tab)
   percent = 100 * fed / (fed + 1)
   expect text_of(tab, "#score dt")
@@ -48,7 +50,7 @@ test "the report keeps every case of a bad night, in order" {
 test "the chart shows how long each tool carried egg, and leads to the cases" {
   tab = start_training()
   serve_eggy_guacamole(tab)
-  tab.click("Carry on")
+  carry_on(tab)
   tap(tab, "tool-iron_pan sink")
   _ = finish_night(tab)
 

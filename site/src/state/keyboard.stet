@@ -41,7 +41,13 @@ fn commands(kitchen: Kitchen) -> List<Command<Action>> {
 }
 
 pub fn press(event: KeyEvent) {
-  if not game.is_running or event.repeat { return }
+  if not game.is_running { return }
+  if event.repeat {
+    // A key that's still down when a case closes mustn't press the button that gets the focus back.
+    if event.key is "Enter" | " " { event.prevent_default() }
+    return
+  }
+
   chosen = @listener.press(event, commands(game.service.kitchen)) else return
   match chosen {
     :reach(spot) => reach(spot)

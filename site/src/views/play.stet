@@ -1,9 +1,8 @@
 // The screen on which a night is played.
-import widgets/dialog
 import ../art/scenes { Lifted }
 import ../state/game
 import ../state/hand
-import ./case_file { CaseFile }
+import ./case_dialog { CaseDialog }
 import ./counter { Counter, Pantry }
 import ./help { PauseDialog }
 import ./inspection { InspectorCorner }
@@ -21,20 +20,7 @@ pub view Play() {
     <Carried/>
   </main>
   if game.is_paused { <PauseDialog/> }
-  if game.open_case is some(case) {
-    // A click outside doesn't close this, since it may open in the middle of a flurry of clicks.
-    <dialog.AlertDialog
-      class="sheet-of-paper"
-      aria-label="The inspector's case"
-      on.close={game.close_case()}
-    >
-      <CaseFile case={case}/>
-      <footer>
-        <span>"The clock is stopped."</span>
-        <button class="primary" on.click={game.close_case()}>"Carry on"</button>
-      </footer>
-    </dialog.AlertDialog>
-  }
+  if game.open_case is some(case) { <CaseDialog key={case} case={case}/> }
 }
 
 view Remark() {

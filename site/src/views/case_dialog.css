@@ -1,0 +1,1 @@
+.waiting { opacity: .45 }
