@@ -2,24 +2,18 @@
 
 A kitchen game in HTML and SVG. You rush out dinners while traces of nuts, fish and raw egg travel unseen from touch to touch. Halfway through the night an inspector starts swabbing. She pins up each failed swab and returned plate as the chain of touches that caused it. The night ends with a grade, and a chart of what every tool carried and when.
 
-It's written in Stet, whose pages are experimental. It has been tried only in Chromium.
+It's written in Stet, whose pages are experimental. It has been tried only in Chromium. The smallest screen that the kitchen must fit without scrolling is 375 by 667.
 
     stet run --watch                 # serves the page, with Node 22.15 or later
     stet prove --thorough
     stet test --thorough --scripts   # some of the tests need Chromium
-
-## Open questions
-
-The spec doesn't settle these.
-
-- **Should two thumbs work at once?** Today taps that overlap are both ignored.
-- **Should the kitchen fit a smaller phone?** It fits 375 by 667. At 320 by 568, you have to scroll to half of the pantry.
 
 ## How to play
 
 Start with Training, where a lamp shows the traces and the chef gives advice. On the other three nights you have to remember.
 
 - **Cook.** Drag food to a board or a pan, bring a knife or the spoon to it if the ticket asks, drag it to its plate, and press Serve. You can also tap twice, or press the key that each station shows. With an empty hand, a finished plate's key serves it. P pauses.
+- **Use both thumbs.** Taps that overlap count once each, in the order in which the fingers came down, so a tap waits for any earlier finger to lift. That goes for Serve, Pause and Sound too. Once a finger has dragged something off its station, the others do nothing, even those that came down first.
 - **Wash.** Drag an empty tool to the sink, which takes five seconds for each, one at a time. Cooking removes no trace. Food or a plate that you doubt can go in the bin. A plate that's put in the bin or the sink is replaced at once, empty.
 - **Mind the inspector.** She eyes a tool or a started plate for three seconds, and then swabs it. A tool may carry only the own trace of the food that's sitting on it, so a fresh fish on a fishy board passes. A plate may carry only what its ordered dish has by nature, whether or not that part is plated yet. Any other trace fails, even if the guest could eat it. If you whisk the thing away, she swabs something else, and doesn't say what.
 - **The score** is the percentage of guests who were fed, less 12 for each returned plate and 5 for each failed swab. A starts at 90, B at 75, C at 55 and D at 35. A returned plate loses its guest.
@@ -61,7 +55,7 @@ Every touch and wash goes in one ledger, and nothing else stores what a thing ca
 - Proved: the tally counts each guest who has left, and each case, once. The score and its letter are as given above, so a returned plate rules out an A, and feeding nobody earns an F. Once a night is over, no verdict or swab is added.
 - Only tested: that a finished night has been counted toward the best result. That's checked after every event of the page's tests.
 
-The proofs stop at `Service`, the night that the page holds, and say nothing of a call that panics. They count time in ticks. It's only tested that the page ticks ten times a second, stops the clock when it should, passes on the drag that you made, and shows what the service holds. The same goes for when orders come and the night ends, the chart, the lamp and the rest of the chef's advice. At run time, an order is checked not to forbid its own dish. The sounds are played in a test, but nobody has listened to them.
+The proofs stop at `Service`, the night that the page holds, and say nothing of a call that panics. They count time in ticks. It's only tested that the page ticks ten times a second, stops the clock when it should, passes on the drags and taps that you made, in order, and shows what the service holds. The same goes for when orders come and the night ends, the chart, the lamp and the rest of the chef's advice. At run time, an order is checked not to forbid its own dish. The sounds are played in a test, but nobody has listened to them.
 
 ## The code
 

@@ -6,8 +6,10 @@ import ./player {
 
 with test_tabs
 
+// This goes by position, since a step refuses to aim at a button that's still disabled.
 fn touch(tab: BrowserTab, selector: Str, finger: Int) {
-  tab.finger_down(css(selector), 20.0, 20.0, finger: finger)
+  box = tab.bounding_box(css(selector))
+  tab.finger_down(css(".wall"), box.x + 20.0, box.y + 20.0, finger: finger)
 }
 
 test "two thumbs put a fish on the oak board, whichever lifts first" {
@@ -112,8 +114,8 @@ test "taps don't wait for a finger whose plate has left" {
 test "a finger still counts if an earlier tap changes the food under it" {
   set_time_limit(120s)
   tab = start_training()
-  tap(tab, "crate-tomato tool-oak_board")
-  touch(tab, "#tool-knife", 1)
+  tap(tab, "crate-tomato tool-oak_board tool-knife")
+  touch(tab, "#tool-oak_board", 1)
   tab.finger_down(css("#tool-oak_board > svg"), 0.0, 0.0, finger: 2)
   for finger in [1, 2] { tab.finger_up(finger: finger) }
   expect text_of(tab, ".station[aria-pressed=true] .state") == "sliced tomato"

@@ -1,44 +1,42 @@
 // What the cook is holding, by a tap or a drag. Nothing in the kitchen changes until it's put down.
 import page
+import ../rules/kitchen { Kitchen }
 import ../rules/moves { Spot, can_lift, is_allowed, spots }
 import ./game
+import ./sound
 
 // A press that moves fewer pixels than this is a tap.
 const drag_threshold = 8.0
 
+pub type Control = station(Spot) | serve(number: Int) | sound | pause
+
 data Press {
-  pointer: Int,
-  spot: Spot,
+  // This is none once it has lifted, and is only waiting for the presses that came before it.
+  pointer: Int?,
+  control: Control,
   x: F64,
   y: F64,
-  held_before: Spot?,
   drag: Drag? = none,
-  has_left_spot: Bool = false,
 }
 
-pub data Drag { x: F64, y: F64, over: Spot? }
+// A hurried tap often slides a little, so a drag that never leaves its station is still a tap.
+pub data Drag { from: Spot, x: F64, y: F64, over: Spot?, has_left: Bool }
 
 var picked: Spot? = none
-var pressed: Press? = none
 
-// A browser ends a mouse's press with a click, which isn't a tap if it was a drag or was cut short.
-var ignores_click = false
+// These are in the order in which they came down, and at most one has a drag.
+var pressed = List<Press>()
 
-// A plate can leave with its guest while it's being held.
-pub live held: Spot? = if @picked is some(spot) and can_lift(game.service.kitchen, spot) {
-  spot
-} else {
-  none
-}
+// A press ends with its button, which is no longer there to hear the pointer lift.
+live presses = @pressed.filter(press => match press.control {
+  :station(:plate(number)) | :serve(number) => game.service.kitchen.ticket(number) is not none
+  else => true
+})
 
-// A press ends with its station, which is no longer there to hear the pointer lift.
-live press: Press? = if @pressed is some(start) and spots(game.service.kitchen).has(start.spot) {
-  start
-} else {
-  none
-}
+pub live drag: Drag? = @presses.filter_map(press => press.drag).first()
+pub live held: Spot? = liftable(game.service.kitchen, @drag?.from else @picked)
 
-pub live drag: Drag? = @press?.drag
+live is_tap_due = game.is_running and @presses.first() is some(press) and press.pointer is none
 
 task let_go_when_interrupted {
   run while not game.is_running
@@ -46,14 +44,36 @@ task let_go_when_interrupted {
   let_go()
 }
 
+task take_taps_in_order {
+  run while @is_tap_due
+
+  while @is_tap_due {
+    @pressed = @presses
+    use(@pressed.remove(0).control)
+  }
+}
+
+// A plate can leave with its guest while it's being held.
+fn liftable(kitchen: Kitchen, spot: Spot?) -> Spot? {
+  if can_lift(kitchen, try spot) { spot } else { none }
+}
+
 pub fn can_drop_on(spot: Spot) -> Bool {
   @held is some(from) and is_allowed(game.service.kitchen, from, spot)
 }
 
+fn use(control: Control) {
+  match control {
+    :station(spot) => pick_or_put(spot)
+    :serve(number) => game.serve(number)
+    :sound => sound.toggle()
+    :pause => game.pause()
+  }
+}
+
 // One tap picks something up, and the next puts it down.
-pub fn tap(spot: Spot) {
-  from = @held
-  let_go()
+fn pick_or_put(spot: Spot) {
+  from = liftable(game.service.kitchen, @picked.take())
   if from == spot { return }
   if from is some(source) and spot is not :crate(_) {
     game.drag(source, spot)
@@ -62,62 +82,86 @@ pub fn tap(spot: Spot) {
   }
 }
 
+// A key taps at once, and cuts any press short.
+pub fn tap(spot: Spot) {
+  @picked = @held
+  @pressed = []
+  pick_or_put(spot)
+}
+
 pub fn let_go() {
-  if @press is not none { @ignores_click = true }
   @picked = none
-  @pressed = none
+  @pressed = []
 }
 
-pub fn click(spot: Spot, event: PointerEvent) {
-  is_from_keyboard = event.click_count == 0
-  if is_from_keyboard or not @ignores_click { tap(spot) }
+pub fn click(control: Control, event: PointerEvent) {
+  // A pointer's tap was counted as it lifted.
+  if event.click_count > 0 { return }
+  if control is :station(spot) { tap(spot) } else { use(control) }
 }
 
-pub fn pointer_down(spot: Spot, event: PointerEvent) {
-  is_second_finger = @drag is not none and @press?.pointer != event.id
-  if event.button != 0 or is_second_finger { return }
-  @ignores_click = false
-  @pressed = Press {
-    pointer: event.id,
-    spot,
-    x: event.client_x,
-    y: event.client_y,
-    held_before: @held,
-  }
+pub fn pointer_down(control: Control, event: PointerEvent) {
+  if event.button != 0 { return }
+
+  // A mouse may have been let go unheard, as when a menu opened.
+  forget(event)
+  if @drag?.has_left == true { return }
+  @pressed.push(Press { pointer: event.id, control, x: event.client_x, y: event.client_y })
 }
 
 pub fn pointer_move(event: PointerEvent) {
-  start = @press else return
-  if start.pointer != event.id { return }
-  distance = (event.client_x - start.x).hypot(event.client_y - start.y)
-  if @drag is none and distance < drag_threshold { return }
-  @ignores_click = true
-  @picked = start.spot
+  press = press_of(event) else return
+  :station(from) = press.control else return
+  if press.drag is none and (@drag is not none or press.is_near(event)) { return }
   over = spot_under(event)
-  @pressed = Press {
-    ..start,
-    drag: Drag { x: event.client_x, y: event.client_y, over },
-    has_left_spot: start.has_left_spot or over != start.spot,
+  has_left = press.drag?.has_left == true or over != from
+  if has_left {
+    @picked = none
+    @pressed = [press]
   }
+
+  update(event, Press {
+    ..press,
+    drag: Drag { from, x: event.client_x, y: event.client_y, over, has_left },
+  })
 }
 
 pub fn pointer_up(event: PointerEvent) {
-  if @press?.pointer != event.id { return }
-  start = @pressed.take() else return
-  if start.drag is none { return }
-  from = @held
-  let_go()
-  if not start.has_left_spot {
-    // A hurried tap often slides a little.
-    @picked = start.held_before
-    tap(start.spot)
-  } else if from is some(source) and spot_under(event) is some(to) and to != source {
-    game.drag(source, to)
+  press = press_of(event) else return
+  if press.drag?.has_left == true {
+    from = @held
+    let_go()
+    if from is some(source) and spot_under(event) is some(to) and to != source {
+      game.drag(source, to)
+    }
+  } else if press.drag is not none or press.is_near(event) or is_over_button(event) {
+    update(event, Press { ..press, pointer: none, drag: none })
+  } else {
+    forget(event)
   }
 }
 
 pub fn pointer_cancel(event: PointerEvent) {
-  if @press?.pointer == event.id { let_go() }
+  if press_of(event)?.control is some(:station(_)) { @picked = none }
+  forget(event)
+}
+
+fn press_of(event: PointerEvent) -> Press? {
+  @presses.first_where(press => press.pointer == event.id)
+}
+
+fn forget(event: PointerEvent) { @pressed.retain(press => press.pointer != event.id) }
+
+fn update(event: PointerEvent, changed: Press) {
+  @pressed = @pressed.map(press => if press.pointer == event.id { changed } else { press })
+}
+
+fn Press.is_near(self, event: PointerEvent) -> Bool {
+  (event.client_x - @x).hypot(event.client_y - @y) < drag_threshold
+}
+
+fn is_over_button(event: PointerEvent) -> Bool {
+  0.0 <= event.x <= event.width and 0.0 <= event.y <= event.height
 }
 
 fn spot_under(event: PointerEvent) -> Spot? {

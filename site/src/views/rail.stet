@@ -8,6 +8,7 @@ import ../rules/service { rail_size }
 import ../rules/things { Tool }
 import ../rules/tickets { Ticket }
 import ../state/game
+import ./kitchen_button { KitchenButton }
 import ./station { Station }
 
 const hurry_seconds = 12
@@ -58,14 +59,14 @@ view TicketCard(ticket: Ticket) {
           <Dinner parts={ticket.plated}/>
         </svg>
       </Station>
-      <button
+      <KitchenButton
+        control={:serve(ticket.number)}
         class="serve"
         aria-label="Serve order {ticket.number}"
         disabled={not ticket.is_complete()}
-        on.click={game.serve(ticket.number)}
       >
         "Serve"
-      </button>
+      </KitchenButton>
     </div>
   </article>
 }

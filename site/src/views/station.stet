@@ -5,13 +5,15 @@ import ../state/hand
 import ../state/keyboard
 import ../words
 import ./inspection { Suspicion }
+import ./kitchen_button { KitchenButton }
 import ./training { Lamp }
 
 pub view Station(spot: Spot, detail: Str = "", children: view()) {
   live shortcut = keyboard.key_for(game.service.kitchen, spot).upper_ascii()
   live name = words.capitalized(words.spot_name(spot))
 
-  <button
+  <KitchenButton
+    control={:station(spot)}
     id={hand.spot_id(spot)}
     class="plain station"
     class.accepting={hand.can_drop_on(spot)}
@@ -20,15 +22,10 @@ pub view Station(spot: Spot, detail: Str = "", children: view()) {
     aria-label={if detail.is_empty() { @name } else { "{@name}: {detail}" }}
     aria-keyshortcuts={@shortcut}
     aria-pressed={hand.held == spot}
-    on.click={hand.click(spot, event)}
-    on.pointerdown={hand.pointer_down(spot, event)}
-    on.pointermove={hand.pointer_move(event)}
-    on.pointerup={hand.pointer_up(event)}
-    on.pointercancel={hand.pointer_cancel(event)}
   >
     children()
     <kbd>{@shortcut}</kbd>
     if game.service.night.has_lamp() { <Lamp spot={spot}/> }
     if game.gaze == :eyeing(spot) { <Suspicion/> }
-  </button>
+  </KitchenButton>
 }

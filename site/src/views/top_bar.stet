@@ -3,6 +3,7 @@ import icons { Icon }
 import ../rules/clock { clock_text }
 import ../state/game
 import ../state/sound
+import ./kitchen_button { KitchenButton }
 
 pub view TopBar() {
   live night = game.service.night
@@ -35,24 +36,24 @@ pub view TopBar() {
       </div>
     </dl>
     <div class="controls">
-      <button
+      <KitchenButton
+        control={:sound}
         class="plain"
         aria-label="Sound"
         aria-pressed={sound.is_on}
         data-tip="Sound"
-        on.click={sound.toggle()}
       >
         <Icon name={if sound.is_on { icons.volume_2 } else { icons.volume_x }}/>
-      </button>
-      <button
+      </KitchenButton>
+      <KitchenButton
+        control={:pause}
         class="plain"
         aria-label="Pause"
         data-tip="Pause"
         data-tip-keys="P"
-        on.click={game.pause()}
       >
         <Icon name={icons.pause}/>
-      </button>
+      </KitchenButton>
     </div>
   </header>
 }
