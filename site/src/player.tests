@@ -47,6 +47,15 @@ pub fn plate_scramble_on_toast(tab: BrowserTab) {
   tap(tab, "tool-iron_pan plate-1 tool-copper_pan plate-1")
 }
 
+// Two tomatoes bring all three traces to the iron pan and the spoon. The second is left as sauce.
+pub fn spread_three_traces(tab: BrowserTab) {
+  tap(tab, "crate-fish tool-oak_board tool-oak_board bin")
+  tap(tab, "crate-tomato tool-oak_board tool-oak_board tool-green_board tool-green_board bin")
+  tap(tab, "crate-nuts tool-green_board tool-green_board bin")
+  tap(tab, "crate-egg tool-iron_pan tool-iron_pan bin")
+  tap(tab, "crate-tomato tool-green_board tool-green_board tool-iron_pan tool-spoon tool-iron_pan")
+}
+
 // Closes the open case, once it can be closed. The night's clock is stopped meanwhile.
 pub fn carry_on(tab: BrowserTab) {
   wait(1s)
