@@ -1,5 +1,7 @@
 import test_tabs { css, wait }
-import ./player { is_holding, start_night, start_training, state_of, tap, text_of }
+import ./player {
+  is_holding, plate_scramble_on_toast, start_night, start_training, state_of, tap, text_of,
+}
 
 with test_tabs
 
@@ -55,6 +57,23 @@ test "a tap that slides is still a tap, but what's carried off and brought back 
   tab.point_at(css("#tool-oak_board"), 50.0, 50.0)
   tab.pointer_up()
   expect state_of(tab, "oak_board") == "nuts" and not is_holding(tab)
+}
+
+test "a press that slides counts only if it's let go over its button" {
+  set_time_limit(120s)
+  tab = start_training()
+  plate_scramble_on_toast(tab)
+  for (button, effect) in [
+    (".serve", "#remark.tone-good"), ("#sound", "#sound[aria-pressed=true]"), ("#pause", "dialog"),
+  ] {
+    for end in ["h1", button] {
+      tab.point_at(css(button), 10.0, 15.0)
+      tab.pointer_down()
+      tab.point_at(css(end), 25.0, 15.0)
+      tab.pointer_up()
+      expect tab.is_visible(css(effect)) == (end == button)
+    }
+  }
 }
 
 test "a finger can still cook after the plate that it was dragging has left with its guest" {

@@ -16,6 +16,7 @@ data Press {
   control: Control,
   x: F64,
   y: F64,
+  has_slid: Bool = false,
   drag: Drag? = none,
 }
 
@@ -110,20 +111,23 @@ pub fn pointer_down(control: Control, event: PointerEvent) {
 }
 
 pub fn pointer_move(event: PointerEvent) {
-  press = press_of(event) else return
-  :station(from) = press.control else return
-  if press.drag is none and (@drag is not none or press.is_near(event)) { return }
-  over = spot_under(event)
-  has_left = press.drag?.has_left == true or over != from
-  if has_left {
-    @picked = none
-    @pressed = [press]
+  var press = press_of(event) else return
+  distance = (event.client_x - press.x).hypot(event.client_y - press.y)
+  if not press.has_slid and distance < drag_threshold { return }
+  press.has_slid = true
+  is_another_dragging = @drag is not none and press.drag is none
+  if press.control is :station(from) and not is_another_dragging {
+    over = spot_under(event)
+    has_left = press.drag?.has_left == true or over != from
+    press.drag = Drag { from, x: event.client_x, y: event.client_y, over, has_left }
   }
 
-  update(event, Press {
-    ..press,
-    drag: Drag { from, x: event.client_x, y: event.client_y, over, has_left },
-  })
+  if press.drag?.has_left == true {
+    @picked = none
+    @pressed = [press]
+  } else {
+    update(event, press)
+  }
 }
 
 pub fn pointer_up(event: PointerEvent) {
@@ -134,7 +138,7 @@ pub fn pointer_up(event: PointerEvent) {
     if from is some(source) and spot_under(event) is some(to) and to != source {
       game.drag(source, to)
     }
-  } else if press.drag is not none or press.is_near(event) or is_over_button(event) {
+  } else if not press.has_slid or is_over(press.control, event) {
     update(event, Press { ..press, pointer: none, drag: none })
   } else {
     forget(event)
@@ -156,24 +160,23 @@ fn update(event: PointerEvent, changed: Press) {
   @pressed = @pressed.map(press => if press.pointer == event.id { changed } else { press })
 }
 
-fn Press.is_near(self, event: PointerEvent) -> Bool {
-  (event.client_x - @x).hypot(event.client_y - @y) < drag_threshold
-}
-
-fn is_over_button(event: PointerEvent) -> Bool {
-  0.0 <= event.x <= event.width and 0.0 <= event.y <= event.height
-}
-
 fn spot_under(event: PointerEvent) -> Spot? {
-  for spot in spots(game.service.kitchen) {
+  spots(game.service.kitchen).first_where(spot => is_over(:station(spot), event))
+}
+
+fn is_over(control: Control, event: PointerEvent) -> Bool {
+  selector = match control {
     // A plate is small, so its whole ticket takes a drop.
-    selector = if spot is :plate(number) { "#order-{number}" } else { "#{spot_id(spot)}" }
-    box = page.rect(selector) else continue
-    (x, y) = (event.client_x - box.x, event.client_y - box.y)
-    if 0.0 <= x <= box.width and 0.0 <= y <= box.height { return spot }
+    :station(:plate(number)) => "#order-{number}"
+    :station(spot) => "#{spot_id(spot)}"
+    :serve(number) => "#order-{number} .serve"
+    :sound => "#sound"
+    :pause => "#pause"
   }
 
-  none
+  box = page.rect(selector) else return false
+  (x, y) = (event.client_x - box.x, event.client_y - box.y)
+  0.0 <= x <= box.width and 0.0 <= y <= box.height
 }
 
 pub fn spot_id(spot: Spot) -> HtmlName {

@@ -38,6 +38,7 @@ pub view TopBar() {
     <div class="controls">
       <KitchenButton
         control={:sound}
+        id="sound"
         class="plain"
         aria-label="Sound"
         aria-pressed={sound.is_on}
@@ -47,6 +48,7 @@ pub view TopBar() {
       </KitchenButton>
       <KitchenButton
         control={:pause}
+        id="pause"
         class="plain"
         aria-label="Pause"
         data-tip="Pause"
