@@ -13,6 +13,19 @@ pub fn thing_name(thing: Thing) -> Text {
   }
 }
 
+spec fn shows(chains: [Chain], thing: Thing) -> Bool {
+  any chain in chains {
+    any link in chain.links { link.from == thing or link.to == thing }
+  }
+}
+
+// Within a case, two foods have the same name only if they're the same food.
+pub proof fn foods_are_told_apart(chains: [Chain], first: Thing, second: Thing) {
+  require first is :food(_, _) and shows(chains, first)
+  require second is :food(_, _) and shows(chains, second)
+  claim if thing_name(first) == thing_name(second) { first == second }
+}
+
 // A case is named for the last tool that its first trace passed through.
 pub fn question(chains: [Chain]) -> Text {
   link = chains.first()?.links.last_where(link => link.to is :tool(_))
