@@ -42,6 +42,10 @@ Every touch and wash goes in one ledger, and nothing else stores what a thing ca
 - Proved: nothing later in the night changes an old entry, case, swab or verdict, so all this still holds in the report.
 - Only tested: that the page draws and words those chains as they are. One test plays a whole careless night, and reads back every ticket and case, and then the report's cases.
 
+**Within a case, two foods have the same name only if they're the same food.** Several of one ingredient are "first tomato", "second tomato" and so on, in the order in which they left the crate, counting only those in that case. Figures take over at "21st".
+- Proved: no two foods in a case's chains get the same name, however many there are.
+- Only tested: the order of the numbers, that a lone food has none, and that every caption and sentence uses those names.
+
 **A plate fails a swab exactly when it carries a trace that its ordered dish doesn't have by nature, and a tool when it carries any but the own trace of the food that's on it.**
 - Proved: that's exactly when each fails. No plate is blamed for what its guest ordered, and none passes that its guest would refuse. A failed swab opens one case, which blames the traces that weren't excused and no others.
 - Proved: from halfway, and every twelve seconds, she eyes a tool that isn't in the sink or a plate that's been started, if there is one. Three seconds later she swabs it, or something else if it has gone.

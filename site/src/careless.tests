@@ -3,7 +3,7 @@
 import random { Rng }
 import test_tabs { BrowserTab, css, wait }
 import ./player { LoadedDice, carry_on, start_night, tap, text_of }
-import ./rules/cases { Case }
+import ./rules/cases { Case, Chain }
 import ./rules/clock { clock_text, second }
 import ./rules/menu { Part }
 import ./rules/moves { Spot }
@@ -26,10 +26,18 @@ fn id_of(spot: Spot) -> Text {
   }
 }
 
-fn caption_of(thing: Thing) -> Text {
+fn caption_of(thing: Thing, chains: [Chain]) -> Text {
   match thing {
     :tool(tool) => tool.label
-    :food(ingredient, _) => ingredient.label
+    :food(ingredient, id) => {
+      var ids = Set<Int>()
+      for link in chains.flat_map(chain => chain.links) {
+        if link.from is :food(kind, other) and kind == ingredient { ids.add(other) }
+      }
+
+      place = ["first", "second", "third", "fourth"][ids.count(other => other < id)]
+      if ids.size == 1 { ingredient.label } else { "{place} {ingredient.label}" }
+    }
     :plate(_) => "plate"
   }
 }
@@ -43,7 +51,7 @@ fn Cook.check_case(self, case: Case) {
     drawn = ".chain.trace-{chain.trace.name}"
     things = chain.links.map(link => link.from) + [case.thing]
     expect text_of(@tab, "{drawn} .trace") == chain.trace.label
-    expect @tab.texts(css("{drawn} figcaption")) == things.map(caption_of)
+    expect @tab.texts(css("{drawn} figcaption")) == things.map(thing => caption_of(thing, chains))
     expect @tab.texts(css("{drawn} time")) == chain.links.map(link => clock_text(link.time))
   }
 }

@@ -1,6 +1,6 @@
 // How a case reads.
 import test_tabs { css, wait }
-import ./player { spread_three_traces, start_training, text_of }
+import ./player { spread_three_traces, start_training, tap, text_of }
 
 with test_tabs
 
@@ -21,4 +21,18 @@ test "two tomatoes are told apart, and each keeps its name in every chain" {
   expect text_of(tab, ".chain.trace-nuts figcaption")
     == "nuts | green board | second tomato | spoon"
   expect text_of(tab, ".chain.trace-egg figcaption") == "egg | iron pan | second tomato | spoon"
+}
+
+test "foods are numbered as they left the crate, counting only those in the case" {
+  tab = start_training()
+  tap(tab, "crate-tomato tool-oak_board tool-oak_board bin crate-tomato tool-green_board")
+  tap(tab, "crate-fish tool-oak_board tool-oak_board bin")
+  tap(tab, "crate-tomato tool-oak_board tool-knife tool-oak_board tool-knife tool-green_board")
+  tap(tab, "tool-oak_board bin tool-oak_board sink")
+  wait(5s)
+  tap(tab, "tool-green_board tool-oak_board tool-oak_board bin")
+  tap(tab, "crate-potato tool-oak_board tool-spoon tool-oak_board")
+  wait(58s)
+  expect text_of(tab, ".chain figcaption")
+    == "fish | oak board | second tomato | knife | first tomato | oak board | potato | spoon"
 }

@@ -1,16 +1,46 @@
 // How the inspector words a case.
 import ./rules/cases { Case, Chain }
 import ./rules/clock { clock_text }
-import ./rules/things { Thing, Tool }
+import ./rules/things { Ingredient, Thing, Tool }
 import ./rules/trail { Link }
 import ./words
 
-pub fn thing_name(thing: Thing) -> Text {
+// A thing's name in the case that has these chains. Foods of one ingredient are numbered by their
+// ids, which is the order in which they left the crate.
+pub fn thing_name(chains: [Chain], thing: Thing) -> Text {
   match thing {
     :tool(tool) => tool.label
-    :food(ingredient, _) => ingredient.label
+    :food(ingredient, id) => food_name(ingredient, place_among(ids_shown(chains, ingredient), id))
     :plate(_) => "plate"
   }
+}
+
+fn food_name(ingredient: Ingredient, place: Int?) -> Text {
+  if place is some(number) {
+    "{words.ordinal(number)} {ingredient.label}"
+  } else {
+    ingredient.label
+  }
+}
+
+// A lone food has no place.
+fn place_among(ids: [Int], id: Int) -> Int? {
+  if ids.size > 1 { 1 + ids.count(other => other < id) } else { none }
+}
+
+fn ids_shown(chains: [Chain], ingredient: Ingredient) -> List<Int> {
+  claim every id: Int { result.has(id) == shows(chains, :food(ingredient, id)) }
+
+  links = chains.flat_map(chain => chain.links)
+  things = links.map(link => link.from) + links.map(link => link.to)
+  var ids = List<Int>()
+  for i, thing in things {
+    invariant every id: Int { ids.has(id) == things[..i].has(:food(ingredient, id)) }
+
+    if thing is :food(kind, id) and kind == ingredient and not ids.has(id) { ids.push(id) }
+  }
+
+  ids
 }
 
 spec fn shows(chains: [Chain], thing: Thing) -> Bool {
@@ -23,13 +53,13 @@ spec fn shows(chains: [Chain], thing: Thing) -> Bool {
 pub proof fn foods_are_told_apart(chains: [Chain], first: Thing, second: Thing) {
   require first is :food(_, _) and shows(chains, first)
   require second is :food(_, _) and shows(chains, second)
-  claim if thing_name(first) == thing_name(second) { first == second }
+  claim if thing_name(chains, first) == thing_name(chains, second) { first == second }
 }
 
 // A case is named for the last tool that its first trace passed through.
 pub fn question(chains: [Chain]) -> Text {
   link = chains.first()?.links.last_where(link => link.to is :tool(_))
-  "Who touched the {link.map(found => thing_name(found.to)) else "plate"}?"
+  "Who touched the {link.map(found => thing_name(chains, found.to)) else "plate"}?"
 }
 
 pub fn finding(case: Case, chains: [Chain]) -> Text {
@@ -43,14 +73,14 @@ pub fn finding(case: Case, chains: [Chain]) -> Text {
 }
 
 // Describes the touch itself, which reads the same whichever way the trace crossed it.
-pub fn touch_text(link: Link) -> Text {
+pub fn touch_text(chains: [Chain], link: Link) -> Text {
   match (link.from, link.to) {
     (:tool(first), :tool(second)) => {
       (utensil, surface) = if first.is_surface() { (second, first) } else { (first, second) }
       "The {utensil.label} scraped the {surface.label}."
     }
-    (:tool(tool), food) | (food, :tool(tool)) => use_text(tool, thing_name(food))
-    (:plate(_), food) | (food, _) => "The {thing_name(food)} went onto the plate."
+    (:tool(tool), food) | (food, :tool(tool)) => use_text(tool, thing_name(chains, food))
+    (:plate(_), food) | (food, _) => "The {thing_name(chains, food)} went onto the plate."
   }
 }
 
@@ -76,6 +106,6 @@ test "a touch is described the same way in both directions" {
     (Thing.tool(:spoon), Thing.tool(:iron_pan), "The spoon scraped the iron pan."),
     (fish, Thing.plate(2), "The fish went onto the plate."),
   )
-  expect touch_text(Link { entry: 0, time: 0, from: first, to: second }) == expected
-  expect touch_text(Link { entry: 0, time: 0, from: second, to: first }) == expected
+  expect touch_text([], Link { entry: 0, time: 0, from: first, to: second }) == expected
+  expect touch_text([], Link { entry: 0, time: 0, from: second, to: first }) == expected
 }

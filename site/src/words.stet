@@ -48,3 +48,25 @@ pub fn traces_text(traces: [Trace]) -> Text {
 }
 
 expect traces_text([:fish]) == "fish" and traces_text(Trace.all) == "nuts, fish and raw egg"
+
+const ordinal_words: List<Text> = [
+  "first", "second", "third", "fourth", "fifth", "sixth", "seventh", "eighth", "ninth", "tenth",
+  "eleventh", "twelfth", "thirteenth", "fourteenth", "fifteenth", "sixteenth", "seventeenth",
+  "eighteenth", "nineteenth", "twentieth",
+]
+
+pub fn ordinal(number: Int) -> Text {
+  if 1 <= number <= ordinal_words.size { return ordinal_words[number - 1] }
+  "{number}{ordinal_ending(number / 10 % 10, number % 10)}"
+}
+
+table ordinal_ending(tens: Int, units: Int) -> Str {
+  1 | _ => "th"
+  _ | 1 => "st"
+  _ | 2 => "nd"
+  _ | 3 => "rd"
+  _ | _ => "th"
+}
+
+expect [1, 3, 12, 20, 21, 22, 23, 24, 111].map(ordinal).join(" ")
+  == "first third twelfth twentieth 21st 22nd 23rd 24th 111th"

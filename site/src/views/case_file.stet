@@ -23,27 +23,28 @@ pub view CaseFile(case: Case) {
         if case.cause is :swab(_) { "Failed swab" } else { "Returned" }
       </b>
     </header>
-    for chain in @chains { <Evidence chain={chain}/> }
+    for chain in @chains { <Evidence chain={chain} among={@chains}/> }
   </article>
 }
 
 // The photographs are in time order, but appear from last to first, as the inspector finds them.
-pub view Evidence(chain: Chain) {
+// `among` is all of the case's chains, since a food has one name throughout.
+pub view Evidence(chain: Chain, among: [Chain]) {
   <ol class="chain trace-{chain.trace.name}" aria-label="The trail of {chain.trace.label}">
     if chain.links.first() is some(link) {
-      <Exhibit thing={link.from} steps_back={chain.links.size}>
+      <Exhibit thing={link.from} among={among} steps_back={chain.links.size}>
         <b class="trace">{chain.trace.label}</b>" It began here."
       </Exhibit>
     }
     for i, link in chain.links key link.entry {
-      <Exhibit thing={link.to} steps_back={chain.links.size - 1 - i}>
-        <time>{clock_text(link.time)}</time>" {testimony.touch_text(link)}"
+      <Exhibit thing={link.to} among={among} steps_back={chain.links.size - 1 - i}>
+        <time>{clock_text(link.time)}</time>" {testimony.touch_text(among, link)}"
       </Exhibit>
     }
   </ol>
 }
 
-view Exhibit(thing: Thing, steps_back: Int, children: view()) {
+view Exhibit(thing: Thing, among: [Chain], steps_back: Int, children: view()) {
   <li style.animation-delay="{steps_back * reveal_ms}ms">
     <svg class="string" viewBox="0 0 100 20" preserveAspectRatio="none" aria-hidden="true">
       <path d="M0 2q50 26 100 0"/>
@@ -52,7 +53,7 @@ view Exhibit(thing: Thing, steps_back: Int, children: view()) {
       <svg class="art" viewBox="-66 -66 132 132" aria-hidden="true">
         <g class="glow"><ThingArt thing={thing}/></g>
       </svg>
-      <figcaption>{testimony.thing_name(thing)}</figcaption>
+      <figcaption>{testimony.thing_name(among, thing)}</figcaption>
     </figure>
     <p>children()</p>
   </li>

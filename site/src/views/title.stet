@@ -36,6 +36,8 @@ fn sample_chain() -> Chain {
 }
 
 pub view Title() {
+  poster = sample_chain()
+
   <main>
     <header>
       <div>
@@ -44,7 +46,7 @@ pub view Title() {
       </div>
       <div class="inspector"><Portrait/></div>
     </header>
-    <div class="poster"><Evidence chain={sample_chain()}/></div>
+    <div class="poster"><Evidence chain={poster} among={[poster]}/></div>
     <nav aria-label="Nights">
       for night in Night.all {
         <button
