@@ -1,5 +1,5 @@
 // How a case reads.
-import test_tabs { css, wait }
+import test_tabs { BrowserTab, css, wait }
 import ./player { spread_three_traces, start_training, tap, text_of }
 
 with test_tabs
@@ -35,4 +35,28 @@ test "foods are numbered as they left the crate, counting only those in the case
   wait(58s)
   expect text_of(tab, ".chain figcaption")
     == "fish | oak board | second tomato | knife | first tomato | oak board | potato | spoon"
+}
+
+// Pointing fails if the photograph is covered, cut off or outside the window.
+fn expect_start_in_view(tab: BrowserTab, trace: Str) {
+  photograph = css(".chain.trace-{trace} li:first-child figure")
+  box = tab.bounding_box(photograph)
+  for y in [15.0, box.height - 15.0] { tab.point_at(photograph, 20.0, y) }
+  expect tab.bounding_box(photograph) == box
+}
+
+test "the last of three chains is one click away" {
+  set_time_limit(120s)
+  (width, height) = each((1280, 720), (375, 667))
+  tab = start_training()
+  tab.resize(width, height)
+  spread_three_traces(tab)
+  wait(67s)
+  expect text_of(tab, ".case-file button") == "nuts | fish | raw egg"
+  for button in tab.bounding_boxes(css(".case-file button")) {
+    expect 0.0 < button.y < F64(height) / 2.0 and button.x + button.width < F64(width)
+  }
+
+  tab.click("raw egg")
+  expect_start_in_view(tab, "egg")
 }
