@@ -1,6 +1,9 @@
 // How a case reads.
 import test_tabs { BrowserTab, css, wait }
-import ./player { spread_three_traces, start_training, tap, text_of }
+import ./player {
+  finish_night, serve_eggy_guacamole, spread_three_traces, start_training, tap, text_of,
+}
+import ./rules/traces { Trace }
 
 with test_tabs
 
@@ -59,4 +62,41 @@ test "the last of three chains is one click away" {
 
   tab.click("raw egg")
   expect_start_in_view(tab, "egg")
+}
+
+// Goes through the buttons by Shift and Tab, starting from the last.
+fn visit_every_chain(tab: BrowserTab) {
+  for trace in Trace.all.reversed() {
+    expect tab.is_focused(trace.label)
+    tab.press("enter")
+    expect_start_in_view(tab, trace.name)
+    tab.press("shift+tab")
+  }
+}
+
+test "the keys bring any chain into view, on any screen, and in the report too" {
+  set_time_limit(600s)
+  (width, height) = each((1280, 720), (375, 667), (844, 390))
+  tab = start_training()
+  tab.resize(width, height)
+  spread_three_traces(tab)
+  wait(67s)
+  tab.press("shift+tab")
+  visit_every_chain(tab)
+  _ = finish_night(tab)
+  tab.focus("raw egg")
+  visit_every_chain(tab)
+}
+
+test "Enter still closes a case that has buttons, and a lone chain has none" {
+  tab = start_training()
+  spread_three_traces(tab)
+  wait(64s)
+  expect tab.count(css(".case-file button")) == 3
+  tab.press("enter")
+  expect tab.count(css("dialog")) == 0
+
+  other = start_training()
+  serve_eggy_guacamole(other)
+  expect other.count(css(".chain")) == 1 and other.count(css(".case-file button")) == 0
 }
