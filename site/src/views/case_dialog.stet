@@ -54,6 +54,7 @@ pub view CaseDialog(case: Case) {
       <button
         class="primary"
         class.waiting={not @is_noticed}
+        autofocus
         on.keydown={key_down(event)}
         on.keyup={hold_back(event)}
         on.click={if event.click_count == 0 { close() }}

@@ -1,4 +1,4 @@
-.case-file { display: grid; gap: .8rem }
+.case-file { display: flex; flex-direction: column; gap: .8rem }
 header { display: flex; align-items: center; gap: 1rem }
 .face { flex: none; width: 4.6rem }
 h2 { margin: 0; font: italic bold clamp(1.25rem, 3vw, 1.9rem)/1.15 var(--font-heading) }
@@ -16,7 +16,13 @@ h2 { margin: 0; font: italic bold clamp(1.25rem, 3vw, 1.9rem)/1.15 var(--font-he
   animation: pop .3s;
 }
 
+/* The buttons stay in reach, and a chain stops just below them. */
+nav { position: sticky; top: 0; z-index: 3; display: flex; gap: .5rem; margin: -.4rem 0; padding: .4rem 0; background: var(--paper) }
+:global(dialog) nav { top: -1.2rem }
+nav button { min-width: 4.5rem; font-weight: bold }
+
 .chain {
+  scroll-margin-top: 3.6rem;
   display: grid;
   grid-template-columns: repeat(auto-fit, minmax(8.4rem, 1fr));
   gap: 1.2rem 0;
@@ -41,7 +47,7 @@ figure { width: 7.2rem; margin: 0; padding: .6rem .45rem .2rem; background: #fff
 li:nth-child(even) figure { rotate: 2deg }
 figure svg { background: #35265e }
 .glow { filter: drop-shadow(0 0 3px var(--trace)) drop-shadow(0 0 8px var(--trace)) }
-figcaption { color: var(--ink); font: italic bold .9rem/1.7 var(--font-heading); text-align: center }
+figcaption { padding: .25rem 0; color: var(--ink); font: italic bold .9rem/1.15 var(--font-heading); text-align: center }
 
 li p { max-width: 9.5rem; margin: 0; padding: .35rem .5rem; background: var(--paper); box-shadow: 0 1px 3px #0005; font-size: .85rem; line-height: 1.25; text-align: center }
 li p > * { display: block; margin-bottom: .15rem }

@@ -23,6 +23,18 @@ pub view CaseFile(case: Case) {
         if case.cause is :swab(_) { "Failed swab" } else { "Returned" }
       </b>
     </header>
+    if @chains.size > 1 {
+      <nav aria-label="Chains">
+        for chain in @chains {
+          <button
+            class="trace trace-{chain.trace.name}"
+            on.click={Window.scroll_to("chain-{chain.trace.name}")}
+          >
+            {chain.trace.label}
+          </button>
+        }
+      </nav>
+    }
     for chain in @chains { <Evidence chain={chain} among={@chains}/> }
   </article>
 }
@@ -30,7 +42,7 @@ pub view CaseFile(case: Case) {
 // The photographs are in time order, but appear from last to first, as the inspector finds them.
 // `among` is all of the case's chains, since a food has one name throughout.
 pub view Evidence(chain: Chain, among: [Chain]) {
-  <ol class="chain trace-{chain.trace.name}" aria-label="The trail of {chain.trace.label}">
+  <ol id="chain-{chain.trace.name}" class="chain trace-{chain.trace.name}" aria-label="The trail of {chain.trace.label}">
     if chain.links.first() is some(link) {
       <Exhibit thing={link.from} among={among} steps_back={chain.links.size}>
         <b class="trace">{chain.trace.label}</b>" It began here."
