@@ -10,7 +10,7 @@ It's written in Stet, whose pages are experimental. It has been tried only in Ch
 
 ## How to play
 
-Start with Training, where a lamp shows the traces and the chef gives advice. On the other three nights you have to remember.
+Start with Training, where a lamp shows the traces and the chef gives advice. On a phone, the lamp marks them N, F and E, beside the drawing. On the other three nights you have to remember.
 
 - **Cook.** Drag food to a board or a pan, bring a knife or the spoon to it if the ticket asks, drag it to its plate, and press Serve. You can also tap twice, or press the key that each station shows. With an empty hand, a finished plate's key serves it. P pauses.
 - **Use both thumbs.** Taps that overlap count once each, in the order in which the fingers came down, so a tap waits for any earlier finger to lift. That goes for Serve, Pause and Sound too. Once a finger has dragged something off its station, the others do nothing, even those that came down first.

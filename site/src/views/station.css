@@ -32,6 +32,11 @@ kbd { position: absolute; top: .4em; left: .4em; min-width: 1.5em; padding: 0; b
   kbd { display: none }
 }
 
+/* Here the lamp's labels are beside the drawing, so a tint shows whose they are. */
+@media (orientation: portrait), (max-height: 440px) {
+  .station:where(:has(:global(.trace))) { background: #35265e1f }
+}
+
 @keyframes beckon { to { outline-color: #ff8f2e; outline-offset: .2em } }
 
 @media (hover: hover) {

@@ -35,9 +35,11 @@ fn traces_at(kitchen: Kitchen, spot: Spot) -> List<Trace> {
 }
 
 pub view Lamp(spot: Spot) {
-  <span class="lamp">
+  <span class="lamp" class.above={spot is :plate(_)}>
     for trace in traces_at(game.service.kitchen, spot) {
-      <span class="pop trace trace-{trace.name}">{trace.label}</span>
+      <span class="pop trace trace-{trace.name}">
+        <span>{trace.label}</span><abbr>{trace.name.first_bytes(1).upper_ascii()}</abbr>
+      </span>
     }
   </span>
 }
