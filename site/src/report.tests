@@ -38,6 +38,7 @@ test "the report keeps every case of a bad night, in order" {
 
   // After the first two orders, three more come in and walk out.
   expect text_of(tab, "#score dd") == "20 | −12 | −{5 * (findings.size - 1)} | 0"
+  expect tab.is_visible("A score can't fall below 0.")
   expect text_of(tab, "#grade") == "F" and tab.count(css("[role=tab]")) == findings.size
   expect text_of(tab, "#next-grade") == "D starts at 35"
   expect text_of(tab, ".chain figcaption") == "egg | spoon | avocado | plate"
