@@ -1,6 +1,7 @@
 import test_tabs { css }
 import ./player {
-  carry_on, finish_night, obey_chef, serve_eggy_guacamole, start_training, tap, text_of,
+  carry_on, finish_night, obey_chef, plate_scramble_on_toast, serve_eggy_guacamole, start_training,
+  tap, text_of,
 }
 
 with test_tabs
@@ -69,4 +70,26 @@ test "the chart shows how long each tool carried egg, and leads to the cases" {
   expect text_of(tab, "#lane-plates button") == "1"
   tab.click("Show case 2")
   expect text_of(tab, ".finding") == "A swab at 1:03 found raw egg on the spoon."
+}
+
+type Evening = idle | one_fed | one_dirty_spoon | one_returned
+
+test "the report explains its sum exactly when the figures don't add up" {
+  set_time_limit(120s)
+  tab = start_training()
+  match Evening.all[each(0..Evening.all.size)] {
+    :idle => {}
+    :one_fed => {
+      plate_scramble_on_toast(tab)
+      tab.click("Serve order 1")
+      tap(tab, "tool-spoon sink tool-iron_pan sink")
+    }
+    :one_dirty_spoon => tap(tab, "crate-egg tool-iron_pan tool-spoon tool-iron_pan")
+    :one_returned => serve_eggy_guacamole(tab)
+  }
+
+  _ = finish_night(tab)
+  figures = tab.texts(css("#score dd")).filter_map(text => text.replace("−", "-").to_int())
+  [fed, returned, swabs, score] = figures else panic("the sum has four figures")
+  expect tab.is_visible("A score can't fall below 0.") == (fed + returned + swabs != score)
 }
