@@ -32,11 +32,16 @@ pub fn Tally.percent_fed(self) -> Int {
   if @guests() == 0 { 0 } else { 100 * @enjoyed / @guests() }
 }
 
+// The points less the deductions, which may be negative.
+pub fn Tally.balance(self) -> Int {
+  @percent_fed() - returned_penalty * @returned - swab_penalty * @failed_swabs
+}
+
 pub fn Tally.score(self) -> Int {
   claim 0 <= result <= 100
   claim result == max(0, @percent_fed() - 12 * @returned - 5 * @failed_swabs)
 
-  max(0, @percent_fed() - returned_penalty * @returned - swab_penalty * @failed_swabs)
+  max(0, @balance())
 }
 
 pub fn Tally.grade(self) -> Grade {

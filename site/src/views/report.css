@@ -14,6 +14,7 @@ dl { display: block; margin: 0 0 1rem; font: 1rem/1.6 var(--font-ticket) }
 dl div { display: flex; justify-content: space-between }
 dl div:last-child { border-top: 2px dashed; font-weight: bold }
 dt, dd { margin: 0; color: inherit; font: inherit }
+.floor { margin: -.8rem 0 1rem; color: var(--faded); text-align: right }
 
 figure { display: grid; justify-items: center; gap: .6rem; width: 12rem; margin: 0 }
 figure div { width: 7.5rem }

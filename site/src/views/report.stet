@@ -76,6 +76,7 @@ view Score(tally: Tally) {
     </div>
     <div><dt>"Score, from 0 to 100"</dt><dd>{tally.score()}</dd></div>
   </dl>
+  if tally.balance() < 0 { <p class="floor">"A score can't fall below 0."</p> }
 }
 
 fn deduction(points: Int) -> Text {
