@@ -1,8 +1,10 @@
 // Several fingers at once.
 import test_tabs { BrowserTab, css, wait }
 import ./player {
-  is_holding, plate_scramble_on_toast, start_night, start_training, state_of, tap, text_of,
+  LoadedDice, is_holding, plate_scramble_on_toast, start_night, start_training, state_of, tap,
+  text_of,
 }
+import ./state/dice { Dice }
 
 with test_tabs
 
@@ -129,4 +131,18 @@ test "a lone tap counts once, and doesn't also land on the dialog that it opens"
   expect is_holding(tab) and tab.attribute("Sound", "aria-pressed") == "true"
   tab.tap("Pause")
   expect tab.is_focused("Back to work")
+}
+
+// This Saturday's first guest has all three allergies.
+test "a tap on Serve doesn't also land on the case that it opens"
+    with Dice = LoadedDice { always: 10 } {
+  set_time_limit(120s)
+  tab = start_night("Saturday")
+  tab.resize(375, 667)
+  for food in ["egg", "fish", "nuts"] { tap(tab, "crate-{food} tool-iron_pan tool-iron_pan bin") }
+  tap(tab, "crate-potato tool-copper_pan crate-tomato tool-iron_pan tool-spoon tool-iron_pan")
+  wait(3s)
+  tap(tab, "tool-iron_pan plate-1 tool-copper_pan plate-1")
+  tab.tap("Serve order 1")
+  expect tab.is_focused("Carry on") and tab.bounding_box(css("dialog h2")).y > 0.0
 }
