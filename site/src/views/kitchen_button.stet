@@ -11,7 +11,7 @@ pub view KitchenButton(control: Control, children: view(), ...button) {
     on.pointerup={hand.pointer_up(event)}
     on.pointercancel={hand.pointer_cancel(event)}
     // Otherwise a lone tap's click would land on any dialog that the tap has just opened.
-    on.touchend={event.prevent_default()}
+    on.touchstart={event.prevent_default()}
   >
     children()
   </button>
