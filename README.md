@@ -41,7 +41,7 @@ Every touch and wash goes in one ledger, and nothing else stores what a thing ca
 - Proved: a case's chain starts at a food that has the trace by nature, and ends at the thing that was examined. Each link is a recorded touch with the time at which it was made, comes after the one before, and starts where that one ended, with no wash of that thing in between. Each brought the trace to something that didn't have it, and none is later than the case.
 - Proved: a case has one chain for each banned trace that was there, and for no other. It always has at least one, and no chain is empty.
 - Proved: nothing later in the night changes an old entry, case, swab or verdict, so all this still holds in the report.
-- Only tested: that the page draws and words those chains as they are. One test plays a whole careless night, and reads back every ticket and case, and then the report's cases.
+- Only tested: that the page draws and words those chains as they are, and that each trace's button leads to its chain. One test plays a whole careless night, and reads back every ticket and case, and then the report's cases.
 
 **Within a case, two foods have the same name only if they're the same food.** Several of one ingredient are "first tomato", "second tomato" and so on, in the order in which they left the crate, counting only those in that case. Figures take over at "21st".
 - Proved: no two foods in a case's chains get the same name, however many there are.
@@ -58,7 +58,7 @@ Every touch and wash goes in one ledger, and nothing else stores what a thing ca
 
 **The grade.**
 - Proved: the tally counts each guest who has left, and each case, once. The score and its letter are as given above, so a returned plate rules out an A, and feeding nobody earns an F. Once a night is over, no verdict or swab is added.
-- Only tested: that a finished night has been counted toward the best result. That's checked after every event of the page's tests.
+- Only tested: that a finished night has been counted toward the best result. That's checked after every event of the page's tests. The report's sum, and its note about 0, are only tested too.
 
 The proofs stop at `Service`, the night that the page holds, and say nothing of a call that panics. They count time in ticks. It's only tested that the page ticks ten times a second, stops the clock when it should, passes on the drags and taps that you made, in order, and shows what the service holds. The same goes for when orders come and the night ends, the chart, the lamp and the rest of the chef's advice. At run time, an order is checked not to forbid its own dish. The sounds are played in a test, but nobody has listened to them.
 
