@@ -42,7 +42,11 @@ pub view CaseFile(case: Case) {
 // The photographs are in time order, but appear from last to first, as the inspector finds them.
 // `among` is all of the case's chains, since a food has one name throughout.
 pub view Evidence(chain: Chain, among: [Chain]) {
-  <ol id="chain-{chain.trace.name}" class="chain trace-{chain.trace.name}" aria-label="The trail of {chain.trace.label}">
+  <ol
+    id="chain-{chain.trace.name}"
+    class="chain trace-{chain.trace.name}"
+    aria-label="The trail of {chain.trace.label}"
+  >
     if chain.links.first() is some(link) {
       <Exhibit thing={link.from} among={among} steps_back={chain.links.size}>
         <b class="trace">{chain.trace.label}</b>" It began here."
