@@ -10,7 +10,7 @@ It's written in Stet, whose pages are experimental. It has been tried only in Ch
 
 ## How to play
 
-Start with Training, where a lamp shows the traces and the chef gives advice. On a phone, the lamp marks them N, F and E, beside the drawing. On the other three nights you have to remember.
+Start with Training, where a lamp shows the traces and the chef gives advice. On a phone, the lamp marks them N, F and E, beside the drawing. On the other four nights you have to remember.
 
 - **Cook.** Drag food to a board or a pan, bring a knife or the spoon to it if the ticket asks, drag it to its plate, and press Serve. You can also tap twice, or press the key that each station shows. With an empty hand, a finished plate's key serves it. P pauses.
 - **Use both thumbs.** Taps that overlap count once each, in the order in which the fingers came down, so a tap waits for any earlier finger to lift. That goes for Serve, Pause and Sound too. Once a finger has dragged something off its station, the others do nothing, even those that came down first.
@@ -20,6 +20,18 @@ Start with Training, where a lamp shows the traces and the chef gives advice. On
 - **The score** is the percentage of guests who were fed, less 12 for each returned plate and 5 for each failed swab. It can't fall below 0, and the report says so when the deductions exceed the points. A starts at 90, B at 75, C at 55 and D at 35. A returned plate loses its guest.
 
 The clock stops while a case is open or the tab is hidden. Escape, Enter or Carry on closes a case, but a press that began before the case had been open for a second does nothing, however long it's held. The browser keeps your best result for each night from the moment that it ends, but not a night in progress.
+
+## Sunday
+
+Sunday is a Friday with an apprentice in the kitchen, and its first order is Bruschetta, no nuts. His hands start clean, and carry traces as a tool does.
+
+- **His turn** is five idle seconds, three of warning, and then a deed. He raids the nuts, fish or egg crate, borrows an empty tool, tastes from a board or a pan with the spoon, or straightens a started plate. Nothing moves or changes but traces, and he can't use what's in the sink.
+- **His first four turns** raid the nuts, borrow the knife, taste from the oak board and straighten the plate for order 1. He idles through one that's impossible when its warning is due. After those he picks a possible kind of deed at random, and then its target.
+- **His warning** is about a place, so he tastes whatever food is there by then, and straightens whatever started plate that order has. If the deed is impossible when the warning ends, he touches nothing. Holding a thing doesn't protect it. His line says which happened, until his next warning is due.
+- **Wash him** when his hands read "used": drag or tap him to the sink, or press O while you hold nothing else. He queues like a tool. He refuses if they're clean, and no other drag to or from him is allowed.
+- **His turn stands still** while he's at the sink, queuing or washing, and for the three seconds before each swab is due. A warning stays up meanwhile. Within one instant the sink comes first, then he, then the inspector, then guests leaving.
+- **The inspector** starts with his hands, unless he's at the sink, and any trace on them fails. That case is headed "Where have those hands been?" Sunday's other cases answer their heading, with whoever made the first chain's last link onto the thing that it names. A case's plates are numbered in the order in which they were set out, which is when the order came or the plate was replaced.
+- **The report's chart** has a row for his hands, and a mark of its own for his touches.
 
 ## The rules, and how they're kept
 
