@@ -1,0 +1,63 @@
+// The four nights that came before Sunday play just as they did.
+import codec
+import random
+import sha256
+import ./rules/history { lanes }
+import ./rules/moves { is_allowed, spots }
+import ./rules/nights { Night }
+import ./rules/service { Service }
+import ./testimony
+import ./words
+
+fn play_at_random(night: Night, seed: Int) -> Service {
+  var service = Service(night, seed), rng = random.new(seed)
+  while not service.is_over() {
+    // The sink and the bin are mostly left out, so that dishes get finished.
+    is_tidy = rng.below(8) == 0
+    places = spots(service.kitchen).filter(spot => is_tidy or spot is not :sink | :bin)
+    if rng.choice(places) is some(from)
+        and rng.choice(places.filter(to => is_allowed(service.kitchen, from, to))) is some(to) {
+      _ = service.drag(from, to)
+    }
+
+    for ticket in copy service.kitchen.rail { _ = service.serve(ticket.number) }
+    service.tick()
+  }
+
+  service
+}
+
+fn transcript(service: Service) -> Text {
+  var lines = List<Text>()
+  for outcome in service.outcomes {
+    order = outcome.ticket.order
+    forbidden = words.traces_text(order.forbids.list())
+    lines.push("{outcome.time} {order.dish.label} {forbidden} {outcome.verdict.name}")
+  }
+
+  for swab in service.inspector.swabs {
+    lines.push("{swab.time} {words.spot_name(swab.spot)} {swab.is_clean}")
+  }
+
+  for case in service.cases {
+    chains = case.chains(service.kitchen.ledger)
+    lines.push("{testimony.question(chains)} {testimony.finding(case, chains)}")
+    for link in chains.flat_map(chain => chain.links) {
+      lines.push("{link.time} {testimony.touch_text(chains, link)}")
+    }
+  }
+
+  for lane in lanes(service) { lines.push("{lane.stains.size} {lane.marks.size}") }
+  lines.join("\n")
+}
+
+fn digest(night: Night) -> Text {
+  nights = [1, 2, 3].map(seed => transcript(play_at_random(night, seed)))
+  codec.hex(sha256.sha256(nights.join("\n"))).first_bytes(12)
+}
+
+// These digests were taken before there was an apprentice.
+test "random cooks get the same orders, verdicts, swabs and cases as they always did" {
+  expect Night.all[..4].map(night => digest(night)).join(" ")
+    == "4b7eb5b2a689 1c9304b438b4 9278cd310626 5b58c76e479a"
+}
