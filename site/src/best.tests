@@ -1,5 +1,5 @@
 import test_tabs { css, wait }
-import ./player { LoadedDice, start_night, start_training, tap, text_of }
+import ./player { LoadedDice, finish_night, start_night, start_training, tap, text_of }
 import ./state/dice { Dice }
 
 with test_tabs
@@ -28,4 +28,20 @@ test "the last plate counts toward the result at once, even if its case is never
   tab.reload()
   expect text_of(tab, ".night-tuesday .best")
     == if is_nutty { "F Best: 0, with 0 fed" } else { "F Best: 14, with 1 fed" }
+}
+
+test "Sunday follows Saturday, and its result joins those that were saved before" {
+  set_time_limit(120s)
+  tab = start_night("Saturday")
+  tab.store(:local, "records", `{"nights":{"friday":{"score":95,"fed":14}}}`)
+  _ = finish_night(tab)
+  tab.click("On to Sunday")
+  expect text_of(tab, "h1, #closing, .wait") == "Sunday | Doors close at 3:00 | 55s"
+  expect text_of(tab, ".ticket h2, .forbids") == "Bruschetta | No nuts"
+  expect tab.count(css(".lamp")) == 0
+  _ = finish_night(tab)
+  expect text_of(tab, ".summary button") == "Play again | All nights"
+  tab.reload()
+  expect text_of(tab, ".night-friday .best") == "A Best: 95, with 14 fed"
+  expect text_of(tab, ".night-sunday .best") == "F Best: 0, with 0 fed"
 }

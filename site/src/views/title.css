@@ -5,7 +5,7 @@ h1 em { color: var(--mustard); white-space: nowrap }
 header p { margin: .6rem 0 1rem; font-size: 1.1rem }
 .inspector { flex: none; align-self: end; width: clamp(5.5rem, 13vw, 9.5rem); margin-right: 3% }
 
-nav { display: grid; grid-template-columns: repeat(4, 1fr); gap: 1rem; margin: 1.3rem 0 1.5rem }
+nav { display: grid; grid-template-columns: repeat(5, 1fr); gap: 1rem; margin: 1.3rem 0 1.5rem }
 
 .night {
   position: relative;
@@ -36,5 +36,6 @@ nav { display: grid; grid-template-columns: repeat(4, 1fr); gap: 1rem; margin: 1
 @media (max-width: 760px) {
   nav { grid-template-columns: 1fr 1fr; gap: .8rem .6rem; margin-top: 0 }
   .night { padding: .7rem }
+  .night-sunday { grid-column: span 2 }
   .poster { order: 1; margin-top: 1.5rem }
 }

@@ -17,6 +17,7 @@ table pitch(night: Night) -> Str {
   :tuesday  => "A quiet night, with the lamp off. Can you remember what touched what?"
   :friday   => "More orders, more allergies, and less time at the sink."
   :saturday => "A full house. There is still only one spoon."
+  :sunday   => "Friday's crowd, and an apprentice who can't keep his hands to himself."
 }
 
 // Even the chain on the poster is followed through a ledger.
