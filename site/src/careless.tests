@@ -29,6 +29,7 @@ fn id_of(spot: Spot) -> Text {
 fn caption_of(thing: Thing, chains: [Chain]) -> Text {
   match thing {
     :tool(tool) => tool.label
+    :hands => "apprentice's hands"
     :food(ingredient, id) => {
       var ids = Set<Int>()
       for link in chains.flat_map(chain => chain.links) {

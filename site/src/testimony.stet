@@ -10,6 +10,7 @@ import ./words
 pub fn thing_name(chains: [Chain], thing: Thing) -> Text {
   match thing {
     :tool(tool) => tool.label
+    :hands => "apprentice's hands"
     :food(ingredient, id) => food_name(ingredient, place_among(ids_shown(chains, ingredient), id))
     :plate(_) => "plate"
   }
@@ -106,6 +107,8 @@ test "a touch is described the same way in both directions" {
     (Thing.tool(:spoon), Thing.tool(:iron_pan), "The spoon scraped the iron pan."),
     (fish, Thing.plate(2), "The fish went onto the plate."),
   )
-  expect touch_text([], Link { entry: 0, time: 0, from: first, to: second }) == expected
-  expect touch_text([], Link { entry: 0, time: 0, from: second, to: first }) == expected
+  expect touch_text([], Link { entry: 0, time: 0, actor: :cook, from: first, to: second })
+    == expected
+  expect touch_text([], Link { entry: 0, time: 0, actor: :cook, from: second, to: first })
+    == expected
 }

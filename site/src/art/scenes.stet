@@ -3,6 +3,7 @@ import ../rules/kitchen { Kitchen }
 import ../rules/menu { Part }
 import ../rules/moves { Spot }
 import ../rules/things { Thing }
+import ./apprentice { HandsArt }
 import ./food { FoodArt }
 import ./tools { PlateArt, ToolArt }
 
@@ -32,6 +33,7 @@ pub view Lifted(kitchen: Kitchen, spot: Spot) {
 pub view ThingArt(thing: Thing) {
   match thing {
     :tool(tool) => <ToolArt tool={tool}/>
+    :hands => <HandsArt/>
     :food(ingredient, _) => <g transform="scale(1.5)"><FoodArt ingredient={ingredient}/></g>
     :plate(_) => <PlateArt/>
   }

@@ -13,8 +13,8 @@ pub data Case { cause: Cause, thing: Thing, banned: Traces, time: Int, count: In
 
 pub data Chain { key trace: Trace, links: List<Link> }
 
-// Whether the ledger bears a case out: `count` is where it stood at `time`, and a tool or a plate
-// then carried something that was banned.
+// Whether the ledger bears a case out: `count` is where it stood at `time`, and a thing other
+// than food then carried something that was banned.
 pub spec fn Case.stands(self, ledger: Ledger) -> Bool {
   0 <= @count <= ledger.entries.size
     and @time <= ledger.now

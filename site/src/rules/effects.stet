@@ -26,15 +26,16 @@ spec fn records_touches(before: Kitchen, after: Kitchen, move: Move) -> Bool {
   match move {
     :put(_, surface) => entries.size == start + 1
       and food_on(after, surface) is some(food)
-      and entries[start].is_touch(now, food, :tool(surface))
+      and entries[start].is_touch(now, :cook, food, :tool(surface))
     :work(utensil, surface, _) => entries.size == start + 2
       and food_on(before, surface) is some(food)
-      and entries[start].is_touch(now, :tool(utensil), food)
-      and entries[start + 1].is_touch(now, :tool(utensil), :tool(surface))
+      and entries[start].is_touch(now, :cook, :tool(utensil), food)
+      and entries[start + 1].is_touch(now, :cook, :tool(utensil), :tool(surface))
     :plate(surface, number, _) => entries.size == start + 1
       and food_on(before, surface) is some(food)
       and any ticket in before.rail {
-        ticket.number == number and entries[start].is_touch(now, food, :plate(ticket.plate_id))
+        ticket.number == number
+          and entries[start].is_touch(now, :cook, food, :plate(ticket.plate_id))
       }
     :wash(_) | :discard(_) | :replace_plate(_) => entries.size == start
   }
@@ -90,7 +91,8 @@ pub spec fn passes_tick(before: Kitchen, after: Kitchen) -> Bool {
   now = after.ledger.now
   if now != before.ledger.now + 1 or not identical(after.foods, before.foods) { return false }
   if before.sink.first() is some(front) and front.done_at == now {
-    after.ledger.entries == before.ledger.entries + [Entry { time: now, event: :wash(front.tool) }]
+    after.ledger.entries
+        == before.ledger.entries + [Entry { time: now, event: :wash(:tool(front.tool)) }]
       and after.sink == before.sink[1..]
   } else {
     after.ledger.entries == before.ledger.entries and after.sink == before.sink

@@ -47,7 +47,7 @@ fn stains_of(ledger: Ledger, tool: Tool, trace: Trace) -> List<Stain> {
 }
 
 fn handling_marks(ledger: Ledger, tool: Tool) -> List<Mark> {
-  ledger.entries.filter(entry => entry.event.involves(tool)).map(entry => Mark {
+  ledger.entries.filter(entry => entry.event.involves(:tool(tool))).map(entry => Mark {
     time: entry.time,
     kind: if entry.event is :wash(_) { :wash } else { :touch },
   })

@@ -84,7 +84,7 @@ pub type Kitchen {
 
 spec fn Kitchen.has(self, thing: Thing) -> Bool {
   match thing {
-    :tool(_) => true
+    :tool(_) | :hands => true
     :food(_, _) => any _, food in @foods { thing == :food(food.ingredient, food.id) }
     :plate(id) => any ticket in @rail { ticket.plate_id == id }
   }
@@ -182,7 +182,7 @@ pub fn Kitchen.tick(edit self) {
 
   @ledger.tick()
   if @sink.first() is some(washing) and washing.done_at <= @ledger.now {
-    @ledger.wash(@sink.remove(0).tool)
+    @ledger.wash(:tool(@sink.remove(0).tool))
   }
 }
 

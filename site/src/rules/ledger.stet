@@ -1,22 +1,28 @@
 // The record of every touch and wash. Nothing else in the game stores what a thing carries, so a
 // trace has no way to move but through an entry here.
-import ./things { Thing, Tool }
+import ./things { Thing, Washable }
 import ./traces { Traces }
 
+pub type Actor = cook | apprentice
+
 // A touch notes what each side brought to it, so that no question has to replay the whole night.
-pub data Touch { first: Thing, second: Thing, on_first: Traces, on_second: Traces }
-pub type Event = touch(Touch) | wash(Tool)
+pub data Touch { actor: Actor, first: Thing, second: Thing, on_first: Traces, on_second: Traces }
+pub type Event = touch(Touch) | wash(Washable)
 pub data Entry { time: Int, event: Event }
 
-pub fn Event.involves(self, tool: Tool) -> Bool {
+pub fn Event.involves(self, item: Washable) -> Bool {
   match self {
-    :touch(touch) => touch.first == :tool(tool) or touch.second == :tool(tool)
-    :wash(washed) => washed == tool
+    :touch(touch) => touch.first == item.thing() or touch.second == item.thing()
+    :wash(washed) => washed == item
   }
 }
 
-pub spec fn Entry.is_touch(self, time: Int, first: Thing, second: Thing) -> Bool {
-  @time == time and @event is :touch(touch) and touch.first == first and touch.second == second
+pub spec fn Entry.is_touch(self, time: Int, actor: Actor, first: Thing, second: Thing) -> Bool {
+  @time == time
+    and @event is :touch(touch)
+    and touch.actor == actor
+    and touch.first == first
+    and touch.second == second
 }
 
 // The brief's rule, stated slowly: what a thing carries after these entries. It ignores the notes
@@ -27,7 +33,7 @@ pub spec fn carried(entries: [Entry], thing: Thing) -> Traces {
   match latest.event {
     :touch(touch) if thing == touch.first or thing == touch.second =>
       carried(earlier, touch.first).union(carried(earlier, touch.second))
-    :wash(tool) if thing == :tool(tool) => Traces {}
+    :wash(item) if thing == item.thing() => Traces {}
     else => carried(earlier, thing)
   }
 }
@@ -97,7 +103,7 @@ pub fn Ledger.traces_after(self, count: Int, thing: Thing) -> Traces {
       :touch(touch) => if touch.first == thing or touch.second == thing {
         return touch.on_first.union(touch.on_second)
       }
-      :wash(tool) => if thing == :tool(tool) { return Traces {} }
+      :wash(item) => if thing == item.thing() { return Traces {} }
     }
   }
 
@@ -110,15 +116,15 @@ pub fn Ledger.traces_on(self, thing: Thing) -> Traces {
   @traces_after(@entries.size, thing)
 }
 
-// Whether anything has touched a tool since it was last washed.
-pub fn Ledger.is_used(self, tool: Tool) -> Bool {
-  // The page calls an unused tool clean, and the cook trusts that.
-  claim result or carried(@entries, :tool(tool)) == Traces {}
+// Whether anything has touched this since it was last washed.
+pub fn Ledger.is_used(self, item: Washable) -> Bool {
+  // The page calls what's unused clean, and the cook trusts that.
+  claim result or carried(@entries, item.thing()) == Traces {}
 
-  @entries.last_where(entry => entry.event.involves(tool))?.event is some(:touch(_))
+  @entries.last_where(entry => entry.event.involves(item))?.event is some(:touch(_))
 }
 
-pub fn Ledger.touch(edit self, first: Thing, second: Thing) {
+pub fn Ledger.touch(edit self, first: Thing, second: Thing, actor: Actor = :cook) {
   // Both things end up with all that either had, and nothing else changes.
   spec shared = carried(old @entries, first).union(carried(old @entries, second))
   claim carried(@entries, first) == shared and carried(@entries, second) == shared
@@ -126,24 +132,24 @@ pub fn Ledger.touch(edit self, first: Thing, second: Thing) {
     other == first or other == second or carried(@entries, other) == carried(old @entries, other)
   }
 
-  // One entry is added, which names these two and has the present time.
+  // One entry is added, which names these two and who did it, and has the present time.
   claim @entries.size == old @entries.size + 1 and @entries[..@entries.size - 1] == old @entries
-  claim @now == old @now and @entries[@entries.size - 1].is_touch(@now, first, second)
+  claim @now == old @now and @entries[@entries.size - 1].is_touch(@now, actor, first, second)
 
-  touch = Touch { first, second, on_first: @traces_on(first), on_second: @traces_on(second) }
+  touch = Touch { actor, first, second, on_first: @traces_on(first), on_second: @traces_on(second) }
   @entries.push(Entry { time: @now, event: :touch(touch) })
 }
 
-pub fn Ledger.wash(edit self, tool: Tool) {
-  // The tool ends up clean, and nothing else changes.
-  claim carried(@entries, :tool(tool)) == Traces {}
+pub fn Ledger.wash(edit self, item: Washable) {
+  // The item ends up clean, and nothing else changes.
+  claim carried(@entries, item.thing()) == Traces {}
   claim every other: Thing {
-    other == :tool(tool) or carried(@entries, other) == carried(old @entries, other)
+    other == item.thing() or carried(@entries, other) == carried(old @entries, other)
   }
 
-  // One entry is added, which names this tool and has the present time.
+  // One entry is added, which names this item and has the present time.
   claim @entries.size == old @entries.size + 1 and @entries[..@entries.size - 1] == old @entries
-  claim @now == old @now and @entries.last() == Entry { time: @now, event: :wash(tool) }
+  claim @now == old @now and @entries.last() == Entry { time: @now, event: :wash(item) }
 
-  @entries.push(Entry { time: @now, event: :wash(tool) })
+  @entries.push(Entry { time: @now, event: :wash(item) })
 }

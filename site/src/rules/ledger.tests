@@ -23,7 +23,7 @@ test "washing the knife leaves the board as it was" {
   var ledger = Ledger()
   ledger.touch(knife, nuts)
   ledger.touch(knife, board)
-  ledger.wash(:knife)
+  ledger.wash(:tool(:knife))
   expect ledger.traces_on(knife) == Traces {}
   expect ledger.traces_on(board) == Traces { nuts: true }
   expect ledger.traces_after(2, knife) == Traces { nuts: true }
@@ -33,9 +33,20 @@ test "each entry has the time at which it was made, even when several share a ti
   var ledger = Ledger()
   ledger.touch(knife, nuts)
   for _ in 0..7 { ledger.tick() }
-  ledger.wash(:knife)
+  ledger.wash(:tool(:knife))
   ledger.touch(knife, tomato)
   ledger.tick()
   ledger.touch(knife, board)
   expect ledger.entries.map(entry => entry.time) == [0, 7, 7, 8]
+}
+
+test "his hands start clean, carry traces both ways, and are washed alone" {
+  var ledger = Ledger()
+  ledger.touch(knife, :food(:fish, 3))
+  expect not ledger.is_used(:hands) and ledger.traces_on(:hands) == Traces {}
+  for thing in [nuts, knife] { ledger.touch(:hands, thing, actor: :apprentice) }
+  expect ledger.is_used(:hands) and ledger.traces_on(:hands) == Traces { nuts: true, fish: true }
+  ledger.wash(:hands)
+  expect not ledger.is_used(:hands) and ledger.traces_on(:hands) == Traces {}
+  expect ledger.traces_on(knife) == Traces { nuts: true, fish: true }
 }

@@ -26,13 +26,23 @@ pub table Tool | label: Str    | kind: ToolKind {
 // Food sits on a surface. The other tools are utensils, which are brought to the food.
 pub fn Tool.is_surface(self) -> Bool { @kind is :board | :pan }
 
+// What the sink can wash. The hands are the apprentice's, since the cook's carry nothing.
+pub type Washable = tool(Tool) | hands
+
+pub fn Washable.thing(self) -> Thing {
+  match self {
+    :tool(tool) => :tool(tool)
+    :hands => :hands
+  }
+}
+
 // Each piece of food and each plate has its own id, as the claims on Kitchen say.
-pub type Thing = tool(Tool) | food(ingredient: Ingredient, id: Int) | plate(id: Int)
+pub type Thing = tool(Tool) | hands | food(ingredient: Ingredient, id: Int) | plate(id: Int)
 
 pub spec fn Thing.is_newer_than(self, last_id: Int) -> Bool {
   match self {
     :food(_, id) | :plate(id) => id > last_id
-    :tool(_) => false
+    :tool(_) | :hands => false
   }
 }
 
@@ -45,6 +55,6 @@ pub fn Thing.own_traces(self) -> Traces {
 
   match self {
     :food(ingredient, _) => ingredient.traces
-    :tool(_) | :plate(_) => Traces {}
+    :tool(_) | :hands | :plate(_) => Traces {}
   }
 }

@@ -1,21 +1,23 @@
 // Follows a trace backward through the ledger, to the food that brought it into the kitchen.
-import ./ledger { Entry, Ledger, carried }
+import ./ledger { Actor, Entry, Ledger, carried }
 import ./things { Thing }
 import ./traces { Trace }
 
 // One touch in a chain. `entry` is its position in the ledger.
-pub data Link { entry: Int, time: Int, from: Thing, to: Thing }
+pub data Link { entry: Int, time: Int, actor: Actor, from: Thing, to: Thing }
 
 spec fn is_recorded(entries: [Entry], link: Link) -> Bool {
   entry = entries.get(link.entry) else return false
   :touch(touch) = entry.event else return false
   sides = (touch.first, touch.second)
-  entry.time == link.time and (sides == (link.from, link.to) or sides == (link.to, link.from))
+  entry.time == link.time
+    and touch.actor == link.actor
+    and (sides == (link.from, link.to) or sides == (link.to, link.from))
 }
 
 spec fn is_unwashed(entries: [Entry], thing: Thing, start: Int, end: Int) -> Bool {
   every i in start..end {
-    if entries.get(i) is some(entry) and entry.event is :wash(tool) { thing != :tool(tool) }
+    if entries.get(i) is some(entry) and entry.event is :wash(item) { thing != item.thing() }
   }
 }
 
@@ -89,7 +91,9 @@ fn arrival(ledger: Ledger, count: Int, thing: Thing, trace: Trace) -> Link? {
         (touch.first, touch.on_second)
       }
 
-      if not had.has(trace) { return Link { entry: i, time: entry.time, from, to: thing } }
+      if not had.has(trace) {
+        return Link { entry: i, time: entry.time, actor: touch.actor, from, to: thing }
+      }
     }
   }
 

@@ -26,7 +26,7 @@ test "a chain has the touches that mattered, and no others" {
 test "a chain never crosses a wash" {
   var ledger = Ledger()
   record(edit ledger, [(egg, pan), (spoon, egg)])
-  ledger.wash(:spoon)
+  ledger.wash(:tool(:spoon))
   record(edit ledger, [(spoon, pan)])
   expect egg_steps(ledger, 4, spoon) == [(1, egg, pan), (3, pan, spoon)]
   expect egg_steps(ledger, 2, spoon) == [(2, egg, spoon)]
@@ -35,9 +35,20 @@ test "a chain never crosses a wash" {
 test "a trace can come back to the tool that spread it" {
   var ledger = Ledger()
   record(edit ledger, [(spoon, egg), (spoon, pan)])
-  ledger.wash(:spoon)
+  ledger.wash(:tool(:spoon))
   record(edit ledger, [(spoon, pan)])
   expect egg_steps(ledger, 4, spoon) == [(1, egg, spoon), (2, spoon, pan), (3, pan, spoon)]
+}
+
+test "a chain passes through a plate and his hands, and says who made each link" {
+  var ledger = Ledger()
+  ledger.touch(egg, plate)
+  ledger.touch(:hands, plate, actor: :apprentice)
+  ledger.touch(:hands, spoon, actor: :apprentice)
+  ledger.touch(spoon, pan)
+  if not ledger.traces_after(4, pan).has(:egg) { panic("the egg reaches the pan") }
+  expect follow(ledger, 4, pan, :egg).map(link => (link.actor, link.to))
+    == [(:cook, plate), (:apprentice, :hands), (:apprentice, spoon), (:cook, pan)]
 }
 
 expect egg_steps(Ledger(), 0, egg) == []

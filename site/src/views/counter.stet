@@ -24,12 +24,12 @@ fn tool_state(kitchen: Kitchen, tool: Tool) -> Text {
 
   if kitchen.is_cooking(tool) { return "cooking…" }
   if kitchen.foods.get(tool) is some(food) { return food.label() }
-  if kitchen.ledger.is_used(tool) { "used" } else { "clean" }
+  if kitchen.ledger.is_used(:tool(tool)) { "used" } else { "clean" }
 }
 
 view ToolStation(tool: Tool) {
   live state = tool_state(game.service.kitchen, tool)
-  live is_used = game.service.kitchen.ledger.is_used(tool)
+  live is_used = game.service.kitchen.ledger.is_used(:tool(tool))
 
   <Station spot={:tool(tool)} detail={@state}>
     <svg
