@@ -1,10 +1,11 @@
-// What each move and each tick must do to the kitchen, stated apart from the code that does it.
+// What each move, deed and tick must do to the kitchen, stated apart from the code that does it.
 import ./clock { second }
+import ./deeds { Deed }
 import ./kitchen { Kitchen }
 import ./moves { Move }
 import ./things { Thing, Tool }
 import ./tickets { Ticket }
-import ./ledger { Entry }
+import ./ledger { Entry, knows_none_after }
 
 pub spec fn makes_move(before: Kitchen, after: Kitchen, move: Move) -> Bool {
   records_touches(before, after, move)
@@ -85,6 +86,37 @@ spec fn fills_sink(before: Kitchen, after: Kitchen, move: Move) -> Bool {
   after.sink == before.sink + [added]
     and added.tool == tool
     and if before.sink.is_empty() { added.done_at == before.ledger.now + 5 * second }
+}
+
+// The ledger gains the deed's touches, in order and in the apprentice's name. Nothing is moved.
+pub spec fn does_deed(before: Kitchen, after: Kitchen, deed: Deed) -> Bool {
+  now = before.ledger.now
+  entries = after.ledger.entries
+  start = before.ledger.entries.size
+  is_recorded = match deed {
+    :raid(ingredient) => entries.size == start + 1
+      and entries[start].event is :touch(touch)
+      and touch.first is :food(_, id)
+      and entries[start].is_touch(now, :apprentice, :food(ingredient, id), :hands)
+      and knows_none_after(before.ledger.entries, id - 1)
+    :borrow(tool) =>
+      entries.size == start + 1 and entries[start].is_touch(now, :apprentice, :hands, :tool(tool))
+    :taste(surface) => entries.size == start + 3
+      and food_on(before, surface) is some(food)
+      and entries[start].is_touch(now, :apprentice, :hands, :tool(:spoon))
+      and entries[start + 1].is_touch(now, :apprentice, :tool(:spoon), food)
+      and entries[start + 2].is_touch(now, :apprentice, :tool(:spoon), :tool(surface))
+    :straighten(number) => entries.size == start + 1
+      and before.ticket(number) is some(ticket)
+      and entries[start].is_touch(now, :apprentice, :hands, :plate(ticket.plate_id))
+  }
+
+  is_recorded
+    and after.ledger.now == now
+    and before.ledger.entries.is_prefix_of(entries)
+    and identical(after.foods, before.foods)
+    and after.sink == before.sink
+    and after.rail == before.rail
 }
 
 pub spec fn passes_tick(before: Kitchen, after: Kitchen) -> Bool {

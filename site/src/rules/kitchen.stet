@@ -1,6 +1,7 @@
-// Where everything is, and the touches that each of the cook's moves records.
+// Where everything is, and the touches that each move and each of the apprentice's deeds records.
 import ./clock { second }
-import ./effects { makes_move, passes_tick }
+import ./deeds { Deed }
+import ./effects { does_deed, makes_move, passes_tick }
 import ./ledger { Ledger, carried, knows_none_after }
 import ./menu { Order, Part, Prep, part_from }
 import ./moves { Move, Source, Spot, plan }
@@ -25,6 +26,7 @@ pub fn Food.can_be_worked_on(self, surface: Tool) -> Bool {
 pub data Washing { key tool: Tool, done_at: Int }
 
 pub type Kitchen {
+  pub readonly has_apprentice: Bool,
   pub readonly ledger: Ledger = Ledger(),
   // The food that's on each board and in each pan.
   pub readonly foods: Map<Tool, Food> = Map(),
@@ -66,10 +68,11 @@ pub type Kitchen {
   claim every washing in @sink { not @foods.has(washing.tool) }
   claim if @sink.first() is some(front) { 0 < front.done_at - @ledger.now <= 5 * second }
   claim every i in 1..@sink.size { @sink[i].done_at == @sink[i - 1].done_at + 5 * second }
-  // Only a move or the passing of time writes in the ledger, and neither rewrites it.
+  claim every pub method { @has_apprentice == old @has_apprentice }
+  // Only a move, a deed or the passing of time writes in the ledger, and none rewrites it.
   claim every pub method { @ledger.continues(old @ledger) }
   claim every pub method except [tick] { @ledger.now == old @ledger.now }
-  claim every pub method except [drag, tick] {
+  claim every pub method except [drag, meddle, tick] {
     @ledger == old @ledger and @sink == old @sink and identical(@foods, old @foods)
   }
   // What has left never comes back, and what arrives has no traces but its own.
@@ -99,7 +102,7 @@ spec fn Kitchen.has_at(self, spot: Spot, thing: Thing) -> Bool {
   }
 }
 
-pub fn Kitchen.new() -> Kitchen { Kitchen {} }
+pub fn Kitchen.new(has_apprentice: Bool = false) -> Kitchen { Kitchen { has_apprentice } }
 pub fn Kitchen.now(self) -> Int { @ledger.now }
 pub fn Kitchen.is_washing(self, tool: Tool) -> Bool { @sink.any(washing => washing.tool == tool) }
 
@@ -231,6 +234,42 @@ pub fn Kitchen.drag(edit self, from: Spot, to: Spot) -> Move {
   }
 
   move
+}
+
+// Has the apprentice do a deed. Returns false, and touches nothing, if it's impossible.
+pub fn Kitchen.meddle(edit self, deed: Deed) -> Bool {
+  claim result == deed.is_possible(old self)
+  claim if result { does_deed(old self, self, deed) } else { identical(self, old self) }
+
+  // He never takes a trace off anything.
+  claim every thing: Thing {
+    every trace: Trace {
+      if carried(old @ledger.entries, thing).has(trace) {
+        carried(@ledger.entries, thing).has(trace)
+      }
+    }
+  }
+
+  if not deed.is_possible(self) { return false }
+  match deed {
+    :raid(ingredient) => {
+      piece = Thing.food(ingredient, @next_id())
+      @ledger.touch(piece, :hands, actor: :apprentice)
+    }
+    :borrow(tool) => @ledger.touch(:hands, :tool(tool), actor: :apprentice)
+    :taste(surface) => {
+      food = @foods.get(surface) else panic("a possible taste has its food")
+      @ledger.touch(:hands, :tool(:spoon), actor: :apprentice)
+      @ledger.touch(:tool(:spoon), food.thing(), actor: :apprentice)
+      @ledger.touch(:tool(:spoon), :tool(surface), actor: :apprentice)
+    }
+    :straighten(number) => {
+      plate = @rail[@position_of(number)].plate()
+      @ledger.touch(:hands, plate, actor: :apprentice)
+    }
+  }
+
+  true
 }
 
 fn Kitchen.put(edit self, source: Source, surface: Tool) {
