@@ -20,6 +20,7 @@ fn id_of(spot: Spot) -> Text {
   match spot {
     :crate(ingredient) => "crate-{ingredient.name}"
     :tool(tool) => "tool-{tool.name}"
+    :hands => "hands"
     :plate(number) => "plate-{number}"
     :sink => "sink"
     :bin => "bin"

@@ -12,6 +12,7 @@ pub fn spot_name(spot: Spot) -> Text {
   match spot {
     :crate(ingredient) => ingredient.label
     :tool(tool) => tool.label
+    :hands => "apprentice's hands"
     :plate(number) => "plate for order {number}"
     :sink => "sink"
     :bin => "bin"
@@ -29,6 +30,9 @@ pub fn refusal_text(refusal: Refusal) -> Text {
     :not_prepared => "That needs preparing first, on a board or in a pan."
     :not_ordered(part) => "That plate doesn't need {part.label}."
     :ticket_gone => "Too late. That guest has gone."
+    :hands_in_sink => "The apprentice is still at the sink."
+    :hands_clean => "“But my hands are clean!” says the apprentice."
+    :hands_only_wash => "You can only send the apprentice to the sink."
     :does_not_fit => "That doesn't go there."
   }
 }

@@ -25,6 +25,7 @@ pub view Lifted(kitchen: Kitchen, spot: Spot) {
     } else {
       <ToolArt tool={tool}/>
     }
+    :hands => <HandsArt/>
     :plate(number) => if kitchen.ticket(number) is some(ticket) { <Dinner parts={ticket.plated}/> }
     :sink | :bin => {}
   }

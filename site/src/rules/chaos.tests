@@ -101,7 +101,9 @@ test "a chaotic night agrees with the model" {
     washing = copy service.kitchen.sink
     service.tick()
     for wash in washing {
-      if not service.kitchen.is_washing(wash.tool) { model.traces[:tool(wash.tool)] = Traces {} }
+      if wash.item is :tool(tool) and not service.kitchen.is_washing(wash.item) {
+        model.traces[:tool(tool)] = Traces {}
+      }
     }
 
     expect Tool.all.all(

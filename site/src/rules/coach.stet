@@ -111,7 +111,7 @@ fn surface_for(part: Part) -> ToolKind {
 }
 
 fn idle_tools(kitchen: Kitchen) -> List<Tool> {
-  Tool.all.filter(tool => not kitchen.is_washing(tool) and not kitchen.foods.has(tool))
+  Tool.all.filter(tool => not kitchen.is_washing(:tool(tool)) and not kitchen.foods.has(tool))
 }
 
 fn safe_tools(kitchen: Kitchen) -> List<Tool> {

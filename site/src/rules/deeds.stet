@@ -17,8 +17,8 @@ pub fn Deed.target(self) -> Spot {
 pub fn Deed.is_possible(self, kitchen: Kitchen) -> Bool {
   match self {
     :raid(ingredient) => ingredient is :nuts | :fish | :egg
-    :borrow(tool) => not kitchen.foods.has(tool) and not kitchen.is_washing(tool)
-    :taste(surface) => kitchen.foods.has(surface) and not kitchen.is_washing(:spoon)
+    :borrow(tool) => not kitchen.foods.has(tool) and not kitchen.is_washing(:tool(tool))
+    :taste(surface) => kitchen.foods.has(surface) and not kitchen.is_washing(:tool(:spoon))
     :straighten(number) => kitchen.ticket(number) is some(ticket) and not ticket.plated.is_empty()
   }
 }

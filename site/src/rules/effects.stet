@@ -79,12 +79,12 @@ spec fn changes_plates(before: Kitchen, after: Kitchen, move: Move) -> Bool {
   }
 }
 
-// A tool that's sent to be washed joins the back of the queue, and no other move changes that.
+// Whatever is sent to be washed joins the back of the queue, and no other move changes that.
 spec fn fills_sink(before: Kitchen, after: Kitchen, move: Move) -> Bool {
-  :wash(tool) = move else return after.sink == before.sink
+  :wash(item) = move else return after.sink == before.sink
   added = after.sink.last() else return false
   after.sink == before.sink + [added]
-    and added.tool == tool
+    and added.item == item
     and if before.sink.is_empty() { added.done_at == before.ledger.now + 5 * second }
 }
 
@@ -123,8 +123,7 @@ pub spec fn passes_tick(before: Kitchen, after: Kitchen) -> Bool {
   now = after.ledger.now
   if now != before.ledger.now + 1 or not identical(after.foods, before.foods) { return false }
   if before.sink.first() is some(front) and front.done_at == now {
-    after.ledger.entries
-        == before.ledger.entries + [Entry { time: now, event: :wash(:tool(front.tool)) }]
+    after.ledger.entries == before.ledger.entries + [Entry { time: now, event: :wash(front.item) }]
       and after.sink == before.sink[1..]
   } else {
     after.ledger.entries == before.ledger.entries and after.sink == before.sink

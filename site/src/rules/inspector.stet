@@ -33,7 +33,7 @@ pub fn Inspector.new(arrives_at: Int, take rng: Rng) -> Inspector { Inspector { 
 // a plate that's been started.
 pub spec fn swabbed_at(kitchen: Kitchen, spot: Spot) -> Thing? {
   match spot {
-    :tool(tool) if not kitchen.is_washing(tool) => Thing.tool(tool)
+    :tool(tool) if not kitchen.is_washing(:tool(tool)) => Thing.tool(tool)
     :plate(number) if kitchen.ticket(number) is some(ticket) and ticket.plated.size > 0 =>
       Thing.plate(ticket.plate_id)
     else => none
@@ -206,7 +206,7 @@ fn targets(kitchen: Kitchen) -> List<Target> {
     invariant every target in found { target.is_true_of(kitchen) }
     invariant every seen in Tool.all[..i] { covers(found, kitchen, :tool(seen)) }
 
-    if kitchen.is_washing(tool) { continue }
+    if kitchen.is_washing(:tool(tool)) { continue }
     excused = kitchen.foods.get(tool).map(food => food.ingredient.traces) else Traces {}
     found.push(Target { spot: :tool(tool), thing: :tool(tool), excused })
   }

@@ -4,8 +4,8 @@ import ./deeds { Deed }
 import ./effects { does_deed, makes_move, passes_tick }
 import ./ledger { Ledger, carried, knows_none_after }
 import ./menu { Order, Part, Prep, part_from }
-import ./moves { Move, Source, Spot, plan }
-import ./things { Ingredient, Thing, Tool }
+import ./moves { Move, Source, Spot, home_of, plan }
+import ./things { Ingredient, Thing, Tool, Washable }
 import ./tickets { Ticket }
 import ./traces { Trace, Traces }
 
@@ -23,14 +23,14 @@ pub fn Food.can_be_worked_on(self, surface: Tool) -> Bool {
   if surface.kind == :pan { @prep == :fried } else { @prep == :whole }
 }
 
-pub data Washing { key tool: Tool, done_at: Int }
+pub data Washing { key item: Washable, done_at: Int }
 
 pub type Kitchen {
   pub readonly has_apprentice: Bool,
   pub readonly ledger: Ledger = Ledger(),
   // The food that's on each board and in each pan.
   pub readonly foods: Map<Tool, Food> = Map(),
-  // Tools are washed one at a time, in the order that they were dropped.
+  // Things are washed one at a time, in the order that they were dropped.
   pub readonly sink: List<Washing> = [],
   pub readonly rail: List<Ticket> = [],
   pub readonly orders_taken: Int = 0,
@@ -64,8 +64,10 @@ pub type Kitchen {
       carried(@ledger.entries, :plate(ticket.plate_id)) == Traces {}
     }
   }
-  // A tool in the sink holds no food, and is due five seconds after the one that's ahead of it.
-  claim every washing in @sink { not @foods.has(washing.tool) }
+  // What's in the sink holds no food, and is due five seconds after the one that's ahead of it.
+  claim every washing in @sink {
+    if washing.item is :tool(tool) { not @foods.has(tool) }
+  }
   claim if @sink.first() is some(front) { 0 < front.done_at - @ledger.now <= 5 * second }
   claim every i in 1..@sink.size { @sink[i].done_at == @sink[i - 1].done_at + 5 * second }
   claim every pub method { @has_apprentice == old @has_apprentice }
@@ -104,7 +106,12 @@ spec fn Kitchen.has_at(self, spot: Spot, thing: Thing) -> Bool {
 
 pub fn Kitchen.new(has_apprentice: Bool = false) -> Kitchen { Kitchen { has_apprentice } }
 pub fn Kitchen.now(self) -> Int { @ledger.now }
-pub fn Kitchen.is_washing(self, tool: Tool) -> Bool { @sink.any(washing => washing.tool == tool) }
+
+pub fn Kitchen.is_washing(self, item: Washable) -> Bool {
+  @sink.any(washing => washing.item == item)
+}
+
+pub fn Kitchen.is_apprentice_about(self) -> Bool { @has_apprentice and not @is_washing(:hands) }
 
 pub fn Kitchen.is_cooking(self, tool: Tool) -> Bool {
   @foods.get(tool) is some(food) and food.ready_at > @now()
@@ -174,9 +181,9 @@ pub fn Kitchen.remove_ticket(edit self, number: Int) {
 }
 
 pub fn Kitchen.tick(edit self) {
-  // As time passes, only the tool at the front of the sink can change what it carries.
+  // As time passes, only the thing at the front of the sink can change what it carries.
   claim every thing: Thing {
-    is_being_washed = (old @sink).first() is some(front) and thing == :tool(front.tool)
+    is_being_washed = (old @sink).first() is some(front) and thing == front.item.thing()
     is_being_washed or carried(@ledger.entries, thing) == carried(old @ledger.entries, thing)
   }
 
@@ -185,7 +192,7 @@ pub fn Kitchen.tick(edit self) {
 
   @ledger.tick()
   if @sink.first() is some(washing) and washing.done_at <= @ledger.now {
-    @ledger.wash(:tool(@sink.remove(0).tool))
+    @ledger.wash(@sink.remove(0).item)
   }
 }
 
@@ -204,14 +211,22 @@ pub fn Kitchen.drag(edit self, from: Spot, to: Spot) -> Move {
     has_part or carried(@ledger.entries, thing) == carried(old @ledger.entries, thing)
   }
 
-  // A tool that's in the sink is out of use.
+  // Whatever is in the sink is out of use.
   claim every washing in old @sink {
-    if succeeds { from != :tool(washing.tool) and to != :tool(washing.tool) }
+    if succeeds {
+      from != home_of(washing.item) and to != home_of(washing.item)
+    }
   }
 
   // Any other tool can be washed once it's empty, so the cook is never stuck with a trace.
   claim if from is :tool(tool) and to == :sink {
-    succeeds == (not (old @foods).has(tool) and every washing in old @sink { washing.tool != tool })
+    succeeds
+      == (not (old @foods).has(tool) and every washing in old @sink { washing.item != :tool(tool) })
+  }
+
+  // The apprentice can be sent to wash his hands if they're used, and that's all.
+  claim if from == :hands or to == :hands {
+    succeeds == (to == :sink and (old self).is_apprentice_about() and (old @ledger).is_used(:hands))
   }
 
   // No move takes a trace off anything, so cooking can't stand in for washing.
@@ -228,7 +243,7 @@ pub fn Kitchen.drag(edit self, from: Spot, to: Spot) -> Move {
     :put(source, surface) => @put(source, surface)
     :work(utensil, surface, prep) => @work(utensil, surface, prep)
     :plate(surface, number, part) => @plate(surface, number, part)
-    :wash(tool) => @start_washing(tool)
+    :wash(item) => @start_washing(item)
     :discard(surface) => _ = @lift(surface)
     :replace_plate(number) => @replace_plate(number)
   }
@@ -273,7 +288,7 @@ pub fn Kitchen.meddle(edit self, deed: Deed) -> Bool {
 }
 
 fn Kitchen.put(edit self, source: Source, surface: Tool) {
-  proved require not @is_washing(surface)
+  proved require not @is_washing(:tool(surface))
 
   var food = match source {
     :crate(ingredient) => Food { id: @next_id(), ingredient }
@@ -304,11 +319,11 @@ fn Kitchen.plate(edit self, surface: Tool, number: Int, part: Part) {
   @rail[position].plated.push(part)
 }
 
-fn Kitchen.start_washing(edit self, tool: Tool) {
-  proved require not @foods.has(tool)
+fn Kitchen.start_washing(edit self, item: Washable) {
+  proved require if item is :tool(tool) { not @foods.has(tool) }
 
   free_at = @sink.last()?.done_at else @now()
-  @sink.push(Washing { tool, done_at: free_at + wash_time })
+  @sink.push(Washing { item, done_at: free_at + wash_time })
 }
 
 fn Kitchen.replace_plate(edit self, number: Int) {

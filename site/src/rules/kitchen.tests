@@ -1,4 +1,4 @@
-import ./moves { Refusal }
+import ./moves { Refusal, spots }
 import ./traces { Traces }
 
 const board = Spot.tool(:oak_board)
@@ -84,4 +84,33 @@ test "food that's been cut or mashed can't go in a pan" {
   expect kitchen.drag(board, pan) fails Refusal.already_prepared
   kitchen = after([(:crate(:potato), board), (spoon, board)])
   expect kitchen.drag(board, pan) fails Refusal.already_prepared
+}
+
+test "the apprentice queues like a tool, but only once his hands are used" {
+  var kitchen = Kitchen(has_apprentice: true)
+  expect kitchen.drag(:hands, :sink) fails Refusal.hands_clean
+  for deed in [Deed.raid(:nuts), :borrow(:oak_board)] { _ = kitchen.meddle(deed) }
+  for spot in [knife, :hands, spoon] { _ = kitchen.drag(spot, :sink) }
+  expect kitchen.sink.map(washing => washing.done_at) == [50, 100, 150]
+  wait(edit kitchen, 99)
+  expect kitchen.drag(:hands, :sink) fails Refusal.hands_in_sink
+  expect kitchen.ledger.traces_on(:hands) == Traces { nuts: true }
+  wait(edit kitchen, 1)
+  expect kitchen.drag(:hands, :sink) fails Refusal.hands_clean
+  expect kitchen.ledger.traces_on(:hands) == Traces {} and tainted_tools(kitchen) == [:oak_board]
+}
+
+test "no other drag to or from the apprentice is allowed" {
+  var kitchen = Kitchen(has_apprentice: true)
+  kitchen.add_ticket(Order { dish: :bruschetta }, 60 * second)
+  _ = kitchen.meddle(:borrow(:knife))
+  for spot in spots(kitchen) {
+    expect kitchen.drag(spot, :hands) fails Refusal.hands_only_wash
+    if spot != :sink {
+      expect kitchen.drag(:hands, spot) fails Refusal.hands_only_wash
+    }
+  }
+
+  // His hands carry nothing here, and a refusal would give that away.
+  expect kitchen.drag(:hands, :sink) == :wash(:hands)
 }

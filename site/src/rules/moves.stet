@@ -1,11 +1,18 @@
 // What a drag from one spot to another means, or why it isn't allowed.
 import ./kitchen { Food, Kitchen }
 import ./menu { Part, Prep, part_from }
-import ./things { Ingredient, Tool, ToolKind }
+import ./things { Ingredient, Tool, ToolKind, Washable }
 
 // A plate is known by its ticket's number. A board or a pan that has food on it stands for the
-// food.
-pub type Spot = crate(Ingredient) | tool(Tool) | plate(number: Int) | sink | bin
+// food, and the apprentice is known by his hands.
+pub type Spot = crate(Ingredient) | tool(Tool) | hands | plate(number: Int) | sink | bin
+
+pub fn home_of(item: Washable) -> Spot {
+  match item {
+    :tool(tool) => :tool(tool)
+    :hands => :hands
+  }
+}
 
 pub type Source = crate(Ingredient) | surface(Tool)
 
@@ -13,7 +20,7 @@ pub type Move =
   | put(source: Source, surface: Tool)
   | work(utensil: Tool, surface: Tool, prep: Prep)
   | plate(surface: Tool, number: Int, part: Part)
-  | wash(Tool)
+  | wash(Washable)
   | discard(surface: Tool)
   | replace_plate(number: Int)
 
@@ -25,7 +32,7 @@ pub spec fn Move.answers(self, from: Spot, to: Spot) -> Bool {
     :work(utensil, surface, _) => (from == :tool(utensil) and to == :tool(surface))
       or (from == :tool(surface) and to == :tool(utensil))
     :plate(surface, number, _) => from == :tool(surface) and to == :plate(number)
-    :wash(tool) => from == :tool(tool) and to == :sink
+    :wash(item) => from == home_of(item) and to == :sink
     :discard(surface) => from == :tool(surface) and to == :bin
     :replace_plate(number) => from == :plate(number) and to is :bin | :sink
   }
@@ -41,6 +48,9 @@ pub type Refusal =
   | not_prepared
   | not_ordered(Part)
   | ticket_gone
+  | hands_in_sink
+  | hands_clean
+  | hands_only_wash
   | does_not_fit
 
 pub table prep_by(utensil: ToolKind, surface: ToolKind) -> Prep? {
@@ -54,18 +64,22 @@ pub fn spots(kitchen: Kitchen) -> List<Spot> {
   crates = Ingredient.all.map(ingredient => Spot.crate(ingredient))
   tools = Tool.all.map(tool => Spot.tool(tool))
   plates = kitchen.rail.map(ticket => Spot.plate(ticket.number))
-  crates + tools + plates + [Spot.sink, Spot.bin]
+  hands: List<Spot> = if kitchen.has_apprentice { [:hands] } else { [] }
+  crates + tools + hands + plates + [Spot.sink, Spot.bin]
 }
 
 pub fn plan(kitchen: Kitchen, from: Spot, to: Spot) -> Move fails Refusal {
   check_present(kitchen, from)
   check_present(kitchen, to)
+  if to == :hands { fail Refusal.hands_only_wash }
   match from {
     :crate(ingredient) => plan_from_crate(kitchen, ingredient, to)
     :tool(tool) => match kitchen.foods.get(tool) {
       some(food) => plan_for_food(kitchen, tool, food, to)
       none => plan_for_tool(kitchen, tool, to)
     }
+    :hands if to != :sink => fail Refusal.hands_only_wash
+    :hands => if kitchen.ledger.is_used(:hands) { :wash(:hands) } else { fail Refusal.hands_clean }
     :plate(number) if to is :bin | :sink => :replace_plate(number)
     else => fail Refusal.does_not_fit
   }
@@ -82,8 +96,10 @@ pub fn can_lift(kitchen: Kitchen, spot: Spot) -> Bool {
 }
 
 fn check_present(kitchen: Kitchen, spot: Spot) {
-  if spot is :tool(tool) and kitchen.is_washing(tool) { fail Refusal.in_sink(tool) }
+  if spot is :tool(tool) and kitchen.is_washing(:tool(tool)) { fail Refusal.in_sink(tool) }
   if spot is :plate(number) and kitchen.ticket(number) is none { fail Refusal.ticket_gone }
+  if spot == :hands and not kitchen.has_apprentice { fail Refusal.does_not_fit }
+  if spot == :hands and kitchen.is_washing(:hands) { fail Refusal.hands_in_sink }
 }
 
 fn plan_from_crate(kitchen: Kitchen, ingredient: Ingredient, to: Spot) -> Move {
@@ -119,7 +135,7 @@ fn plan_for_food(kitchen: Kitchen, surface: Tool, food: Food, to: Spot) -> Move 
 
 fn plan_for_tool(kitchen: Kitchen, tool: Tool, to: Spot) -> Move {
   match to {
-    :sink => :wash(tool)
+    :sink => :wash(:tool(tool))
     :tool(surface) => plan_work(kitchen, tool, surface)
     else => fail Refusal.does_not_fit
   }

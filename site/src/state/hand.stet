@@ -183,6 +183,7 @@ pub fn spot_id(spot: Spot) -> HtmlName {
   match spot {
     :crate(ingredient) => "crate-{ingredient.name}"
     :tool(tool) => "tool-{tool.name}"
+    :hands => "hands"
     :plate(number) => "plate-{number}"
     :sink => "sink"
     :bin => "bin"

@@ -23,6 +23,7 @@ pub fn key_for(kitchen: Kitchen, spot: Spot) -> Keys {
     }
     :tool(tool) => tool_keys[Int(tool)]
     :sink => "i"
+    :hands => "o"
     :crate(ingredient) => crate_keys[Int(ingredient)]
     :bin => "k"
   }

@@ -1,5 +1,6 @@
 // The counter with its tools and sink, and the pantry shelf below it.
 import ../art/food { FoodArt }
+import ../art/scenes { ThingArt }
 import ../art/tools { BinArt, Burner, SinkArt, Smears, Suds, ToolArt }
 import ../rules/clock { second }
 import ../rules/kitchen { Kitchen }
@@ -18,7 +19,7 @@ pub view Counter() {
 }
 
 fn tool_state(kitchen: Kitchen, tool: Tool) -> Text {
-  if kitchen.sink.first_where(other => other.tool == tool) is some(washing) {
+  if kitchen.sink.first_where(other => other.item == :tool(tool)) is some(washing) {
     return "back in {(washing.done_at - kitchen.now()).ceil_div(second)}"
   }
 
@@ -38,7 +39,7 @@ view ToolStation(tool: Tool) {
       aria-hidden="true"
     >
       if tool.kind == :pan { <Burner is_lit={game.service.kitchen.is_cooking(tool)}/> }
-      <g class.away={game.service.kitchen.is_washing(tool)}>
+      <g class.away={game.service.kitchen.is_washing(:tool(tool))}>
         <ToolArt tool={tool}/>
         if @is_used { <Smears/> }
       </g>
@@ -61,8 +62,9 @@ view Sink() {
     <svg class="art" viewBox="-60 -60 120 120" aria-hidden="true">
       <SinkArt/>
       for washing in @queue.reversed() {
-        <g transform="translate(0 8) rotate({Int(washing.tool) * 50 + 20}) scale(.55)">
-          <ToolArt tool={washing.tool}/>
+        angle = if washing.item is :tool(tool) { Int(tool) * 50 + 20 } else { 0 }
+        <g transform="translate(0 8) rotate({angle}) scale(.55)">
+          <ThingArt thing={washing.item.thing()}/>
         </g>
       }
       if not @queue.is_empty() { <Suds/> }
