@@ -109,6 +109,10 @@ pub fn Inspector.gaze(self, kitchen: Kitchen) -> Gaze {
 
 pub fn Inspector.time_spent_eyeing(self, now: Int) -> Int { (now - @arrives_at) % swab_gap }
 
+pub fn Inspector.is_about_to_swab(self, now: Int) -> Bool {
+  now >= @arrives_at and @time_spent_eyeing(now) < warning_time
+}
+
 // Does what's due at this tick, and returns the case if a swab has just failed.
 pub fn Inspector.act(edit self, kitchen: Kitchen) -> Case? {
   // She never makes a false accusation.

@@ -15,6 +15,8 @@ pub table Night | label: Str | length: Int  | order_gap: Int | patience: Int | a
 // In training, a lamp shows the traces. On any other night the cook has to remember them.
 pub fn Night.has_lamp(self) -> Bool { self == :training }
 
+pub fn Night.has_apprentice(self) -> Bool { self == :sunday }
+
 pub fn Night.opening_orders(self) -> List<Order> {
   match self {
     // This is the game's trap: both dishes need the spoon, and only one may have egg.

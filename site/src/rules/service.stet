@@ -1,5 +1,6 @@
 // One night's service: orders come in, plates go out, and guests run out of patience.
 import random { Rng }
+import ./apprentice { Apprentice }
 import ./cases { Case }
 import ./clock { second }
 import ./effects { makes_move, passes_tick }
@@ -23,7 +24,9 @@ pub data Outcome { time: Int, ticket: Ticket, verdict: Verdict }
 
 pub type Service {
   pub readonly night: Night,
-  pub readonly kitchen: Kitchen = Kitchen(),
+  pub readonly kitchen: Kitchen,
+  // His turn never begins unless he's in the kitchen.
+  pub readonly apprentice: Apprentice,
   pub readonly inspector: Inspector,
   pub readonly outcomes: List<Outcome> = [],
   pub readonly cases: List<Case> = [],
@@ -45,7 +48,10 @@ pub type Service {
       and @kitchen.sink == old @kitchen.sink
       and identical(@kitchen.foods, old @kitchen.foods)
   }
-  claim every pub method except [tick] { identical(@inspector, old @inspector) }
+  claim every pub method except [tick] {
+    identical(@inspector, old @inspector) and identical(@apprentice, old @apprentice)
+  }
+  claim @kitchen.has_apprentice == (@night == :sunday)
   claim every case in @cases { case.stands(@kitchen.ledger) }
   // No plate reaches a guest without being checked by `serve`.
   claim every pub method except [serve] {
@@ -75,7 +81,9 @@ pub fn Service.new(night: Night, seed: Int) -> Service {
   claim every ticket in result.kitchen.rail { ticket.leaves_at == night.patience }
 
   inspector = Inspector(night.length / 2, random.stream(seed, 1))
-  var service = Service { night, inspector, rng: random.stream(seed, 0) }
+  apprentice = Apprentice(random.stream(seed, 2))
+  kitchen = Kitchen(has_apprentice: night.has_apprentice())
+  var service = Service { night, kitchen, apprentice, inspector, rng: random.stream(seed, 0) }
   service.take_order()
   service
 }
@@ -159,7 +167,13 @@ pub fn Service.serve(edit self, number: Int) -> Verdict? {
 
 pub fn Service.tick(edit self) {
   spec before = old @kitchen
-  claim if old @is_over() { identical(self, old self) } else { passes_tick(before, @kitchen) }
+  claim if old @is_over() { identical(self, old self) }
+
+  // While the apprentice's turn stands still, as it does on other nights, only the sink is at work.
+  spec is_still = old @is_apprentice_still()
+  claim if is_still and not old @is_over() {
+    passes_tick(before, @kitchen) and identical(@apprentice, old @apprentice)
+  }
 
   // A guest stays, with the same ticket and plate, until their patience runs out.
   claim every ticket in before.rail { @kitchen.rail.has(ticket) == (ticket.leaves_at > @now()) }
@@ -168,24 +182,48 @@ pub fn Service.tick(edit self) {
     before.rail.has(ticket) or (is_new and ticket.leaves_at == @now() + @night.patience)
   }
 
-  // The inspector has one turn, after the sink's and before any guest leaves, and her case is kept.
+  // The sink comes first, and then the apprentice. The inspector has one turn, after theirs and
+  // before any guest leaves, and her case is kept.
   claim Inspector.act.calls.size <= 1
   claim if not old @is_over() {
     any Inspector.act(_, seen) returned opened {
-      passes_tick(before, seen)
+      is_after_theirs = if is_still {
+        passes_tick(before, seen)
+      } else {
+        any washed: Kitchen {
+          passes_tick(before, washed) and @apprentice.has_gone_on(old @apprentice, washed, seen)
+        }
+      }
+
+      is_after_theirs
         and seen.rail == before.rail
+        and @kitchen.ledger == seen.ledger
+        and @kitchen.sink == seen.sink
+        and identical(@kitchen.foods, seen.foods)
         and if opened is some(case) { @cases == old @cases + [case] } else { @cases == old @cases }
         and @inspector.has_taken_turn(old @inspector, seen)
     }
   }
 
   if @is_over() { return }
+
+  // This is asked first, since the tick that ends his wash is one that he spent at the sink.
+  is_free = @kitchen.is_apprentice_about() and not @inspector.is_about_to_swab(@now())
   @kitchen.tick()
+  if is_free { @apprentice.go_on(edit @kitchen) }
   if @inspector.act(@kitchen) is some(case) { @cases.push(case) }
   @lose_impatient_guests()
   if @is_taking_orders() and @now() >= @next_order_at and @kitchen.rail.size < rail_size {
     @take_order()
   }
+}
+
+// His turn stands still while he's at the sink, and for the three seconds before each swab is due.
+spec fn Service.is_apprentice_still(self) -> Bool {
+  waited = @now() - @inspector.arrives_at
+  @night != :sunday
+    or @kitchen.is_washing(:hands)
+    or (waited >= 0 and waited % (12 * second) < 3 * second)
 }
 
 // Guests come and go without any effect on the cooking or the inspection.
