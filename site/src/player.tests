@@ -10,6 +10,7 @@ pub LoadedDice is Dice {
 }
 
 pub fn start_training() -> BrowserTab { start_night("Training") }
+pub fn start_sunday() -> BrowserTab { start_night("Sunday") }
 
 // It's muted, since sound would move the test to Chromium, which is several times slower.
 pub fn start_night(label: Str) -> BrowserTab {
@@ -27,6 +28,7 @@ pub fn tap(tab: BrowserTab, ids: Str) {
 
 pub fn text_of(tab: BrowserTab, selector: Str) -> Text { tab.texts(css(selector)).join(" | ") }
 pub fn state_of(tab: BrowserTab, tool: Str) -> Text { text_of(tab, "#tool-{tool} .state") }
+pub fn hands_of(tab: BrowserTab) -> Text { text_of(tab, "#hands .state") }
 pub fn is_holding(tab: BrowserTab) -> Bool { tab.count(css(".station[aria-pressed=true]")) > 0 }
 
 // Serves training's first two orders without washing up, so the second comes back at 0:09.

@@ -57,12 +57,16 @@ pub fn press(event: KeyEvent) {
   }
 }
 
-// A key is a tap, except that an empty hand serves a plate that's ready.
+// A key is a tap, except that an empty hand serves a plate that's ready, and sends the apprentice
+// to the sink.
 fn reach(spot: Spot) {
   if hand.held is none
       and spot is :plate(number)
       and game.service.kitchen.ticket(number)?.is_complete() == true {
     game.serve(number)
+  } else if spot == :hands and hand.held is none | some(:hands) {
+    hand.let_go()
+    game.drag(:hands, :sink)
   } else {
     hand.tap(spot)
   }

@@ -10,7 +10,8 @@
   box-shadow: 0 .5em 0 #7f9298, 0 .7em 0 var(--ink);
 }
 
-.place-board, .place-pan, .place-sink { grid-column: span 2 }
+.shared { grid-template-columns: repeat(15, minmax(0, 1fr)) }
+.place-board, .place-pan, .place-sink, .place-hands { grid-column: span 2 }
 .away { opacity: .15 }
 
 .state { padding: .1em .6em; border-radius: 1em; background: #2b23211a; font-size: .85em; white-space: nowrap }
@@ -40,6 +41,7 @@
   .place-board, .place-pan, .place-sink { grid-column: span 4 }
   .place-knife { grid-column: span 3 }
   .place-spoon { grid-column: span 2 }
+  .shared :is(.place-pan, .place-sink, .place-hands) { grid-column: span 3 }
   .pantry { grid-template-columns: repeat(4, minmax(0, 1fr)); gap: .35em }
 }
 

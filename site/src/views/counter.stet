@@ -1,35 +1,39 @@
-// The counter with its tools and sink, and the pantry shelf below it.
+// The counter with its tools, sink and apprentice, and the pantry shelf below it.
+import ../art/apprentice { ApprenticeArt }
 import ../art/food { FoodArt }
 import ../art/scenes { ThingArt }
 import ../art/tools { BinArt, Burner, SinkArt, Smears, Suds, ToolArt }
 import ../rules/clock { second }
 import ../rules/kitchen { Kitchen }
-import ../rules/things { Ingredient, Tool }
+import ../rules/things { Ingredient, Tool, Washable }
 import ../state/game
 import ../words
 import ./station { Station }
 
 pub view Counter() {
-  <section class="counter" aria-label="Counter">
+  <section class="counter" class.shared={game.service.kitchen.has_apprentice} aria-label="Counter">
     for tool in Tool.all {
       <div class="place-{tool.kind.name}"><ToolStation tool={tool}/></div>
     }
     <div class="place-sink"><Sink/></div>
+    if game.service.kitchen.has_apprentice { <div class="place-hands"><ApprenticeStation/></div> }
   </section>
 }
 
-fn tool_state(kitchen: Kitchen, tool: Tool) -> Text {
-  if kitchen.sink.first_where(other => other.item == :tool(tool)) is some(washing) {
+fn state_of(kitchen: Kitchen, item: Washable) -> Text {
+  if kitchen.sink.first_where(other => other.item == item) is some(washing) {
     return "back in {(washing.done_at - kitchen.now()).ceil_div(second)}"
   }
 
-  if kitchen.is_cooking(tool) { return "cooking…" }
-  if kitchen.foods.get(tool) is some(food) { return food.label() }
-  if kitchen.ledger.is_used(:tool(tool)) { "used" } else { "clean" }
+  if item is :tool(tool) and kitchen.foods.get(tool) is some(food) {
+    return if kitchen.is_cooking(tool) { "cooking…" } else { food.label() }
+  }
+
+  if kitchen.ledger.is_used(item) { "used" } else { "clean" }
 }
 
 view ToolStation(tool: Tool) {
-  live state = tool_state(game.service.kitchen, tool)
+  live state = state_of(game.service.kitchen, :tool(tool))
   live is_used = game.service.kitchen.ledger.is_used(:tool(tool))
 
   <Station spot={:tool(tool)} detail={@state}>
@@ -50,6 +54,21 @@ view ToolStation(tool: Tool) {
       }
     </svg>
     <b>{words.capitalized(tool.label)}</b>
+    <span class="state" class.clean={not @is_used}>{@state}</span>
+  </Station>
+}
+
+view ApprenticeStation() {
+  live state = state_of(game.service.kitchen, :hands)
+  live is_used = game.service.kitchen.ledger.is_used(:hands)
+
+  <Station spot={:hands} detail={@state}>
+    <svg class="art" viewBox="-60 -60 120 120" aria-hidden="true">
+      <g class.away={game.service.kitchen.is_washing(:hands)}>
+        <ApprenticeArt is_used={@is_used}/>
+      </g>
+    </svg>
+    <b>"Apprentice"</b>
     <span class="state" class.clean={not @is_used}>{@state}</span>
   </Station>
 }
