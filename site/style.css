@@ -15,6 +15,7 @@
   --mustard: #f6c445;
   --red: #c23b26;
   --green: #27733f;
+  --apron: #1f5fa8;
   --nuts: #ffa463;
   --fish: #6fd6ff;
   --egg: #f4ee5e;

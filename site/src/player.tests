@@ -1,5 +1,6 @@
 // Steps and questions that the page's tests share.
 import test_tabs { BrowserTab, css, open_blank_tab, wait }
+import ./rules/clock { clock_text, second }
 import ./state/dice { Dice }
 import ./words
 
@@ -56,6 +57,22 @@ pub fn spread_three_traces(tab: BrowserTab) {
   tap(tab, "crate-nuts tool-green_board tool-green_board bin")
   tap(tab, "crate-egg tool-iron_pan tool-iron_pan bin")
   tap(tab, "crate-tomato tool-green_board tool-green_board tool-iron_pan tool-spoon tool-iron_pan")
+}
+
+// Waits until the night's clock has reached this many seconds.
+pub fn wait_until(tab: BrowserTab, seconds: Int) {
+  while text_of(tab, "[role=timer]") != clock_text(seconds * second) {
+    expect tab.count(css("dialog")) == 0
+    wait(1s)
+  }
+}
+
+// Makes and serves Sunday's first order, which takes three seconds.
+pub fn make_bruschetta(tab: BrowserTab, blade: Str) {
+  tap(tab, "crate-tomato tool-green_board tool-{blade} tool-green_board crate-bread tool-iron_pan")
+  wait(3s)
+  tap(tab, "tool-green_board plate-1 tool-iron_pan plate-1")
+  tab.click("Serve order 1")
 }
 
 // Closes the open case, once it can be closed. The night's clock is stopped meanwhile.

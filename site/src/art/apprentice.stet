@@ -5,7 +5,7 @@ const skin: Literal = "#f3c39b"
 const apron: Literal = "#1f5fa8"
 
 // An open hand and its cuff, centered on the origin.
-view HandArt() {
+pub view HandArt() {
   <path
     fill={skin}
     d="M-12 26c-5-4-7-10-7-16v-28c0-6 8-6 8 0v-11c0-6 8-6 8 0v-5c0-6 8-6 8 0v5c0-6 8-6 8 0v31l6-8c4-5 10 0 7 5-4 9-7 21-15 27z"

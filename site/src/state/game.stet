@@ -26,6 +26,12 @@ pub live is_running = @screen == :kitchen and not @is_paused and @open_case is n
 
 pub live gaze = @service.gaze()
 
+pub live reached_for: Spot? = if @service.apprentice.activity is :warning(deed) {
+  deed.target()
+} else {
+  none
+}
+
 pub live advice: Advice? = if @service.night.has_lamp() {
   coach.advise(@service.kitchen, @gaze)
 } else {

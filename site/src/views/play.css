@@ -43,6 +43,12 @@
   }
 
   #remark { padding: .3em .6em; font-size: 1em }
+
+  /* The apprentice's line goes under the remarks, and the inspector stands beside both. */
+  .shared { grid-template-rows: auto auto 5.8em minmax(15em, 15fr) minmax(8em, 7fr) }
+  .shared .chatter { display: grid; grid-template: 1fr 1fr / minmax(0, 1fr) 12.2em; gap: .15em .4em }
+  .shared .chatter > :global(.corner) { grid-area: 1 / 2 / span 2; justify-self: end }
+  .shared #remark { padding-block: .2em; line-height: 1.15 }
 }
 
 @media (orientation: landscape) and (max-height: 440px) {

@@ -6,15 +6,22 @@ import ./case_dialog { CaseDialog }
 import ./counter { Counter, Pantry }
 import ./help { PauseDialog }
 import ./inspection { InspectorCorner }
+import ./mischief { ApprenticeNews }
 import ./rail { Rail }
 import ./top_bar { TopBar }
 import ./training { advice_text }
 
 pub view Play() {
-  <main class="kitchen">
+  live has_apprentice = game.service.kitchen.has_apprentice
+
+  <main class="kitchen" class.shared={@has_apprentice}>
     <TopBar/>
     <Rail/>
-    <div class="chatter"><Remark/><InspectorCorner/></div>
+    <div class="chatter">
+      <Remark/>
+      if @has_apprentice { <ApprenticeNews/> }
+      <InspectorCorner/>
+    </div>
     <Counter/>
     <Pantry/>
     <Carried/>

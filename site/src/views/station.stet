@@ -6,6 +6,7 @@ import ../state/keyboard
 import ../words
 import ./inspection { Suspicion }
 import ./kitchen_button { KitchenButton }
+import ./mischief { Reach }
 import ./training { Lamp }
 
 pub view Station(spot: Spot, detail: Str = "", children: view()) {
@@ -27,5 +28,6 @@ pub view Station(spot: Spot, detail: Str = "", children: view()) {
     <kbd>{@shortcut}</kbd>
     if game.service.night.has_lamp() { <Lamp spot={spot}/> }
     if game.gaze == :eyeing(spot) { <Suspicion/> }
+    if game.reached_for == spot { <Reach/> }
   </KitchenButton>
 }
