@@ -1,6 +1,7 @@
 import test_tabs { css, wait }
 import ./player {
-  carry_on, is_holding, serve_eggy_guacamole, start_training, state_of, tap, text_of,
+  carry_on, is_holding, serve_eggy_guacamole, start_sunday, start_training, state_of, tap, text_of,
+  wait_until,
 }
 
 with test_tabs
@@ -86,4 +87,33 @@ test "she stops naming and marking the spoon once it's been whisked away" {
   tap(tab, "tool-spoon sink")
   expect text_of(tab, "#inspector") == "Gone, is it? I'll find something else…"
   expect tab.count(css(".suspicion")) == 0 and tab.count(css(".bust > svg")) == 1
+}
+
+test "on Sunday she starts with his hands, and his turn waits for her swab" {
+  tab = start_sunday()
+  wait_until(tab, 87)
+  expect text_of(tab, ".reach") == "1"
+  wait_until(tab, 88)
+  expect tab.count(css(".reach")) == 0
+  wait_until(tab, 90)
+  expect text_of(tab, "#inspector") == "Let's have a look at the apprentice's hands…"
+  expect tab.count(css("#hands .suspicion")) == 1
+  wait_until(tab, 93)
+  expect text_of(tab, ".chain.trace-nuts :is(figcaption, time)")
+    == "nuts | apprentice's hands | 0:08"
+  carry_on(tab)
+  expect text_of(tab, "#inspector") == "The apprentice's hands go in my report."
+  expect text_of(tab, "#tally dd") == "0 | 0 | 3 | 1"
+  for i, countdown in ["", "3", "2", "1", ""] {
+    wait_until(tab, 95 + i)
+    expect text_of(tab, ".reach") == countdown
+  }
+}
+
+test "his hands pass if he's washed since his last deed" {
+  tab = start_sunday()
+  wait_until(tab, 85)
+  tab.press("o")
+  wait_until(tab, 93)
+  expect text_of(tab, "#inspector") == "The apprentice's hands pass. For now."
 }

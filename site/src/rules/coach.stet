@@ -40,6 +40,7 @@ pub fn advise(kitchen: Kitchen, gaze: Gaze) -> Advice? {
 fn clear_away(kitchen: Kitchen, spot: Spot) -> Advice {
   match spot {
     :tool(tool) if not kitchen.foods.has(tool) => :drag(spot, :sink)
+    :hands => :drag(spot, :sink)
     :plate(number)
       if kitchen.ticket(number) is some(ticket)
         and ticket.is_complete()

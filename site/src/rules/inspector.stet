@@ -29,11 +29,12 @@ pub type Inspector {
 
 pub fn Inspector.new(arrives_at: Int, take rng: Rng) -> Inspector { Inspector { arrives_at, rng } }
 
-// The rule for a swab, stated apart from the code. She can reach a tool that isn't in the sink, and
-// a plate that's been started.
+// The rule for a swab, stated apart from the code. She can reach a tool or an apprentice that isn't
+// at the sink, and a plate that's been started.
 pub spec fn swabbed_at(kitchen: Kitchen, spot: Spot) -> Thing? {
   match spot {
     :tool(tool) if not kitchen.is_washing(:tool(tool)) => Thing.tool(tool)
+    :hands if kitchen.has_apprentice and not kitchen.is_washing(:hands) => Thing.hands
     :plate(number) if kitchen.ticket(number) is some(ticket) and ticket.plated.size > 0 =>
       Thing.plate(ticket.plate_id)
     else => none
@@ -41,7 +42,7 @@ pub spec fn swabbed_at(kitchen: Kitchen, spot: Spot) -> Thing? {
 }
 
 // A trace is excused on a tool if the food that's sitting there has it by nature, and on a plate if
-// any part of the ordered dish does, plated or not.
+// any part of the ordered dish does, plated or not. None is excused on his hands.
 pub spec fn is_excused(kitchen: Kitchen, spot: Spot, trace: Trace) -> Bool {
   match spot {
     :tool(tool) => kitchen.foods.get(tool) is some(food) and food.ingredient.traces.has(trace)
@@ -146,10 +147,16 @@ pub fn Inspector.act(edit self, kitchen: Kitchen) -> Case? {
       and if ticket.is_refused(kitchen.ledger) { result is not none }
   }
 
+  // She starts with the apprentice's hands, if she can reach them.
+  claim if kitchen.ledger.now == @arrives_at and swabbed_at(kitchen, :hands) is not none {
+    @eyeing == :hands
+  }
+
   since_arrival = kitchen.now() - @arrives_at
   if since_arrival < 0 { return none }
   if since_arrival % swab_gap == 0 {
-    favorite: Spot? = if since_arrival == 0 { :tool(:spoon) } else { none }
+    first: Spot = if kitchen.has_apprentice { :hands } else { :tool(:spoon) }
+    favorite: Spot? = if since_arrival == 0 { first } else { none }
     @eyeing = choose(edit @rng, kitchen, favorite)?.spot
   }
 
@@ -223,6 +230,10 @@ fn targets(kitchen: Kitchen) -> List<Target> {
     if ticket.plated.is_empty() { continue }
     excused = ticket.order.dish.traces()
     found.push(Target { spot: :plate(ticket.number), thing: ticket.plate(), excused })
+  }
+
+  if kitchen.is_apprentice_about() {
+    found.push(Target { spot: :hands, thing: :hands, excused: Traces {} })
   }
 
   found

@@ -1,6 +1,7 @@
 import ./menu { Order }
 import ./things { Ingredient }
 import ./traces { Trace }
+import ./deeds { Deed }
 
 const board = Spot.tool(:oak_board)
 const spoon = Spot.tool(:spoon)
@@ -126,8 +127,9 @@ test "a plate is excused by all of its dish, even the part that's still to come"
   expect blamed_at(kitchen, :plate(1)) is none
 }
 
-test "given time, she swabs every tool and every started plate" {
-  var kitchen = Kitchen(), inspector = Inspector(1, random.new(1))
+test "given time, she swabs every tool, every started plate and any apprentice" {
+  has_apprentice = each(false, true)
+  var kitchen = Kitchen(has_apprentice: has_apprentice), inspector = Inspector(1, random.new(1))
   for number in 1..=4 {
     kitchen.add_ticket(Order { dish: :bruschetta }, 600)
     _ = kitchen.drag(:crate(:tomato), board)
@@ -136,5 +138,25 @@ test "given time, she swabs every tool and every started plate" {
   }
 
   expect watch(edit inspector, edit kitchen, 100 * swab_gap) == []
-  expect Set.of(inspector.swabs.map(swab => swab.spot)).size == 7 + 4
+  expect Set.of(inspector.swabs.map(swab => swab.spot)).size
+    == 7 + 4 + (if has_apprentice { 1 } else { 0 })
+}
+
+test "any trace fails his hands, but merely being used doesn't" {
+  var kitchen = Kitchen(has_apprentice: true)
+  _ = kitchen.meddle(:borrow(:knife))
+  expect blamed_at(kitchen, :hands) is none
+  for deed in [Deed.raid(:egg), :raid(:fish), :raid(:nuts)] { _ = kitchen.meddle(deed) }
+  expect blamed_at(kitchen, :hands) is some([:nuts, :fish, :egg])
+}
+
+test "if he's rushed to the sink, she swabs something else" (seed: u16) {
+  var kitchen = Kitchen(has_apprentice: true), inspector = Inspector(1, random.new(seed))
+  _ = kitchen.meddle(:raid(:nuts))
+  _ = watch(edit inspector, edit kitchen, 1)
+  expect inspector.gaze(kitchen) == :eyeing(:hands)
+  _ = kitchen.drag(:hands, :sink)
+  expect inspector.gaze(kitchen) == :searching
+  expect watch(edit inspector, edit kitchen, 30) == []
+  expect inspector.swabs.size == 1 and inspector.swabs[0].spot != :hands
 }

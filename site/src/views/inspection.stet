@@ -10,13 +10,15 @@ fn speech(inspector: Inspector, gaze: Gaze, now: Int) -> Text {
     return "The inspector is due at {clock_text(inspector.arrives_at)}."
   }
 
+  if gaze == :eyeing(:hands) { return "Let's have a look at the apprentice's hands…" }
   if gaze is :eyeing(spot) { return "Let's have a look at that {words.spot_name(spot)}…" }
   if gaze == :searching { return "Gone, is it? I'll find something else…" }
   swab = inspector.swabs.last() else return "Don't mind me."
+  (passes, goes) = if swab.spot == :hands { ("pass", "go") } else { ("passes", "goes") }
   if swab.is_clean {
-    "The {words.spot_name(swab.spot)} passes. For now."
+    "The {words.spot_name(swab.spot)} {passes}. For now."
   } else {
-    "The {words.spot_name(swab.spot)} goes in my report."
+    "The {words.spot_name(swab.spot)} {goes} in my report."
   }
 }
 
