@@ -57,10 +57,23 @@ pub proof fn foods_are_told_apart(chains: [Chain], first: Thing, second: Thing) 
   claim if thing_name(chains, first) == thing_name(chains, second) { first == second }
 }
 
-// A case is named for the last tool that its first trace passed through.
+// A case is named for the last tool that its first trace passed through, or else for its plate.
+// This is that chain's last link onto the thing named. A swab of the apprentice's hands has none.
+fn link_in_question(chains: [Chain]) -> Link? {
+  chain = try chains.first()
+  final = try chain.links.last()
+  if final.to == :hands { return none }
+  chain.links.last_where(link => link.to is :tool(_)) else final
+}
+
 pub fn question(chains: [Chain]) -> Text {
-  link = chains.first()?.links.last_where(link => link.to is :tool(_))
-  "Who touched the {link.map(found => thing_name(chains, found.to)) else "plate"}?"
+  link = link_in_question(chains) else return "Where have those hands been?"
+  "Who touched the {if link.to is :tool(tool) { tool.label } else { "plate" }}?"
+}
+
+pub fn answer(chains: [Chain]) -> Str? {
+  link = try link_in_question(chains)
+  if link.actor == :cook { "You did." } else { "The apprentice did." }
 }
 
 pub fn finding(case: Case, chains: [Chain]) -> Text {
@@ -75,13 +88,32 @@ pub fn finding(case: Case, chains: [Chain]) -> Text {
 
 // Describes the touch itself, which reads the same whichever way the trace crossed it.
 pub fn touch_text(chains: [Chain], link: Link) -> Text {
+  is_his = link.actor == :apprentice
   match (link.from, link.to) {
+    (:hands, thing) | (thing, :hands) => handling_text(thing, thing_name(chains, thing))
     (:tool(first), :tool(second)) => {
       (utensil, surface) = if first.is_surface() { (second, first) } else { (first, second) }
+      if is_his {
+        return "The apprentice scraped the {surface.label} with the spoon."
+      }
+
       "The {utensil.label} scraped the {surface.label}."
     }
-    (:tool(tool), food) | (food, :tool(tool)) => use_text(tool, thing_name(chains, food))
+    (:tool(tool), food) | (food, :tool(tool)) => {
+      name = thing_name(chains, food)
+      if is_his { "The apprentice tasted the {name} with the spoon." } else { use_text(tool, name) }
+    }
     (:plate(_), food) | (food, _) => "The {thing_name(chains, food)} went onto the plate."
+  }
+}
+
+fn handling_text(thing: Thing, name: Str) -> Text {
+  match thing {
+    :food(_, _) => "The apprentice took the {name} from the crate."
+    :plate(_) => "The apprentice straightened the {name}."
+    // He may have been borrowing it, or about to taste with it.
+    :tool(:spoon) => "The apprentice picked up the spoon."
+    else => "The apprentice borrowed the {name}."
   }
 }
 
@@ -111,4 +143,19 @@ test "a touch is described the same way in both directions" {
     == expected
   expect touch_text([], Link { entry: 0, time: 0, actor: :cook, from: second, to: first })
     == expected
+}
+
+test "each of the apprentice's touches names him, in both directions" {
+  (hands, spoon, fish) = (Thing.hands, Thing.tool(:spoon), Thing.food(:fish, 1))
+  (first, second, expected) = each(
+    (hands, fish, "The apprentice took the fish from the crate."),
+    (hands, Thing.tool(:iron_pan), "The apprentice borrowed the iron pan."),
+    (hands, spoon, "The apprentice picked up the spoon."),
+    (spoon, fish, "The apprentice tasted the fish with the spoon."),
+    (spoon, Thing.tool(:oak_board), "The apprentice scraped the oak board with the spoon."),
+    (hands, Thing.plate(2), "The apprentice straightened the plate."),
+  )
+  for (from, to) in [(first, second), (second, first)] {
+    expect touch_text([], Link { entry: 0, time: 0, actor: :apprentice, from, to }) == expected
+  }
 }

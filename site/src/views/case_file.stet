@@ -17,6 +17,9 @@ pub view CaseFile(case: Case) {
       <div class="face"><Portrait is_cross={true}/></div>
       <div>
         <h2>{testimony.question(@chains)}</h2>
+        if game.service.kitchen.has_apprentice and testimony.answer(@chains) is some(answer) {
+          <p class="answer">{answer}</p>
+        }
         <p class="finding">{testimony.finding(case, @chains)}</p>
       </div>
       <b class="stamp">
