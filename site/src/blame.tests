@@ -1,8 +1,10 @@
 // How Sunday's cases read.
 import test_tabs { BrowserTab, css }
 import ./player {
-  make_bruschetta, serve_eggy_guacamole, start_sunday, start_training, tap, text_of, wait_until,
+  LoadedDice, make_bruschetta, serve_eggy_guacamole, start_sunday, start_training, tap, text_of,
+  wait_until,
 }
+import ./state/dice { Dice }
 
 with test_tabs
 
@@ -73,6 +75,37 @@ test "he's blamed for the plate that he straightened" {
   expect heading(tab) == "Who touched the plate? | The apprentice did."
   expect text_of(tab, ".chain :is(figcaption, time)")
     == "nuts | apprentice's hands | 0:08 | plate | 0:32"
+}
+
+// On the nights that use this, the second guest wants Bruschetta with no raw egg, and he
+// straightens that plate at 0:40.
+fn serve_second_plate(tab: BrowserTab) {
+  tap(tab, "crate-tomato tool-green_board tool-cleaver tool-green_board tool-green_board plate-2")
+  tap(tab, "crate-bread tool-copper_pan")
+  wait_until(tab, 35)
+  tap(tab, "tool-copper_pan plate-2")
+  wait_until(tab, 40)
+  tab.click("Serve order 2")
+}
+
+test "a chain through two plates numbers them" with Dice = LoadedDice { always: 543 } {
+  tab = straighten_eggy_toast()
+  serve_second_plate(tab)
+  expect heading(tab) == "Who touched the iron pan? | You did."
+  expect text_of(tab, ".chain figcaption")
+    == "egg | iron pan | bread | first plate | apprentice's hands | second plate"
+  expect tab.texts(css(".chain p"))[3..] == [
+    "0:03 The bread went onto the first plate.",
+    "0:32 The apprentice straightened the first plate.",
+    "0:40 The apprentice straightened the second plate.",
+  ]
+}
+
+test "a plate keeps its number in every chain" with Dice = LoadedDice { always: 417 } {
+  tab = straighten_eggy_toast()
+  serve_second_plate(tab)
+  expect heading(tab) == "Who touched the plate? | The apprentice did."
+  expect text_of(tab, ".chain.trace-nuts figcaption") == "nuts | apprentice's hands | second plate"
 }
 
 test "a swab of his hands has a heading of its own, and no answer" {

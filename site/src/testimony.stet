@@ -5,40 +5,49 @@ import ./rules/things { Ingredient, Thing, Tool }
 import ./rules/trail { Link }
 import ./words
 
-// A thing's name in the case that has these chains. Foods of one ingredient are numbered by their
-// ids, which is the order in which they left the crate.
+// What a case can have several of.
+type Kind = food(Ingredient) | plate
+
+fn Kind.with_id(self, id: Int) -> Thing {
+  match self {
+    :food(ingredient) => :food(ingredient, id)
+    :plate => :plate(id)
+  }
+}
+
+// A thing's name in the case that has these chains. Things of one kind are numbered by their ids,
+// which is the order in which they left the crate or were set out.
 pub fn thing_name(chains: [Chain], thing: Thing) -> Text {
   match thing {
     :tool(tool) => tool.label
     :hands => "apprentice's hands"
-    :food(ingredient, id) => food_name(ingredient, place_among(ids_shown(chains, ingredient), id))
-    :plate(_) => "plate"
+    :food(ingredient, id) =>
+      numbered(ingredient.label, place_among(ids_shown(chains, :food(ingredient)), id))
+    :plate(id) => numbered("plate", place_among(ids_shown(chains, :plate), id))
   }
 }
 
-fn food_name(ingredient: Ingredient, place: Int?) -> Text {
-  if place is some(number) {
-    "{words.ordinal(number)} {ingredient.label}"
-  } else {
-    ingredient.label
-  }
+fn numbered(label: Str, place: Int?) -> Text {
+  if place is some(number) { "{words.ordinal(number)} {label}" } else { label }
 }
 
-// A lone food has no place.
+// A lone one has no place.
 fn place_among(ids: [Int], id: Int) -> Int? {
   if ids.size > 1 { 1 + ids.count(other => other < id) } else { none }
 }
 
-fn ids_shown(chains: [Chain], ingredient: Ingredient) -> List<Int> {
-  claim every id: Int { result.has(id) == shows(chains, :food(ingredient, id)) }
+fn ids_shown(chains: [Chain], kind: Kind) -> List<Int> {
+  claim every id: Int { result.has(id) == shows(chains, kind.with_id(id)) }
 
   links = chains.flat_map(chain => chain.links)
   things = links.map(link => link.from) + links.map(link => link.to)
   var ids = List<Int>()
   for i, thing in things {
-    invariant every id: Int { ids.has(id) == things[..i].has(:food(ingredient, id)) }
+    invariant every id: Int { ids.has(id) == things[..i].has(kind.with_id(id)) }
 
-    if thing is :food(kind, id) and kind == ingredient and not ids.has(id) { ids.push(id) }
+    if thing is :food(_, id) | :plate(id) and thing == kind.with_id(id) and not ids.has(id) {
+      ids.push(id)
+    }
   }
 
   ids
@@ -50,10 +59,10 @@ spec fn shows(chains: [Chain], thing: Thing) -> Bool {
   }
 }
 
-// Within a case, two foods have the same name only if they're the same food.
-pub proof fn foods_are_told_apart(chains: [Chain], first: Thing, second: Thing) {
-  require first is :food(_, _) and shows(chains, first)
-  require second is :food(_, _) and shows(chains, second)
+// Within a case, two foods or plates have the same name only if they're the same one.
+pub proof fn foods_and_plates_are_told_apart(chains: [Chain], first: Thing, second: Thing) {
+  require first is :food(_, _) | :plate(_) and shows(chains, first)
+  require second is :food(_, _) | :plate(_) and shows(chains, second)
   claim if thing_name(chains, first) == thing_name(chains, second) { first == second }
 }
 
@@ -103,7 +112,15 @@ pub fn touch_text(chains: [Chain], link: Link) -> Text {
       name = thing_name(chains, food)
       if is_his { "The apprentice tasted the {name} with the spoon." } else { use_text(tool, name) }
     }
-    (:plate(_), food) | (food, _) => "The {thing_name(chains, food)} went onto the plate."
+    else => {
+      (food, plate) = if link.from is :plate(_) {
+        (link.to, link.from)
+      } else {
+        (link.from, link.to)
+      }
+
+      "The {thing_name(chains, food)} went onto the {thing_name(chains, plate)}."
+    }
   }
 }
 
@@ -158,4 +175,19 @@ test "each of the apprentice's touches names him, in both directions" {
   for (from, to) in [(first, second), (second, first)] {
     expect touch_text([], Link { entry: 0, time: 0, actor: :apprentice, from, to }) == expected
   }
+}
+
+test "plates are numbered as they were set out, whichever the trace reached first" {
+  things: List<Thing> = [:food(:egg, 5), :plate(9), :hands, :plate(2)]
+  links = List.filled_by(3, i => Link {
+    entry: i,
+    time: 0,
+    actor: :cook,
+    from: things[i],
+    to: things[i + 1],
+  })
+
+  chains = [Chain { trace: :egg, links }]
+  expect things.map(thing => thing_name(chains, thing))
+    == ["egg", "second plate", "apprentice's hands", "first plate"]
 }
