@@ -74,13 +74,14 @@ fn times_of(lane: Lane, kind: MarkKind) -> List<Int> {
 fn check_chart(service: Service, on_tools: [List<Traces>]) {
   for lane in lanes(service) {
     passes = service.inspector.swabs.filter(
-      swab => swab.is_clean and match lane.tool {
-        some(tool) => swab.spot == :tool(tool)
+      swab => swab.is_clean and match lane.item {
+        some(:tool(tool)) => swab.spot == :tool(tool)
+        some(:hands) => swab.spot == :hands
         none => swab.spot is :plate(_)
       }
     )
     expect times_of(lane, :clean_swab) == passes.map(swab => swab.time)
-    tool = lane.tool else continue
+    some(:tool(tool)) = lane.item else continue
     for time, traces in on_tools {
       drawn = lane.stains.filter(stain => stain.start <= time < stain.end)
       expect drawn.map(stain => stain.trace) == traces[Int(tool)].list()

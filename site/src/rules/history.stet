@@ -1,41 +1,51 @@
-// A finished night, sorted into one lane for each tool and one for the plates.
+// A finished night, sorted into lanes: the plates, each tool, and any apprentice's hands.
 import ./ledger { Ledger }
 import ./moves { Spot }
 import ./service { Service }
-import ./things { Tool }
+import ./things { Tool, Washable }
 import ./traces { Trace }
 
-// A stretch of time for which a tool carried a trace.
+// A stretch of time for which something carried a trace.
 pub data Stain { trace: Trace, start: Int, end: Int }
 
-pub type MarkKind = touch | wash | clean_swab | fed | walked_out | case(index: Int)
+pub type MarkKind =
+  | touch
+  | apprentice_touch
+  | wash
+  | clean_swab
+  | fed
+  | walked_out
+  | case(index: Int)
+
 pub data Mark { time: Int, kind: MarkKind }
 
-// The plates' lane has no tool.
-pub data Lane { tool: Tool?, stains: List<Stain> = [], marks: List<Mark> = [] }
+// The plates' lane has no item.
+pub data Lane { item: Washable?, stains: List<Stain> = [], marks: List<Mark> = [] }
 
 pub fn lanes(service: Service) -> List<Lane> {
   var all: List<Lane> = [
-    Lane { tool: none, marks: guest_marks(service) + inspection_marks(service, none) },
+    Lane { item: none, marks: guest_marks(service) + inspection_marks(service, none) },
   ]
   ledger = service.kitchen.ledger
-  for tool in Tool.all {
-    stains = Trace.all.flat_map(trace => stains_of(ledger, tool, trace))
+  var items = Tool.all.map(tool => Washable.tool(tool))
+  if service.kitchen.has_apprentice { items.push(:hands) }
+  for item in items {
+    stains = Trace.all.flat_map(trace => stains_of(ledger, item, trace))
     all.push(Lane {
-      tool,
+      item,
       stains,
-      marks: handling_marks(ledger, tool) + inspection_marks(service, tool),
+      marks: handling_marks(ledger, item) + inspection_marks(service, item),
     })
   }
 
   all
 }
 
-fn stains_of(ledger: Ledger, tool: Tool, trace: Trace) -> List<Stain> {
+fn stains_of(ledger: Ledger, item: Washable, trace: Trace) -> List<Stain> {
   var stains = List<Stain>()
   var since: Int? = none
   for i, entry in ledger.entries {
-    if ledger.traces_after(i + 1, :tool(tool)).has(trace) {
+    if ledger.traces_after(i + 1, item.thing()).has(trace) {
       since = since else entry.time
     } else if since.take() is some(start) {
       stains.push(Stain { trace, start, end: entry.time })
@@ -46,10 +56,13 @@ fn stains_of(ledger: Ledger, tool: Tool, trace: Trace) -> List<Stain> {
   stains
 }
 
-fn handling_marks(ledger: Ledger, tool: Tool) -> List<Mark> {
-  ledger.entries.filter(entry => entry.event.involves(:tool(tool))).map(entry => Mark {
+fn handling_marks(ledger: Ledger, item: Washable) -> List<Mark> {
+  ledger.entries.filter(entry => entry.event.involves(item)).map(entry => Mark {
     time: entry.time,
-    kind: if entry.event is :wash(_) { :wash } else { :touch },
+    kind: match entry.event {
+      :touch(touch) => if touch.actor == :cook { :touch } else { :apprentice_touch }
+      :wash(_) => :wash
+    },
   })
 }
 
@@ -61,7 +74,7 @@ fn guest_marks(service: Service) -> List<Mark> {
   })
 }
 
-fn inspection_marks(service: Service, lane: Tool?) -> List<Mark> {
+fn inspection_marks(service: Service, lane: Washable?) -> List<Mark> {
   var marks = List<Mark>()
   for swab in service.inspector.swabs {
     if swab.is_clean and lane_of(swab.spot) == lane {
@@ -77,6 +90,10 @@ fn inspection_marks(service: Service, lane: Tool?) -> List<Mark> {
   marks
 }
 
-fn lane_of(spot: Spot) -> Tool? {
-  if spot is :tool(tool) { tool } else { none }
+fn lane_of(spot: Spot) -> Washable? {
+  match spot {
+    :tool(tool) => Washable.tool(tool)
+    :hands => Washable.hands
+    else => none
+  }
 }

@@ -10,7 +10,7 @@ test "each lane has its own stains, touches, washes and cases" {
 
   expect plates.marks == [Mark { time: 60, kind: :fed }, Mark { time: 140, kind: :case(0) }]
   expect oak.stains == [Stain { trace: :egg, start: 110, end: 640 }]
-  expect green == Lane { tool: :green_board }
+  expect green == Lane { item: :tool(:green_board) }
   expect spoon.marks.last() == Mark { time: 630, kind: :case(1) }
   expect pan.stains == [Stain { trace: :egg, start: 0, end: 110 }]
   expect pan.marks.map(mark => mark.kind) == [:touch, :touch, :touch, :wash, :touch]

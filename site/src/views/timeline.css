@@ -6,6 +6,7 @@ h2 { margin: 0; color: inherit; font: italic bold 1.3rem var(--font-heading) }
 .legend svg { width: 1rem; height: 1rem }
 
 .lane { display: grid; grid-template-columns: var(--names) minmax(0, 1fr); border-top: 1px solid #fff2 }
+#lane-hands .name { line-height: 1 }
 .name svg { flex: none; width: 1.6rem }
 .track { position: relative; height: 32px }
 .track svg { overflow: visible }

@@ -1,7 +1,9 @@
 // The whole night under the inspector's lamp: what each tool carried, and for how long.
-import ../art/tools { PlateArt, ToolArt }
+import ../art/scenes { ThingArt }
+import ../art/tools { PlateArt }
 import ../rules/clock { clock_text, second }
 import ../rules/history { Lane, MarkKind }
+import ../rules/moves { home_of }
 import ../rules/service { Service }
 import ../rules/traces { Trace }
 import ../words
@@ -9,8 +11,13 @@ import ../words
 const axis_step = 30 * second
 
 const legend: List<(MarkKind, Text)> = [
-  (:touch, "touched"), (:wash, "washed"), (:clean_swab, "clean swab"), (:fed, "guest fed"),
-  (:walked_out, "walked out"), (:case(0), "case"),
+  (:touch, "touched"),
+  (:apprentice_touch, "touched by the apprentice"),
+  (:wash, "washed"),
+  (:clean_swab, "clean swab"),
+  (:fed, "guest fed"),
+  (:walked_out, "walked out"),
+  (:case(0), "case"),
 ]
 
 fn percent(time: Int, length: Int) -> F64 { 100.0 * F64(time) / F64(max(length, 1)) }
@@ -23,6 +30,7 @@ pub view Timeline(service: Service, on.choose_case: Int) {
     <p class="legend">
       for trace in Trace.all { <b class="trace trace-{trace.name}">{trace.label}</b> }
       for (kind, label) in legend key label {
+        if kind == :apprentice_touch and not service.kitchen.has_apprentice { continue }
         <span>
           <svg viewBox="-8 -8 16 16" aria-hidden="true"><Symbol kind={kind}/></svg>{label}
         </span>
@@ -41,13 +49,21 @@ pub view Timeline(service: Service, on.choose_case: Int) {
   </section>
 }
 
+fn lane_id(lane: Lane) -> HtmlName {
+  match lane.item {
+    some(:tool(tool)) => "lane-{tool.name}"
+    some(:hands) => "lane-hands"
+    none => "lane-plates"
+  }
+}
+
 view LaneRow(lane: Lane, length: Int, on.choose_case: Int) {
-  <div class="lane" id="lane-{lane.tool?.name else "plates"}">
+  <div class="lane" id={lane_id(lane)}>
     <span class="name">
       <svg class="art" viewBox="-60 -60 120 120" aria-hidden="true">
-        if lane.tool is some(tool) { <ToolArt tool={tool}/> } else { <PlateArt/> }
+        if lane.item is some(item) { <ThingArt thing={item.thing()}/> } else { <PlateArt/> }
       </svg>
-      {words.capitalized(lane.tool?.label else "plates")}
+      {words.capitalized(lane.item.map(item => words.spot_name(home_of(item))) else "plates")}
     </span>
     <div class="track">
       <svg>
@@ -86,6 +102,7 @@ view LaneRow(lane: Lane, length: Int, on.choose_case: Int) {
 view Symbol(kind: MarkKind) {
   match kind {
     :touch => <path stroke="#fff9" stroke-width="1.5" d="M0-8v16"/>
+    :apprentice_touch => <path class="his-touch" fill="#fff" stroke="#221848" d="M-5-8h10l-5 13z"/>
     :wash => <circle fill="#221848" stroke="#fff" stroke-width="2" r="5.5"/>
     :clean_swab => <path fill="#8ff0a4" d="M0-7l7 7-7 7-7-7z"/>
     :fed => <path fill="none" stroke="#8ff0a4" stroke-width="3" d="M-6 0l4 5 8-10"/>
