@@ -19,6 +19,10 @@ pub view HowToPlay() {
       <b>"Look innocent"</b>
       "From halfway, the inspector swabs things at {warning_time / second} seconds' notice. A tool may carry only the trace of the food that's sitting on it, and a plate only those of the dish that was ordered, plated yet or not. Any other trace fails."
     </li>
+    <li class="sunday">
+      <b>"Watch the apprentice"</b>
+      "On Sunday he raids crates, borrows tools, tastes with the spoon and straightens plates, and his hands carry traces as a tool does. A hand counts down on his target, and merely holding it won't stop him. When his hands are used, drag or tap him to the sink, or press O. The inspector swabs them too, and any trace fails."
+    </li>
   </ol>
 }
 

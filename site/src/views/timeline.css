@@ -11,6 +11,7 @@ h2 { margin: 0; color: inherit; font: italic bold 1.3rem var(--font-heading) }
 .track { position: relative; height: 32px }
 .track svg { overflow: visible }
 .track > svg { display: block; width: 100%; height: 100% }
+.track .his-touch { translate: 0 -12px }
 .stain { fill: var(--trace); filter: drop-shadow(0 0 4px var(--trace)) }
 
 .track button {
@@ -36,5 +37,6 @@ h2 { margin: 0; color: inherit; font: italic bold 1.3rem var(--font-heading) }
 
 @media (max-width: 760px) {
   section { --names: 5.2rem; padding-inline: .6rem 1.1rem }
+  section:has(#lane-hands) { --names: 6.2rem }
   .name { font-size: .7rem; line-height: 1.1 }
 }

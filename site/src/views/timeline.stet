@@ -102,7 +102,7 @@ view LaneRow(lane: Lane, length: Int, on.choose_case: Int) {
 view Symbol(kind: MarkKind) {
   match kind {
     :touch => <path stroke="#fff9" stroke-width="1.5" d="M0-8v16"/>
-    :apprentice_touch => <path class="his-touch" fill="#fff" stroke="#221848" d="M-5-8h10l-5 13z"/>
+    :apprentice_touch => <path class="his-touch" fill="#fff" d="M-4-4h8l-4 8z"/>
     :wash => <circle fill="#221848" stroke="#fff" stroke-width="2" r="5.5"/>
     :clean_swab => <path fill="#8ff0a4" d="M0-7l7 7-7 7-7-7z"/>
     :fed => <path fill="none" stroke="#8ff0a4" stroke-width="3" d="M-6 0l4 5 8-10"/>

@@ -33,9 +33,13 @@ nav { display: grid; grid-template-columns: repeat(5, 1fr); gap: 1rem; margin: 1
 .go { margin-top: auto; padding-top: .3rem; font-weight: bold }
 .how { color: var(--paper) }
 
+@media (max-width: 900px) {
+  nav { grid-template-columns: repeat(3, 1fr) }
+  .night-sunday { grid-column: span 2 }
+}
+
 @media (max-width: 760px) {
   nav { grid-template-columns: 1fr 1fr; gap: .8rem .6rem; margin-top: 0 }
   .night { padding: .7rem }
-  .night-sunday { grid-column: span 2 }
   .poster { order: 1; margin-top: 1.5rem }
 }

@@ -1,0 +1,51 @@
+// Sunday's kitchen at its fullest, on small screens.
+import test_tabs { BrowserTab, css, wait }
+import ./player { LoadedDice, start_sunday, tap, text_of }
+import ./state/dice { Dice }
+
+with test_tabs
+
+// At 1:31 there are four tickets, one with three allergies. Both warnings are up, and his line and
+// the remark are the longest that there are.
+fn fullest_kitchen() -> BrowserTab {
+  tab = start_sunday()
+  tap(tab, "crate-tomato tool-green_board tool-cleaver tool-green_board")
+  wait(10s)
+  tab.press("o")
+  wait(81s)
+  tap(tab, "tool-cleaver tool-green_board")
+  expect tab.count(css(".ticket")) == 4 and tab.count(css(".forbids b:nth-child(3)")) == 1
+  expect tab.count(css("#tool-green_board .reach, #hands .suspicion")) == 2
+  expect text_of(tab, "#remark") == "That's been prepared already. Plate it, or bin it."
+  tab
+}
+
+test "everything fits, and no words cover anything" with Dice = LoadedDice { always: 0 } {
+  set_time_limit(120s)
+  tab = fullest_kitchen()
+  for (width, height) in [(375, 667), (667, 375), (844, 390), (820, 1100), (1366, 650)] {
+    tab.resize(width, height)
+    parts = tab.bounding_boxes(css(".order, #remark, .news, #inspector, .counter, .pantry"))
+    for part in parts {
+      expect part.x >= 0.0 and part.x + part.width <= F64(width)
+      expect part.y + part.height <= F64(height)
+      expect parts.count(other => other.overlaps(part)) == 1
+    }
+
+    labels = tab.bounding_boxes(css(".counter :is(b, .state, .seconds)"))
+    for label in labels { expect labels.count(other => other.overlaps(label)) == 1 }
+    expect not tab.overflows_horizontally(css("html"))
+  }
+}
+
+test "his mark has a number, and hers has her face" with Dice = LoadedDice { always: 0 } {
+  tab = fullest_kitchen()
+  expect text_of(tab, ".reach") == "3" and tab.count(css(".reach .peering")) == 0
+  expect text_of(tab, ".suspicion") == "" and tab.count(css(".suspicion .peering")) == 1
+}
+
+test "How to play explains him" {
+  tab = start_sunday()
+  tab.press("p")
+  expect text_of(tab, "dialog li b") == "Cook | Wash | Look innocent | Watch the apprentice"
+}
