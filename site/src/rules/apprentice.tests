@@ -1,6 +1,6 @@
 import ./cook { make, pass_seconds }
 import ./service { Service }
-import ./things { Tool }
+import ./things { Thing, Tool }
 
 fn activity_at(edit service: Service, tick: Int) -> Activity {
   while service.now() < tick { service.tick() }
@@ -59,4 +59,27 @@ test "his turn stands still for the three seconds before each swab" (seed: u16) 
   pass_seconds(edit service, 135)
   times = service.kitchen.ledger.entries.map(entry => entry.time)
   expect times.filter(time => time >= 800) == [800, 880, 990, 1100, 1210, 1320]
+}
+
+test "an eggy plate and his nutty hands each get the other's trace" {
+  var service = Service(:sunday, 1)
+  _ = service.drag(:crate(:egg), :tool(:iron_pan))
+  _ = service.drag(:tool(:iron_pan), :bin)
+  make(edit service, :toast, 1)
+  things = [Thing.hands, service.kitchen.rail[0].plate()]
+  _ = activity_at(edit service, 319)
+  expect things.map(thing => service.kitchen.ledger.traces_on(thing).list()) == [[:nuts], [:egg]]
+  service.tick()
+  expect things.all(thing => service.kitchen.ledger.traces_on(thing).list() == [:nuts, :egg])
+}
+
+test "he straightens a plate at the very instant that its guest leaves" {
+  var service = Service(:sunday, 1)
+  make(edit service, :sliced_tomato, 1)
+  pass_seconds(edit service, 8)
+  for tool in Tool.all[..4] { _ = service.drag(:tool(tool), :sink) }
+  pass_seconds(edit service, 2)
+  _ = service.drag(:hands, :sink)
+  expect activity_at(edit service, 549) == :warning(:straighten(1))
+  expect activity_at(edit service, 550) == :did(:straighten(1)) and service.count(:walked_out) == 1
 }

@@ -2,15 +2,28 @@
 // say what follows from the recorded touches, and this checks that the right ones are recorded.
 import random { Rng }
 import ./cases { Case, Chain }
+import ./deeds { Deed }
 import ./history { Lane, MarkKind, lanes }
 import ./kitchen { Kitchen }
 import ./moves { Move, Spot, is_allowed }
+import ./nights { Night }
 import ./service { Service, Verdict, rail_size }
-import ./things { Ingredient, Tool }
+import ./things { Ingredient, Tool, Washable }
 import ./traces { Trace, Traces }
 
-type Place = tool(Tool) | food_on(Tool) | plate(Int)
-type Model { traces: Map<Place, Traces> = Map() }
+type Place = tool(Tool) | hands | food_on(Tool) | plate(Int)
+
+// `worked` counts the ticks for which the apprentice's turn hasn't stood still.
+type Model {
+  traces: Map<Place, Traces> = Map(),
+  worked: Int = 0,
+  warning: Deed? = none,
+  deeds: List<Deed> = [],
+}
+
+fn place_of(item: Washable) -> Place {
+  if item is :tool(tool) { :tool(tool) } else { :hands }
+}
 
 fn Model.at(self, place: Place) -> Traces { @traces.get(place) else Traces {} }
 
@@ -37,12 +50,54 @@ fn Model.apply(edit self, move: Move) {
   }
 }
 
+fn can_do(kitchen: Kitchen, in_sink: [Washable], deed: Deed) -> Bool {
+  match deed {
+    :raid(ingredient) => ingredient.traces != Traces {}
+    :borrow(tool) => kitchen.foods.get(tool) is none and not in_sink.has(:tool(tool))
+    :taste(surface) => kitchen.foods.get(surface) is not none and not in_sink.has(:tool(:spoon))
+    :straighten(number) =>
+      kitchen.rail.any(ticket => ticket.number == number and ticket.plated != [])
+  }
+}
+
+// Sunday's tick after the kitchen `before`. Only his random choice is taken from the real game.
+fn Model.watch_apprentice(edit self, before: Kitchen, chosen: Deed?) {
+  now = before.now() + 1
+  is_swab_near = now > 900 and (930 - now).floor_mod(120) < 30
+  if is_swab_near or before.sink.any(washing => washing.item == :hands) { return }
+  in_sink = before.sink.filter(washing => washing.done_at > now).map(washing => washing.item)
+  @worked += 1
+  if @worked % 80 == 50 {
+    script: List<Deed> = [:raid(:nuts), :borrow(:knife), :taste(:oak_board), :straighten(1)]
+    deed = script.get(@worked / 80) else chosen else panic("he always finds something to do")
+    if can_do(before, in_sink, deed) { @warning = deed }
+  }
+
+  if @worked % 80 == 0 and @warning.take() is some(deed) and can_do(before, in_sink, deed) {
+    @meddle(deed)
+  }
+}
+
+fn Model.meddle(edit self, deed: Deed) {
+  @deeds.push(deed)
+  match deed {
+    :raid(ingredient) => @traces[:hands] = @at(:hands).union(ingredient.traces)
+    :borrow(tool) => @mix([:hands, :tool(tool)])
+    :taste(surface) => {
+      @mix([:hands, :tool(:spoon)])
+      @mix([:tool(:spoon), :food_on(surface), :tool(surface)])
+    }
+    :straighten(number) => @mix([:hands, :plate(number)])
+  }
+}
+
 // The sink and the bin are mostly left out, so that traces spread and dishes get finished.
 fn random_drag(edit rng: Rng, kitchen: Kitchen) -> (Spot, Spot)? {
   var spots = Ingredient.all.map(ingredient => Spot.crate(ingredient))
   spots += Tool.all.map(tool => Spot.tool(tool))
   spots += kitchen.rail.map(ticket => Spot.plate(ticket.number))
   if rng.below(8) == 0 { spots += [Spot.sink, Spot.bin] }
+  if kitchen.has_apprentice and rng.below(4) == 0 { spots.push(:hands) }
   from = try rng.choice(spots)
   (from, try rng.choice(spots.filter(to => is_allowed(kitchen, from, to))))
 }
@@ -70,8 +125,8 @@ fn times_of(lane: Lane, kind: MarkKind) -> List<Int> {
   lane.marks.filter(mark => mark.kind == kind).map(mark => mark.time)
 }
 
-// `on_tools` has what the model said that each tool carried, at each tick.
-fn check_chart(service: Service, on_tools: [List<Traces>]) {
+// `moments` has what the model said that each place carried, at each tick.
+fn check_chart(service: Service, moments: [Map<Place, Traces>]) {
   for lane in lanes(service) {
     passes = service.inspector.swabs.filter(
       swab => swab.is_clean and match lane.item {
@@ -81,32 +136,33 @@ fn check_chart(service: Service, on_tools: [List<Traces>]) {
       }
     )
     expect times_of(lane, :clean_swab) == passes.map(swab => swab.time)
-    some(:tool(tool)) = lane.item else continue
-    for time, traces in on_tools {
+    item = lane.item else continue
+    for time, traces in moments {
       drawn = lane.stains.filter(stain => stain.start <= time < stain.end)
-      expect drawn.map(stain => stain.trace) == traces[Int(tool)].list()
+      expect drawn.map(stain => stain.trace) == (traces.get(place_of(item)) else Traces {}).list()
     }
   }
 }
 
-test "a chaotic night agrees with the model" {
-  seed = each(0..6)
-  var service = Service(:friday, seed), model = Model {}, rng = random.new(seed)
-  var first_told = List<List<Chain>>(), on_tools = List<List<Traces>>()
+// Returns what the apprentice did.
+fn play_beside_model(night: Night, seed: Int) -> List<Deed> {
+  var service = Service(night, seed), model = Model {}, rng = random.new(seed)
+  var first_told = List<List<Chain>>(), moments = List<Map<Place, Traces>>()
   while not service.is_over() {
     if random_drag(edit rng, service.kitchen) is some((from, to)) {
       model.apply(service.drag(from, to))
     }
 
-    on_tools.push(Tool.all.map(tool => model.at(:tool(tool))))
-    washing = copy service.kitchen.sink
+    moments.push(copy model.traces)
+    before = copy service.kitchen
     service.tick()
-    for wash in washing {
-      if wash.item is :tool(tool) and not service.kitchen.is_washing(wash.item) {
-        model.traces[:tool(tool)] = Traces {}
-      }
+    for wash in before.sink {
+      if not service.kitchen.is_washing(wash.item) { model.traces[place_of(wash.item)] = Traces {} }
     }
 
+    warning = if service.apprentice.activity is :warning(deed) { some(deed) } else { none }
+    if night == :sunday { model.watch_apprentice(before, warning) }
+    expect warning == model.warning and service.kitchen.ledger.traces_on(:hands) == model.at(:hands)
     expect Tool.all.all(
       tool => service.kitchen.ledger.traces_on(:tool(tool)) == model.at(:tool(tool))
     )
@@ -122,8 +178,20 @@ test "a chaotic night agrees with the model" {
   expect service.cases.size == tally.returned + tally.failed_swabs
   expect tally.enjoyed + tally.returned > 0 and tally.failed_swabs > 0
   for case in service.cases { check_case(case, service.kitchen) }
-  check_chart(service, on_tools)
+  check_chart(service, moments)
 
   // The report tells each case just as it was told when it opened.
   expect service.cases.map(case => case.chains(service.kitchen.ledger)) == first_told
+  model.deeds
+}
+
+test "a chaotic night agrees with the model" { expect play_beside_model(:friday, each(0..6)) == [] }
+
+test "so do chaotic Sundays, on which he does deeds of every kind" {
+  set_time_limit(120s)
+  var deeds = List<Deed>()
+  for seed in 0..12 { deeds += play_beside_model(:sunday, seed) }
+  expect deeds.count(deed => deed is :raid(_)) > 5 and deeds.count(deed => deed is :borrow(_)) > 5
+  expect deeds.count(deed => deed is :taste(_)) > 5
+  expect deeds.count(deed => deed is :straighten(_)) > 5
 }
