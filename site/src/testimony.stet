@@ -22,12 +22,13 @@ pub fn thing_name(chains: [Chain], thing: Thing) -> Text {
     :tool(tool) => tool.label
     :hands => "apprentice's hands"
     :food(ingredient, id) =>
-      numbered(ingredient.label, place_among(ids_shown(chains, :food(ingredient)), id))
-    :plate(id) => numbered("plate", place_among(ids_shown(chains, :plate), id))
+      numbered(:food(ingredient), place_among(ids_shown(chains, :food(ingredient)), id))
+    :plate(id) => numbered(:plate, place_among(ids_shown(chains, :plate), id))
   }
 }
 
-fn numbered(label: Str, place: Int?) -> Text {
+fn numbered(kind: Kind, place: Int?) -> Text {
+  label = if kind is :food(ingredient) { ingredient.label } else { "plate" }
   if place is some(number) { "{words.ordinal(number)} {label}" } else { label }
 }
 
@@ -64,6 +65,23 @@ pub proof fn foods_and_plates_are_told_apart(chains: [Chain], first: Thing, seco
   require first is :food(_, _) | :plate(_) and shows(chains, first)
   require second is :food(_, _) | :plate(_) and shows(chains, second)
   claim if thing_name(chains, first) == thing_name(chains, second) { first == second }
+
+  if first is :food(_, id) | :plate(id) and second is :food(_, other_id) | :plate(other_id) {
+    (kind, other) = (kind_of(first), kind_of(second))
+    (ids, other_ids) = (ids_shown(chains, kind), ids_shown(chains, other))
+    prove ids.has(id) and other_ids.has(other_id)
+    names_differ(kind, place_among(ids, id), other, place_among(other_ids, other_id))
+  }
+}
+
+spec fn kind_of(thing: Thing) -> Kind {
+  if thing is :food(ingredient, _) { :food(ingredient) } else { :plate }
+}
+
+proof fn names_differ(kind: Kind, place: Int?, other: Kind, other_place: Int?) {
+  claim if numbered(kind, place) == numbered(other, other_place) {
+    kind == other and place == other_place
+  }
 }
 
 // A case is named for the last tool that its first trace passed through, or else for its plate.

@@ -2,7 +2,7 @@
 import random { Rng }
 import ./kitchen { Kitchen }
 import ./moves { Spot }
-import ./things { Ingredient, Tool }
+import ./things { Ingredient, Thing, Tool }
 
 pub type Deed = raid(Ingredient) | borrow(Tool) | taste(surface: Tool) | straighten(number: Int)
 
@@ -11,6 +11,17 @@ pub fn Deed.target(self) -> Spot {
     :raid(ingredient) => :crate(ingredient)
     :borrow(tool) | :taste(tool) => :tool(tool)
     :straighten(number) => :plate(number)
+  }
+}
+
+// Whether a cook who is warned of this deed has been told that the thing will be touched.
+pub spec fn Deed.names(self, kitchen: Kitchen, thing: Thing) -> Bool {
+  match thing {
+    :hands => true
+    :tool(tool) => @target() == :tool(tool) or (tool == :spoon and self is :taste(_))
+    :food(ingredient, _) => @target() == :crate(ingredient)
+      or (@target() is :tool(surface) and kitchen.foods.get(surface)?.thing() == thing)
+    :plate(id) => @target() is :plate(number) and kitchen.ticket(number)?.plate_id == id
   }
 }
 

@@ -25,7 +25,9 @@ pub type Inspector {
   pub readonly swabs: List<Swab> = [],
   rng: Rng,
 }
-  claim every swab in @swabs { swab.time >= @arrives_at }
+  claim every swab in @swabs {
+    swab.time >= @arrives_at and (swab.time - @arrives_at) % (12 * second) == 3 * second
+  }
 
 pub fn Inspector.new(arrives_at: Int, take rng: Rng) -> Inspector { Inspector { arrives_at, rng } }
 

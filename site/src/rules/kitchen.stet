@@ -256,6 +256,12 @@ pub fn Kitchen.meddle(edit self, deed: Deed) -> Bool {
   claim result == deed.is_possible(old self)
   claim if result { does_deed(old self, self, deed) } else { identical(self, old self) }
 
+  // A tool that's in the sink is safe from him.
+  claim every washing in old @sink {
+    thing = washing.item.thing()
+    thing == :hands or carried(@ledger.entries, thing) == carried(old @ledger.entries, thing)
+  }
+
   // He never takes a trace off anything.
   claim every thing: Thing {
     every trace: Trace {

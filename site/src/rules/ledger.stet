@@ -25,6 +25,10 @@ pub spec fn Entry.is_touch(self, time: Int, actor: Actor, first: Thing, second: 
     and touch.second == second
 }
 
+pub spec fn Entry.is_made_by(self, actor: Actor) -> Bool {
+  @event is :touch(touch) and touch.actor == actor
+}
+
 // The brief's rule, stated slowly: what a thing carries after these entries. It ignores the notes
 // on a touch, and works everything out from who touched whom.
 pub spec fn carried(entries: [Entry], thing: Thing) -> Traces {

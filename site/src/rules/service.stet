@@ -5,9 +5,9 @@ import ./cases { Case }
 import ./clock { second }
 import ./effects { makes_move, passes_tick }
 import ./grade { Tally }
-import ./inspector { Gaze, Inspector }
+import ./inspector { Gaze, Inspector, Swab }
 import ./kitchen { Kitchen }
-import ./ledger { carried }
+import ./ledger { Entry, carried }
 import ./menu { random_order }
 import ./moves { Move, Spot, is_allowed }
 import ./nights { Night }
@@ -52,6 +52,13 @@ pub type Service {
     identical(@inspector, old @inspector) and identical(@apprentice, old @apprentice)
   }
   claim @kitchen.has_apprentice == (@night == :sunday)
+  // The apprentice touches nothing while a swab is on its way.
+  claim every entry in @kitchen.ledger.entries {
+    waited = entry.time - @inspector.arrives_at
+    if entry.is_made_by(:apprentice) and waited > 0 {
+      not (0 < waited % (12 * second) <= 3 * second)
+    }
+  }
   claim every case in @cases { case.stands(@kitchen.ledger) }
   // No plate reaches a guest without being checked by `serve`.
   claim every pub method except [serve] {
@@ -69,6 +76,13 @@ pub type Service {
     }
   }
 
+// So the cook always has three seconds between a touch of his and the next swab.
+pub proof fn no_swab_is_sprung(service: Service, entry: Entry, swab: Swab) {
+  require service.kitchen.ledger.entries.has(entry) and entry.is_made_by(:apprentice)
+  require service.inspector.swabs.has(swab) and swab.time >= entry.time
+  claim swab.time - entry.time >= 3 * second
+}
+
 spec fn Service.cases_owed(self) -> Int {
   returned = @outcomes.count(outcome => outcome.verdict == :returned)
   returned + @inspector.swabs.count(swab => not swab.is_clean) - @cases.size
@@ -78,6 +92,7 @@ pub fn Service.new(night: Night, seed: Int) -> Service {
   // A night starts spotless, and the inspector is due halfway through.
   claim result.kitchen.ledger.entries.is_empty() and result.now() == 0 and result.cases_owed() == 0
   claim result.night == night and 2 * result.inspector.arrives_at == night.length
+  claim result.apprentice.activity == :idle and result.apprentice.ticks_left == 8 * second
   claim every ticket in result.kitchen.rail { ticket.leaves_at == night.patience }
 
   inspector = Inspector(night.length / 2, random.stream(seed, 1))
@@ -173,6 +188,26 @@ pub fn Service.tick(edit self) {
   spec is_still = old @is_apprentice_still()
   claim if is_still and not old @is_over() {
     passes_tick(before, @kitchen) and identical(@apprentice, old @apprentice)
+  }
+
+  // Nothing is touched behind the cook's back, but for what a warning named, as it runs out.
+  claim every i in before.ledger.entries.size..@kitchen.ledger.entries.size {
+    if @kitchen.ledger.entries[i].event is :touch(touch) {
+      old @apprentice.activity is :warning(deed)
+        and old @apprentice.ticks_left == 1
+        and touch.actor == :apprentice
+        and deed.names(before, touch.first)
+        and deed.names(before, touch.second)
+    }
+  }
+
+  // A warning starts with three full seconds, and can't lose more than a tick at a time.
+  claim if @apprentice.activity is :warning(_) {
+    if @apprentice.activity == old @apprentice.activity {
+      @apprentice.ticks_left >= old @apprentice.ticks_left - 1
+    } else {
+      @apprentice.ticks_left == 3 * second
+    }
   }
 
   // A guest stays, with the same ticket and plate, until their patience runs out.
