@@ -23,7 +23,9 @@ test "a cook who obeys the chef has no plate returned and fails no swab, fast or
   expect tally.returned == 0 and tally.failed_swabs == 0 and tally.enjoyed > 0
 }
 
-test "an A can be earned on every night" { expect obey(Night.all[each(0..4)], 1, 6).grade() == :a }
+test "an A can be earned on every night" {
+  expect obey(Night.all[each(0..Night.all.size)], 1, 6).grade() == :a
+}
 
 test "the chef doesn't wait while she eyes a fishy board that has a potato on it" {
   var kitchen = Kitchen()

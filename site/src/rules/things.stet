@@ -30,6 +30,10 @@ pub fn Tool.is_surface(self) -> Bool { @kind is :board | :pan }
 pub type Washable = tool(Tool) | hands
 
 pub fn Washable.thing(self) -> Thing {
+  // A wash can't reach anything but what was sent to the sink.
+  claim (result == :hands) == (self == :hands)
+  claim every tool: Tool { (result == :tool(tool)) == (self == :tool(tool)) }
+
   match self {
     :tool(tool) => :tool(tool)
     :hands => :hands
