@@ -8,6 +8,12 @@ It's written in Stet, whose pages are experimental. It has been tried only in Ch
     stet prove --thorough
     stet test --thorough --scripts   # some of the tests need Chromium
 
+## Open questions
+
+- **Does O send the apprentice to the sink, or only pick him up?** It sends him at once, unless you're holding something else. O and then I does the same.
+- **Should a heading say "the second plate"?** It stays "Who touched the plate?", even where the captions number the plates. Its answer is about the plate that was examined.
+- **Does a fresh plate foil him?** Only if it's still empty when his warning ends, since the warning names the order's plate, whichever that is.
+
 ## How to play
 
 Start with Training, where a lamp shows the traces and the chef gives advice. On a phone, the lamp marks them N, F and E, beside the drawing. On the other four nights you have to remember.
@@ -38,9 +44,10 @@ Sunday is a Friday with an apprentice in the kitchen, and its first order is Bru
 Every touch and wash goes in one ledger, and nothing else stores what a thing carries.
 
 **A trace moves only through a recorded contact, and washing clears only the washed object.**
-- Proved of the ledger: what a thing carries is exactly what follows from the recorded touches and washes. Only nuts, fish and egg bring a trace, each its own. A touch gives both sides all that either had, a wash leaves its tool clean, and neither changes anything else.
+- Proved of the ledger: what a thing carries is exactly what follows from the recorded touches and washes. Only nuts, fish and egg bring a trace, each its own. A touch gives both sides all that either had, a wash leaves its tool or his hands clean, and neither changes anything else.
 - Proved of a move: it's the one that the drag asked for, and records its own touches and no others. It removes no trace, and gives none to anything that isn't at one end of the drag. A refused drag changes nothing.
-- Proved of the sink: any empty tool can be sent there, and is out of use until it's done. Tools are washed in turn, for five seconds each, and time passing records nothing else. A tool that's unused since its last wash carries nothing.
+- Proved of the sink: any empty tool can be sent there, and is out of use until it's done. The apprentice can be sent exactly when his hands are used and he isn't there already, and takes part in no other drag. All are washed in turn, for five seconds each, and time passing records nothing else but his deeds. Whatever is unused since its last wash carries nothing.
+- Proved of his deeds: each records its own touches, in order and in his name, and no others. It moves and changes no food or plate, removes no trace, and gives none to a tool in the sink. A raid takes a new piece.
 - Proved of food and plates: each has an id of its own, which is never used again. Food keeps its id when it's moved or cut, new food has only its own trace, and a plate is clean until something is put on it.
 - Only tested: which other drags are allowed, what each tool turns food into, and how long frying takes. Whole nights of random cooking are also compared with a plain model.
 
@@ -50,20 +57,29 @@ Every touch and wash goes in one ledger, and nothing else stores what a thing ca
 - Only tested: that a ticket shows all of its allergies, on a phone too, and that Serve sends that ticket's plate.
 
 **Every chain the inspector shows is real and runs in time order.**
-- Proved: a case's chain starts at a food that has the trace by nature, and ends at the thing that was examined. Each link is a recorded touch with the time at which it was made, comes after the one before, and starts where that one ended, with no wash of that thing in between. Each brought the trace to something that didn't have it, and none is later than the case.
+- Proved: a case's chain starts at a food that has the trace by nature, and ends at the thing that was examined. Each link is a recorded touch with who made it and when, comes after the one before, and starts where that one ended, with no wash of that thing in between. Each brought the trace to something that didn't have it, and none is later than the case.
 - Proved: a case has one chain for each banned trace that was there, and for no other. It always has at least one, and no chain is empty.
 - Proved: nothing later in the night changes an old entry, case, swab or verdict, so all this still holds in the report.
-- Only tested: that the page draws and words those chains as they are, and that each trace's button leads to its chain. One test plays a whole careless night, and reads back every ticket and case, and then the report's cases.
+- Only tested: that the page draws and words those chains as they are, and that each trace's button leads to its chain. One test plays a whole careless night, and reads back every ticket and case, and then the report's cases. Sunday's headings and answers are only tested too.
 
-**Within a case, two foods have the same name only if they're the same food.** Several of one ingredient are "first tomato", "second tomato" and so on, in the order in which they left the crate, counting only those in that case. Figures take over at "21st".
-- Proved: no two foods in a case's chains get the same name, however many there are.
-- Only tested: the order of the numbers, that a lone food has none, and that every caption and sentence uses those names.
+**Within a case, two foods or plates have the same name only if they're the same one.** Several of one ingredient are "first tomato", "second tomato" and so on, in the order in which they left the crate, counting only those in that case. Figures take over at "21st".
+- Proved: no two foods or plates in a case's chains get the same name, however many there are.
+- Only tested: the order of the numbers, that a lone one has none, and that every caption and sentence uses those names.
 
-**A plate fails a swab exactly when it carries a trace that its ordered dish doesn't have by nature, and a tool when it carries any but the own trace of the food that's on it.**
+**A plate fails a swab exactly when it carries a trace that its ordered dish doesn't have by nature, and a tool when it carries any but the own trace of the food that's on it. His hands fail for any trace.**
 - Proved: that's exactly when each fails. No plate is blamed for what its guest ordered, and none passes that its guest would refuse. A failed swab opens one case, which blames the traces that weren't excused and no others.
-- Proved: from halfway, and every twelve seconds, she eyes a tool that isn't in the sink or a plate that's been started, if there is one. Three seconds later she swabs it, or something else if it has gone.
+- Proved: from halfway, and every twelve seconds, she eyes a tool or an apprentice that isn't at the sink, or a plate that's been started, if there is one. Three seconds later she swabs it, or something else if it has gone. She starts with his hands if she can reach them.
 - Proved: her warning names that thing for just as long as she can still swab it. If it would fail, the chef's advice is to wash, bin or serve it. The chef never serves a plate that would come back.
-- Only tested: that she starts with the spoon and gets around to everything, and that her words, her mark and its countdown follow her warning.
+- Only tested: that she starts with the spoon on the other nights and gets around to everything, and that her words, her mark and its countdown follow her warning.
+
+**The apprentice touches only what his warning said, after three full seconds of it, and never less than three seconds before a swab.**
+- Proved: he touches something only as a warning runs out, and then just its target, with the spoon and the food for a taste. A warning starts with three seconds, keeps its deed, and never runs faster than the clock. Any later swab is at least three seconds after that touch.
+- Proved: a turn takes eight seconds, and stands still just while he's at the sink or a swab is near. He does what he warned of exactly when the game finds it possible, after the sink and before the inspector.
+- Only tested: which deeds are possible, which he picks, and that his line, his mark and its countdown follow his warning. The plain model plays whole Sundays too. His mark is square and solid, with a hand and a number, and hers is dashed, with her face.
+
+**The other four nights play as they did before Sunday, and saved results are kept.**
+- Proved: they have no apprentice to drag or swab, and he never takes a turn.
+- Only tested: that twelve nights of random cooking give the same orders, verdicts, swabs and cases as before, and that a saved result outlasts a Sunday.
 
 **No press closes a case unless it began after the case's first second.**
 - Only tested, with Escape, Enter, Space, the mouse and a finger, each begun before, during and after that second.
@@ -76,7 +92,7 @@ The proofs stop at `Service`, the night that the page holds, and say nothing of 
 
 ## The code
 
-It's all in site/src. rules/ has the game and its claims, with no vars or views, and ledger.stet and trail.stet are the place to start. effects.stet says what each move must do, and is kept apart from the code that it checks. state/ has the page's vars, views/ its screens, and art/ its drawings.
+It's all in site/src. rules/ has the game and its claims, with no vars or views, and ledger.stet and trail.stet are the place to start. effects.stet says what each move and deed must do, and is kept apart from the code that it checks. state/ has the page's vars, views/ its screens, and art/ its drawings.
 
 The page uses Stet's look, icons, dialog, tabs, tooltips and shortcuts. It leaves three parts that might have fitted:
 - extra/sortable puts rows in order, but a drag here uses one thing on another.
