@@ -1,18 +1,12 @@
 # Who Touched the Spoon
 
-A kitchen game in HTML and SVG. You rush out dinners while traces of nuts, fish and raw egg travel unseen from touch to touch. Halfway through the night an inspector starts swabbing. She pins up each failed swab and returned plate as the chain of touches that caused it. The night ends with a grade, and a chart of what every tool carried and when.
+A kitchen game in HTML and SVG. You rush out dinners while traces of nuts, fish and raw egg travel unseen from touch to touch. Halfway through the night an inspector starts swabbing. She pins up each failed swab and returned plate as the chain of touches that caused it, but doesn't show the same case twice. The night ends with a grade, and a chart of what every tool carried and when.
 
 It's written in Stet, whose pages are experimental. It has been tried only in Chromium. The smallest screen that the kitchen must fit without scrolling is 375 by 667.
 
     stet run --watch                 # serves the page, with Node 22.15 or later
     stet prove --thorough
     stet test --thorough --scripts   # some of the tests need Chromium
-
-## Open questions
-
-- **Does O send the apprentice to the sink, or only pick him up?** It sends him at once, unless you're holding something else. O and then I does the same.
-- **Should a heading say "the second plate"?** It stays "Who touched the plate?", even where the captions number the plates. Its answer is about the plate that was examined.
-- **Does a fresh plate foil him?** Only if it's still empty when his warning ends, since the warning names the order's plate, whichever that is.
 
 ## How to play
 
@@ -23,6 +17,7 @@ Start with Training, where a lamp shows the traces and the chef gives advice. On
 - **Wash.** Drag an empty tool to the sink, which takes five seconds for each, one at a time. Cooking removes no trace. Food or a plate that you doubt can go in the bin. A plate that's put in the bin or the sink is replaced at once, empty.
 - **Mind the inspector.** She eyes a tool or a started plate for three seconds, and then swabs it. A tool may carry only the own trace of the food that's sitting on it, so a fresh fish on a fishy board passes. A plate may carry only what its ordered dish has by nature, whether or not that part is plated yet. Any other trace fails, even if the guest could eat it. If you whisk the thing away, she swabs something else, and doesn't say what.
 - **Read the case.** If it has several chains, a button for each trace at its top brings that chain into view, in the report too.
+- **A repeat opens nothing.** A failed swab of a tool, or of the apprentice's hands, is a repeat if an earlier case that night was a swab of the same thing and blamed exactly the same traces. That holds even if it was washed in between, and an excused trace doesn't count. A plate is never a repeat. The clock runs on and you keep what you're holding, but it sounds and costs like any failed swab, and she says "The spoon again. See case 1." It takes no number. In the report, that case gains a line such as "Found again at 1:15 and 1:27.", and the chart has a mark with its number at each of those times.
 - **The score** is the percentage of guests who were fed, less 12 for each returned plate and 5 for each failed swab. It can't fall below 0, and the report says so when the deductions exceed the points. A starts at 90, B at 75, C at 55 and D at 35. A returned plate loses its guest.
 
 The clock stops while a case is open or the tab is hidden. Escape, Enter or Carry on closes a case, but a press that began before the case had been open for a second does nothing, however long it's held. The browser keeps your best result for each night from the moment that it ends, but not a night in progress.
@@ -33,10 +28,10 @@ Sunday is a Friday with an apprentice in the kitchen, and its first order is Bru
 
 - **His turn** is five idle seconds, three of warning, and then a deed. He raids the nuts, fish or egg crate, borrows an empty tool, tastes from a board or a pan with the spoon, or straightens a started plate. Nothing moves or changes but traces, and he can't use what's in the sink.
 - **His first four turns** raid the nuts, borrow the knife, taste from the oak board and straighten the plate for order 1. He idles through one that's impossible when its warning is due. After those he picks a possible kind of deed at random, and then its target.
-- **His warning** is about a place, so he tastes whatever food is there by then, and straightens whatever started plate that order has. If the deed is impossible when the warning ends, he touches nothing. Holding a thing doesn't protect it. His line says which happened, until his next warning is due.
-- **Wash him** when his hands read "used": drag or tap him to the sink, or press O while you hold nothing else. He queues like a tool. He refuses if they're clean, and no other drag to or from him is allowed.
+- **His warning** is about a place, so he tastes whatever food is there by then, and straightens whatever started plate that order has. A fresh plate foils him only if it's still empty when the warning ends. If the deed is impossible when the warning ends, he touches nothing. Holding a thing doesn't protect it. His line says which happened, until his next warning is due.
+- **Wash him** when his hands read "used": drag or tap him to the sink, or press O, which sends him at once unless you're holding something else. O and then I does the same. He queues like a tool. He refuses if they're clean, and no other drag to or from him is allowed.
 - **His turn stands still** while he's at the sink, queuing or washing, and for the three seconds before each swab is due. A warning stays up meanwhile. Within one instant the sink comes first, then he, then the inspector, then guests leaving.
-- **The inspector** starts with his hands, unless he's at the sink, and any trace on them fails. That case is headed "Where have those hands been?" Sunday's other cases answer their heading, with whoever made the first chain's last link onto the thing that it names. A case's plates are numbered in the order in which they were set out, which is when the order came or the plate was replaced.
+- **The inspector** starts with his hands, unless he's at the sink, and any trace on them fails. That case is headed "Where have those hands been?" Sunday's other cases answer their heading, with whoever made the first chain's last link onto the thing that it names. A case's plates are numbered in the order in which they were set out, which is when the order came or the plate was replaced. The heading stays "Who touched the plate?" even then, and its answer is about the plate that was examined.
 - **The report's chart** has a row for his hands, and a mark of its own for his touches.
 
 ## The rules, and how they're kept
