@@ -61,3 +61,11 @@ test "random cooks get the same orders, verdicts, swabs and cases as they always
   expect Night.all[..4].map(night => digest(night)).join(" ")
     == "4b7eb5b2a689 1c9304b438b4 9278cd310626 5b58c76e479a"
 }
+
+// These were taken while every failed swab still opened a case.
+test "they get the same Sundays, and the same tallies and scores on every night" {
+  expect digest(:sunday) == "d4805935cfa2"
+  tallies = Night.all.map(night => play_at_random(night, 4).tally())
+  expect tallies.map(tally => (tally.failed_swabs, tally.balance()))
+    == [(7, -14), (10, -38), (9, -74), (9, -88), (9, -81)]
+}
