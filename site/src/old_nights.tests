@@ -2,15 +2,20 @@
 import codec
 import random
 import sha256
+import ./rules/cases { Case, Repeat }
 import ./rules/history { lanes }
 import ./rules/moves { is_allowed, spots }
 import ./rules/nights { Night }
 import ./rules/service { Service }
+import ./rules/traces { Traces }
 import ./testimony
 import ./words
 
-fn play_at_random(night: Night, seed: Int) -> Service {
-  var service = Service(night, seed), rng = random.new(seed)
+// In `cases`, each repeat is written out as the case that it once would have opened.
+type Played { service: Service, cases: List<Case> }
+
+fn play_at_random(night: Night, seed: Int) -> Played {
+  var service = Service(night, seed), cases = List<Case>(), rng = random.new(seed)
   while not service.is_over() {
     // The sink and the bin are mostly left out, so that dishes get finished.
     is_tidy = rng.below(8) == 0
@@ -20,14 +25,27 @@ fn play_at_random(night: Night, seed: Int) -> Service {
       _ = service.drag(from, to)
     }
 
+    (opened, repeated) = (service.cases.size, service.repeats.size)
     for ticket in copy service.kitchen.rail { _ = service.serve(ticket.number) }
     service.tick()
+    cases.extend(service.cases[opened..])
+    for repeat in service.repeats[repeated..] { cases.push(written_out(service, repeat)) }
   }
 
-  service
+  Played { service, cases }
 }
 
-fn transcript(service: Service) -> Text {
+// It takes what was swabbed and what was blamed from the earlier case, so the digests check both.
+fn written_out(service: Service, repeat: Repeat) -> Case {
+  ledger = service.kitchen.ledger
+  earlier = service.cases[repeat.case_index]
+  var banned = Traces {}
+  for chain in earlier.chains(ledger) { banned = banned.union(Traces.only(chain.trace)) }
+  Case { ..earlier, banned, time: repeat.time, count: ledger.entries.size }
+}
+
+fn transcript(played: Played) -> Text {
+  service = played.service
   var lines = List<Text>()
   for outcome in service.outcomes {
     order = outcome.ticket.order
@@ -39,7 +57,7 @@ fn transcript(service: Service) -> Text {
     lines.push("{swab.time} {words.spot_name(swab.spot)} {swab.is_clean}")
   }
 
-  for case in service.cases {
+  for case in played.cases {
     chains = case.chains(service.kitchen.ledger)
     lines.push("{testimony.question(chains)} {testimony.finding(case, chains)}")
     for link in chains.flat_map(chain => chain.links) {
@@ -65,7 +83,7 @@ test "random cooks get the same orders, verdicts, swabs and cases as they always
 // These were taken while every failed swab still opened a case.
 test "they get the same Sundays, and the same tallies and scores on every night" {
   expect digest(:sunday) == "d4805935cfa2"
-  tallies = Night.all.map(night => play_at_random(night, 4).tally())
+  tallies = Night.all.map(night => play_at_random(night, 4).service.tally())
   expect tallies.map(tally => (tally.failed_swabs, tally.balance()))
     == [(7, -14), (10, -38), (9, -74), (9, -88), (9, -81)]
 }

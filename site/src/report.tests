@@ -37,8 +37,10 @@ test "the report keeps every case of a bad night, in order" {
   serve_eggy_guacamole(tab)
   findings = finish_night(tab)
 
-  // After the first two orders, three more come in and walk out.
-  expect text_of(tab, "#score dd") == "20 | −12 | −{5 * (findings.size - 1)} | 0"
+  // After the first two orders, three more come in and walk out. Five swabs fail, of which three
+  // are repeats.
+  expect text_of(tab, "#score dd") == "20 | −12 | −25 | 0"
+  expect findings.size == 3 and tab.count(css(".lane button")) == 6
   expect tab.is_visible("A score can't fall below 0.")
   expect text_of(tab, "#grade") == "F" and tab.count(css("[role=tab]")) == findings.size
   expect text_of(tab, "#next-grade") == "D starts at 35"
@@ -69,7 +71,7 @@ test "the chart shows how long each tool carried egg, and leads to the cases" {
   wash = css("#lane-iron_pan .track svg svg:nth-of-type(3)")
   expect tab.attribute(wash, "x") == "{1400.0 / 220.0}%"
   expect text_of(tab, "#lane-plates button") == "1"
-  tab.click("Show case 2")
+  tab.click(css("#lane-spoon button:first-of-type[aria-label='Show case 2']"))
   expect text_of(tab, ".finding") == "A swab at 1:03 found raw egg on the spoon."
 }
 

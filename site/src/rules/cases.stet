@@ -11,6 +11,9 @@ pub type Cause = returned(Ticket) | swab(Spot)
 // `thing` was examined for the `banned` traces at `time`, when the ledger had `count` entries.
 pub data Case { cause: Cause, thing: Thing, banned: Traces, time: Int, count: Int }
 
+// A failed swab that she files under the earlier case at `case_index`, in place of opening its own.
+pub data Repeat { time: Int, case_index: Int }
+
 pub data Chain { key trace: Trace, links: List<Link> }
 
 // Whether the ledger bears a case out: `count` is where it stood at `time`, and a thing other
@@ -35,6 +38,17 @@ pub proof fn still_stands(case: Case, earlier: Ledger, later: Ledger) {
 
 pub fn Case.open(ledger: Ledger, cause: Cause, thing: Thing, banned: Traces) -> Case {
   Case { cause, thing, banned, time: ledger.now, count: ledger.entries.size }
+}
+
+// Whether this would only tell an earlier case again. A plate's case never does.
+pub fn Case.is_repeat_of(self, earlier: Case, ledger: Ledger) -> Bool {
+  @cause is :swab(:tool(_) | :hands)
+    and @cause == earlier.cause
+    and @blamed(ledger) == earlier.blamed(ledger)
+}
+
+fn Case.blamed(self, ledger: Ledger) -> Traces {
+  ledger.traces_after(@count, @thing).intersection(@banned)
 }
 
 pub fn Case.chains(self, ledger: Ledger) -> List<Chain> {

@@ -175,7 +175,7 @@ fn play_beside_model(night: Night, seed: Int) -> List<Deed> {
 
   tally = service.tally()
   expect tally.guests() == service.kitchen.orders_taken
-  expect service.cases.size == tally.returned + tally.failed_swabs
+  expect service.cases.size + service.repeats.size == tally.returned + tally.failed_swabs
   expect tally.enjoyed + tally.returned > 0 and tally.failed_swabs > 0
   for case in service.cases { check_case(case, service.kitchen) }
   check_chart(service, moments)

@@ -84,7 +84,10 @@ fn inspection_marks(service: Service, lane: Washable?) -> List<Mark> {
 
   for index, case in service.cases {
     home = if case.cause is :swab(spot) { lane_of(spot) } else { none }
-    if home == lane { marks.push(Mark { time: case.time, kind: :case(index) }) }
+    if home != lane { continue }
+    for time in [case.time] + service.found_again(index) {
+      marks.push(Mark { time, kind: :case(index) })
+    }
   }
 
   marks

@@ -126,7 +126,7 @@ pub fn Inspector.act(edit self, kitchen: Kitchen) -> Case? {
 
   claim @arrives_at == old @arrives_at and @has_taken_turn(old self, kitchen)
 
-  // A case is opened exactly when a swab fails.
+  // She has a case to file exactly when a swab fails.
   claim (result is not none) == (@swabs.size > old @swabs.size and @swabs.last()?.is_clean == false)
 
   // The case is about what she swabbed, and bans just the traces that weren't excused.

@@ -1,7 +1,7 @@
 // One night's service: orders come in, plates go out, and guests run out of patience.
 import random { Rng }
 import ./apprentice { Apprentice }
-import ./cases { Case }
+import ./cases { Case, Repeat }
 import ./clock { second }
 import ./effects { makes_move, passes_tick }
 import ./grade { Tally }
@@ -30,6 +30,7 @@ pub type Service {
   pub readonly inspector: Inspector,
   pub readonly outcomes: List<Outcome> = [],
   pub readonly cases: List<Case> = [],
+  pub readonly repeats: List<Repeat> = [],
   next_order_at: Int = 0,
   rng: Rng,
 }
@@ -40,6 +41,7 @@ pub type Service {
   claim every pub method { @kitchen.ledger.continues(old @kitchen.ledger) }
   claim every pub method {
     (old @cases).is_prefix_of(@cases)
+      and (old @repeats).is_prefix_of(@repeats)
       and (old @outcomes).is_prefix_of(@outcomes)
       and (old @inspector.swabs).is_prefix_of(@inspector.swabs)
   }
@@ -67,7 +69,7 @@ pub type Service {
   // Every guest has had a verdict, or has a ticket on one of the hooks that the page draws.
   claim @kitchen.orders_taken == @outcomes.size + @kitchen.rail.size
   claim every ticket in @kitchen.rail { 0 <= ticket.hook < rail_size }
-  // There's one case for each returned plate and failed swab: a night starts with none owed.
+  // Each returned plate and failed swab has one case or repeat: a night starts with none owed.
   claim every pub method { @cases_owed() == old @cases_owed() }
   // A night that's over stays over, and its result is final.
   claim every pub method {
@@ -85,7 +87,7 @@ pub proof fn no_swab_is_sprung(service: Service, entry: Entry, swab: Swab) {
 
 spec fn Service.cases_owed(self) -> Int {
   returned = @outcomes.count(outcome => outcome.verdict == :returned)
-  returned + @inspector.swabs.count(swab => not swab.is_clean) - @cases.size
+  returned + @inspector.swabs.count(swab => not swab.is_clean) - @cases.size - @repeats.size
 }
 
 pub fn Service.new(night: Night, seed: Int) -> Service {
@@ -112,12 +114,17 @@ pub fn Service.count(self, verdict: Verdict) -> Size {
   @outcomes.count(outcome => outcome.verdict == verdict)
 }
 
+// The times at which the case at this index was found again, earliest first.
+pub fn Service.found_again(self, case_index: Int) -> List<Int> {
+  @repeats.filter(repeat => repeat.case_index == case_index).map(repeat => repeat.time)
+}
+
 pub fn Service.tally(self) -> Tally {
-  // The grade counts every guest who has left, and charges for just the cases that were opened.
+  // The grade counts every guest who has left, and charges for just the cases and the repeats.
   claim result.enjoyed + result.returned + result.walked_out == @outcomes.size
   claim result.enjoyed == @outcomes.count(outcome => outcome.verdict == :enjoyed)
   claim result.returned == @outcomes.count(outcome => outcome.verdict == :returned)
-  claim result.returned + result.failed_swabs == @cases.size + @cases_owed()
+  claim result.returned + result.failed_swabs == @cases.size + @repeats.size + @cases_owed()
 
   Tally {
     enjoyed: @count(:enjoyed),
@@ -218,10 +225,10 @@ pub fn Service.tick(edit self) {
   }
 
   // The sink comes first, and then the apprentice. The inspector has one turn, after theirs and
-  // before any guest leaves, and her case is kept.
+  // before any guest leaves, and what she finds is filed.
   claim Inspector.act.calls.size <= 1
   claim if not old @is_over() {
-    any Inspector.act(_, seen) returned opened {
+    any Inspector.act(_, seen) returned found {
       is_after_theirs = if is_still {
         passes_tick(before, seen)
       } else {
@@ -235,7 +242,7 @@ pub fn Service.tick(edit self) {
         and @kitchen.ledger == seen.ledger
         and @kitchen.sink == seen.sink
         and identical(@kitchen.foods, seen.foods)
-        and if opened is some(case) { @cases == old @cases + [case] } else { @cases == old @cases }
+        and @has_filed(old self, found)
         and @inspector.has_taken_turn(old @inspector, seen)
     }
   }
@@ -246,10 +253,32 @@ pub fn Service.tick(edit self) {
   is_free = @kitchen.is_apprentice_about() and not @inspector.is_about_to_swab(@now())
   @kitchen.tick()
   if is_free { @apprentice.go_on(edit @kitchen) }
-  if @inspector.act(@kitchen) is some(case) { @cases.push(case) }
+  if @inspector.act(@kitchen) is some(case) { @file(case) }
   @lose_impatient_guests()
   if @is_taking_orders() and @now() >= @next_order_at and @kitchen.rail.size < rail_size {
     @take_order()
+  }
+}
+
+// What a tick must make of the cases and the repeats, given what the inspector found in it.
+spec fn Service.has_filed(self, before: Service, found: Case?) -> Bool {
+  case = found else return @cases == before.cases and @repeats == before.repeats
+  if every earlier in before.cases { not case.is_repeat_of(earlier, @kitchen.ledger) } {
+    return @cases == before.cases + [case] and @repeats == before.repeats
+  }
+
+  repeat = @repeats.last() else return false
+  @cases == before.cases
+    and @repeats == before.repeats + [repeat]
+    and repeat.time == case.time
+    and @cases.get(repeat.case_index) is some(earlier)
+    and case.is_repeat_of(earlier, @kitchen.ledger)
+}
+
+fn Service.file(edit self, case: Case) {
+  match @cases.find_where(earlier => case.is_repeat_of(earlier, @kitchen.ledger)) {
+    some(case_index) => @repeats.push(Repeat { time: case.time, case_index })
+    none => @cases.push(case)
   }
 }
 
@@ -268,6 +297,7 @@ spec fn Service.differs_only_in_guests(self, earlier: Service) -> Bool {
     and identical(@kitchen.foods, earlier.kitchen.foods)
     and identical(@inspector, earlier.inspector)
     and @cases == earlier.cases
+    and @repeats == earlier.repeats
 }
 
 fn Service.lose_impatient_guests(edit self) {

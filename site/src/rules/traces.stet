@@ -28,6 +28,12 @@ pub fn Traces.union(self, other: Traces) -> Traces {
   Traces { nuts: @nuts or other.nuts, fish: @fish or other.fish, egg: @egg or other.egg }
 }
 
+pub fn Traces.intersection(self, other: Traces) -> Traces {
+  claim every trace: Trace { result.has(trace) == (@has(trace) and other.has(trace)) }
+
+  Traces { nuts: @nuts and other.nuts, fish: @fish and other.fish, egg: @egg and other.egg }
+}
+
 pub fn Traces.complement(self) -> Traces {
   claim every trace: Trace { result.has(trace) != @has(trace) }
 

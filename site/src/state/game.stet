@@ -86,11 +86,12 @@ task keep_result {
 fn tick() {
   settled = @service.outcomes.size
   orders = @service.kitchen.orders_taken
+  failed_swabs = @service.tally().failed_swabs
   was_idle = @service.gaze() == :idle
   @service.tick()
   if @service.kitchen.orders_taken > orders { sound.play(:printer) }
   if was_idle and @service.gaze() != :idle { sound.play(:footsteps) }
-  if @open_case is not none { sound.play(:trouble) }
+  if @service.tally().failed_swabs > failed_swabs { sound.play(:trouble) }
   if @service.outcomes.get(settled) is some(outcome) {
     react_to(outcome.ticket.number, outcome.verdict)
   }

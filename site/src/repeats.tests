@@ -1,0 +1,121 @@
+// A failed swab that would only tell an earlier case again.
+import test_tabs { BrowserTab, css, wait }
+import ./player { carry_on, finish_night, start_training, tap, text_of, wait_until }
+
+with test_tabs
+
+// Returns at 1:03, with the case for raw egg on the spoon closed.
+fn close_first_case(tab: BrowserTab) {
+  wait_until(tab, 1)
+  tap(tab, "crate-egg tool-iron_pan tool-spoon tool-iron_pan tool-iron_pan bin")
+  wait_until(tab, 63)
+  expect text_of(tab, "dialog .finding") == "A swab at 1:03 found raw egg on the spoon."
+  carry_on(tab)
+}
+
+fn after_first_case() -> BrowserTab {
+  tab = start_training()
+  close_first_case(tab)
+  tab
+}
+
+fn wash_at(tab: BrowserTab, seconds: Int, tools: Str) {
+  wait_until(tab, seconds)
+  for tool in tools.split(' ') { tap(tab, "tool-{tool} sink") }
+}
+
+fn leave_her_only_the_spoon(tab: BrowserTab) {
+  wash_at(tab, 71, "oak_board copper_pan green_board knife cleaver iron_pan")
+}
+
+fn do_so_again(tab: BrowserTab) { wash_at(tab, 83, "oak_board copper_pan") }
+
+fn failed_swabs(tab: BrowserTab) -> Text { tab.texts(css("#tally dd"))[3] }
+
+// Returns at 1:16.
+fn hold_bread_through_a_repeat(tab: BrowserTab) {
+  leave_her_only_the_spoon(tab)
+  wait_until(tab, 74)
+  tap(tab, "crate-bread")
+  wait_until(tab, 75)
+  expect tab.count(css("dialog")) == 0 and failed_swabs(tab) == "2"
+  wait(1s)
+  expect text_of(tab, "[role=timer]") == "1:16"
+  expect tab.attribute(css("#crate-bread"), "aria-pressed") == "true"
+}
+
+test "a repeat is counted at once, but opens nothing and leaves the bread in hand" {
+  hold_bread_through_a_repeat(after_first_case())
+}
+
+test "each repeat costs five points, and has a mark that shows the earlier case" {
+  set_time_limit(120s)
+  tab = after_first_case()
+  leave_her_only_the_spoon(tab)
+  do_so_again(tab)
+  wash_at(tab, 87, "spoon")
+  expect finish_night(tab) == []
+  expect tab.texts(css("#score dt"))[2] == "3 failed swabs"
+  expect tab.texts(css("#score dd"))[2] == "−15"
+  expect text_of(tab, "[role=tab]") == "Case 1, 1:03"
+  expect text_of(tab, "#lane-spoon button") == "1 | 1 | 1" and tab.count(css(".lane button")) == 3
+
+  // They're 63, 75 and 87 seconds into a night of 210, to the six figures that a browser keeps.
+  for i, percent in ["30", "35.7143", "41.4286"] {
+    mark = css("#lane-spoon button:nth-of-type({i + 1})")
+    expect tab.attribute(mark, "style") == "left: {percent}%;"
+    tab.click(mark)
+    expect text_of(tab, ".finding") == "A swab at 1:03 found raw egg on the spoon."
+  }
+}
+
+test "one more trace makes a new case, which is the one that's repeated" {
+  set_time_limit(120s)
+  tab = after_first_case()
+  wait_until(tab, 64)
+  tap(tab, "crate-nuts tool-oak_board tool-spoon tool-oak_board tool-oak_board bin")
+  leave_her_only_the_spoon(tab)
+  wait_until(tab, 75)
+  expect text_of(tab, "dialog .finding") == "A swab at 1:15 found nuts and raw egg on the spoon."
+  carry_on(tab)
+  do_so_again(tab)
+  wash_at(tab, 87, "spoon")
+  expect finish_night(tab) == []
+  expect text_of(tab, "[role=tab]") == "Case 1, 1:03 | Case 2, 1:15"
+  expect text_of(tab, "#lane-spoon button") == "1 | 2 | 2"
+  tab.click(css("#lane-spoon button:nth-of-type(3)"))
+  expect text_of(tab, ".finding") == "A swab at 1:15 found nuts and raw egg on the spoon."
+}
+
+test "the same trace on another tool is a new case" {
+  tab = after_first_case()
+  wash_at(tab, 71, "oak_board green_board knife cleaver spoon copper_pan")
+  wait_until(tab, 75)
+  expect text_of(tab, "dialog .finding") == "A swab at 1:15 found raw egg on the iron pan."
+}
+
+test "the case after a repeat takes the next number" {
+  set_time_limit(120s)
+  tab = after_first_case()
+  leave_her_only_the_spoon(tab)
+  wait_until(tab, 82)
+  tap(tab, "crate-avocado tool-oak_board tool-spoon tool-oak_board crate-bread tool-copper_pan")
+  wait_until(tab, 85)
+  tap(tab, "tool-oak_board plate-2 tool-copper_pan plate-2")
+  tab.click("Serve order 2")
+  expect text_of(tab, "dialog .finding")
+    == "Order 2 (Avocado toast) came back at 1:25 with raw egg on it."
+  _ = finish_night(tab)
+  expect tab.texts(css("[role=tab]"))[..2] == ["Case 1, 1:03", "Case 2, 1:25"]
+}
+
+test "a new night doesn't remember the last one's cases" {
+  set_time_limit(120s)
+  tab = after_first_case()
+  hold_bread_through_a_repeat(tab)
+  tab.press("p")
+  tab.click("Give up the night")
+  tab.click("Play Training")
+  close_first_case(tab)
+  expect failed_swabs(tab) == "1" and text_of(tab, "#inspector") == "The spoon goes in my report."
+}
