@@ -1,6 +1,6 @@
 // Sunday's kitchen at its fullest, on small screens.
 import test_tabs { BrowserTab, css, wait }
-import ./player { LoadedDice, start_sunday, tap, text_of }
+import ./player { LoadedDice, carry_on, start_sunday, tap, text_of }
 import ./state/dice { Dice }
 
 with test_tabs
@@ -20,9 +20,7 @@ fn fullest_kitchen() -> BrowserTab {
   tab
 }
 
-test "everything fits, and no words cover anything" with Dice = LoadedDice { always: 0 } {
-  set_time_limit(120s)
-  tab = fullest_kitchen()
+fn check_fit(tab: BrowserTab) {
   for (width, height) in [(375, 667), (667, 375), (844, 390), (820, 1100), (1366, 650)] {
     tab.resize(width, height)
     parts = tab.bounding_boxes(css(".order, #remark, .news, #inspector, .counter, .pantry"))
@@ -36,6 +34,25 @@ test "everything fits, and no words cover anything" with Dice = LoadedDice { alw
     for label in labels { expect labels.count(other => other.overlaps(label)) == 1 }
     expect not tab.overflows_horizontally(css("html"))
   }
+}
+
+test "everything fits, and no words cover anything" with Dice = LoadedDice { always: 0 } {
+  set_time_limit(120s)
+  check_fit(fullest_kitchen())
+}
+
+// On this night, her second swab is of his hands too, and finds nothing new.
+test "she refers to the case about his hands, and that fits" with Dice = LoadedDice { always: 10 } {
+  set_time_limit(120s)
+  tab = start_sunday()
+  wait(93s)
+  expect text_of(tab, ".finding").ends_with(" on the apprentice's hands.")
+  carry_on(tab)
+  wait(12s)
+  expect text_of(tab, "[role=timer]") == "1:45" and tab.count(css("dialog")) == 0
+  expect text_of(tab, "#inspector") == "The apprentice's hands again. See case 1."
+  expect tab.count(css(".ticket")) == 4
+  check_fit(tab)
 }
 
 test "his mark has a number, and hers has her face" with Dice = LoadedDice { always: 0 } {

@@ -39,6 +39,7 @@ fn hold_bread_through_a_repeat(tab: BrowserTab) {
   tap(tab, "crate-bread")
   wait_until(tab, 75)
   expect tab.count(css("dialog")) == 0 and failed_swabs(tab) == "2"
+  expect text_of(tab, "#inspector") == "The spoon again. See case 1."
   wait(1s)
   expect text_of(tab, "[role=timer]") == "1:16"
   expect tab.attribute(css("#crate-bread"), "aria-pressed") == "true"
@@ -80,6 +81,7 @@ test "one more trace makes a new case, which is the one that's repeated" {
   carry_on(tab)
   do_so_again(tab)
   wash_at(tab, 87, "spoon")
+  expect text_of(tab, "#inspector") == "The spoon again. See case 2."
   expect finish_night(tab) == []
   expect text_of(tab, "[role=tab]") == "Case 1, 1:03 | Case 2, 1:15"
   expect text_of(tab, "#lane-spoon button") == "1 | 2 | 2"
@@ -118,4 +120,16 @@ test "a new night doesn't remember the last one's cases" {
   tab.click("Play Training")
   close_first_case(tab)
   expect failed_swabs(tab) == "1" and text_of(tab, "#inspector") == "The spoon goes in my report."
+}
+
+test "she names the earlier case only for the swab that repeated it" {
+  tab = after_first_case()
+  leave_her_only_the_spoon(tab)
+  wait_until(tab, 82)
+  tap(tab, "crate-nuts tool-oak_board tool-spoon tool-oak_board tool-oak_board bin")
+  do_so_again(tab)
+  expect text_of(tab, "#inspector") == "The spoon again. See case 1."
+  wait_until(tab, 87)
+  carry_on(tab)
+  expect text_of(tab, "#inspector") == "The spoon goes in my report."
 }
