@@ -121,6 +121,10 @@ fn Cook.make(edit self, part: Part, number: Int) {
   @pass_seconds(5)
 }
 
+fn times_in(text: Str) -> List<Text> {
+  text.words().list().filter(word => word.has(':')).map(word => "{word[..4]}")
+}
+
 test "the page shows every ticket and chain of a careless night as it is"
     with test_tabs, Dice = LoadedDice { always: seed } {
   set_time_limit(120s)
@@ -147,9 +151,17 @@ test "the page shows every ticket and chain of a careless night as it is"
   expect cases.any(case => case.cause is :swab(:tool(_)))
   expect cases.any(case => case.cause is :swab(:plate(_)))
   expect cases.any(case => case.chains(cook.twin.kitchen.ledger).size == 3)
+  expect not cook.twin.repeats.is_empty()
   wait(2s)
+  var told = List<Text>()
   for i, case in cases {
     tab.click("Case {i + 1}, {clock_text(case.time)}")
     cook.check_case(case)
+    if case.cause is :swab(_) { told += times_in(text_of(tab, ".finding, .again")) }
   }
+
+  // Between them, the case files give each failed swab's time once, and each costs five points.
+  failed = cook.twin.inspector.swabs.filter(swab => not swab.is_clean)
+  expect told.sorted() == failed.map(swab => clock_text(swab.time))
+  expect tab.texts(css("#score dd"))[2] == "−{5 * told.size}"
 }

@@ -66,7 +66,8 @@ test "each repeat costs five points, and has a mark that shows the earlier case"
     mark = css("#lane-spoon button:nth-of-type({i + 1})")
     expect tab.attribute(mark, "style") == "left: {percent}%;"
     tab.click(mark)
-    expect text_of(tab, ".finding") == "A swab at 1:03 found raw egg on the spoon."
+    expect text_of(tab, ".finding, .again")
+      == "A swab at 1:03 found raw egg on the spoon. | Found again at 1:15 and 1:27."
   }
 }
 
@@ -85,8 +86,10 @@ test "one more trace makes a new case, which is the one that's repeated" {
   expect finish_night(tab) == []
   expect text_of(tab, "[role=tab]") == "Case 1, 1:03 | Case 2, 1:15"
   expect text_of(tab, "#lane-spoon button") == "1 | 2 | 2"
+  expect text_of(tab, ".finding, .again") == "A swab at 1:03 found raw egg on the spoon."
   tab.click(css("#lane-spoon button:nth-of-type(3)"))
-  expect text_of(tab, ".finding") == "A swab at 1:15 found nuts and raw egg on the spoon."
+  expect text_of(tab, ".finding, .again")
+    == "A swab at 1:15 found nuts and raw egg on the spoon. | Found again at 1:27."
 }
 
 test "the same trace on another tool is a new case" {

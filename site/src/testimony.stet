@@ -113,6 +113,13 @@ pub fn finding(case: Case, chains: [Chain]) -> Text {
   }
 }
 
+pub fn found_again(times: [Int]) -> Text? {
+  if times.is_empty() { none } else { "Found again at {words.listed(times.map(clock_text))}." }
+}
+
+expect found_again([]) is none and found_again([750]) == "Found again at 1:15."
+expect found_again([750, 870, 990]) == "Found again at 1:15, 1:27 and 1:39."
+
 // Describes the touch itself, which reads the same whichever way the trace crossed it.
 pub fn touch_text(chains: [Chain], link: Link) -> Text {
   is_his = link.actor == :apprentice

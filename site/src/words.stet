@@ -45,11 +45,12 @@ pub fn verdict_text(number: Int, verdict: Verdict) -> Text {
   }
 }
 
-pub fn traces_text(traces: [Trace]) -> Text {
-  var labels = traces.map(trace => trace.label)
-  final = labels.pop() else return "nothing"
-  if labels.is_empty() { final } else { "{labels.join(", ")} and {final}" }
+pub fn listed(take items: List<Text>) -> Text {
+  final = items.pop() else return "nothing"
+  if items.is_empty() { final } else { "{items.join(", ")} and {final}" }
 }
+
+pub fn traces_text(traces: [Trace]) -> Text { listed(traces.map(trace => "{trace.label}")) }
 
 expect traces_text([:fish]) == "fish" and traces_text(Trace.all) == "nuts, fish and raw egg"
 

@@ -3,7 +3,7 @@ header { display: flex; align-items: center; gap: 1rem }
 .face { flex: none; width: 4.6rem }
 h2 { margin: 0; font: italic bold clamp(1.25rem, 3vw, 1.9rem)/1.15 var(--font-heading) }
 .answer { margin: 0; color: var(--red); font: italic bold clamp(1.1rem, 2.4vw, 1.4rem)/1.3 var(--font-heading) }
-.finding { margin: .2rem 0 0 }
+.finding, .again { margin: .2rem 0 0 }
 
 .stamp {
   margin-left: auto;

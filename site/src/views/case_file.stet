@@ -9,7 +9,7 @@ import ../testimony
 
 const reveal_ms = 450
 
-pub view CaseFile(case: Case) {
+pub view CaseFile(case: Case, found_again: [Int] = []) {
   live chains = case.chains(game.service.kitchen.ledger)
 
   <article class="case-file">
@@ -21,6 +21,7 @@ pub view CaseFile(case: Case) {
           <p class="answer">{answer}</p>
         }
         <p class="finding">{testimony.finding(case, @chains)}</p>
+        if testimony.found_again(found_again) is some(line) { <p class="again">{line}</p> }
       </div>
       <b class="stamp">
         if case.cause is :swab(_) { "Failed swab" } else { "Returned" }

@@ -98,7 +98,9 @@ view Cases(edit chosen: Int) {
       >
         view label(i) { "Case {i + 1}, {clock_text(@cases[i].time)}" }
       </tabs.Tabs>
-      <tabs.Panel id="cases"><CaseFile key={@chosen} case={case}/></tabs.Panel>
+      <tabs.Panel id="cases">
+        <CaseFile key={@chosen} case={case} found_again={game.service.found_again(@chosen)}/>
+      </tabs.Panel>
     } else {
       <p>"No plate came back, and no swab failed."</p>
     }
