@@ -4,6 +4,7 @@ import random { Rng }
 import ./cases { Case, Chain }
 import ./deeds { Deed }
 import ./history { Lane, MarkKind, lanes }
+import ./inspector { Swab }
 import ./kitchen { Kitchen }
 import ./moves { Move, Spot, is_allowed }
 import ./nights { Night }
@@ -14,12 +15,16 @@ import ./traces { Trace, Traces }
 type Place = tool(Tool) | hands | food_on(Tool) | plate(Int)
 
 // `worked` counts the ticks for which the apprentice's turn hasn't stood still.
+// `files` has the times at which each swabbed thing was blamed for the same traces.
 type Model {
   traces: Map<Place, Traces> = Map(),
   worked: Int = 0,
   warning: Deed? = none,
   deeds: List<Deed> = [],
+  files: List<File> = [],
 }
+
+type File { spot: Spot, blamed: List<Trace>, times: List<Int> }
 
 fn place_of(item: Washable) -> Place {
   if item is :tool(tool) { :tool(tool) } else { :hands }
@@ -91,6 +96,39 @@ fn Model.meddle(edit self, deed: Deed) {
   }
 }
 
+// A failed swab of a tool or his hands goes in an earlier file, if that has the same thing and
+// traces. The kitchen is from `before` the tick, since a guest may leave just after the swab.
+fn Model.watch_inspector(edit self, before: Kitchen, swab: Swab) {
+  (place, excused) = match swab.spot {
+    :tool(tool) => (Place.tool(tool), before.foods.get(tool)?.ingredient.traces)
+    :plate(number) => (Place.plate(number), before.ticket(number).map(it => it.order.dish.traces()))
+    else => (Place.hands, some(Traces {}))
+  }
+
+  blamed = @at(place).list().filter(trace => not (excused else Traces {}).has(trace))
+  expect swab.is_clean == blamed.is_empty()
+  if swab.is_clean { return }
+  for edit file in @files {
+    if place is not :plate(_) and file.spot == swab.spot and file.blamed == blamed {
+      file.times.push(swab.time)
+      return
+    }
+  }
+
+  @files.push(File { spot: swab.spot, blamed, times: [swab.time] })
+}
+
+fn swab_files(service: Service) -> List<File> {
+  var files = List<File>()
+  for i, case in service.cases {
+    :swab(spot) = case.cause else continue
+    blamed = case.chains(service.kitchen.ledger).map(chain => chain.trace)
+    files.push(File { spot, blamed, times: [case.time] + service.found_again(i) })
+  }
+
+  files
+}
+
 // The sink and the bin are mostly left out, so that traces spread and dishes get finished.
 fn random_drag(edit rng: Rng, kitchen: Kitchen) -> (Spot, Spot)? {
   var spots = Ingredient.all.map(ingredient => Spot.crate(ingredient))
@@ -144,8 +182,8 @@ fn check_chart(service: Service, moments: [Map<Place, Traces>]) {
   }
 }
 
-// Returns what the apprentice did.
-fn play_beside_model(night: Night, seed: Int) -> List<Deed> {
+// Returns the model, as the night left it.
+fn play_beside_model(night: Night, seed: Int) -> Model {
   var service = Service(night, seed), model = Model {}, rng = random.new(seed)
   var first_told = List<List<Chain>>(), moments = List<Map<Place, Traces>>()
   while not service.is_over() {
@@ -167,6 +205,10 @@ fn play_beside_model(night: Night, seed: Int) -> List<Deed> {
       tool => service.kitchen.ledger.traces_on(:tool(tool)) == model.at(:tool(tool))
     )
     expect service.kitchen.rail.size <= rail_size
+    if service.inspector.swabs.last() is some(swab) and swab.time == service.now() {
+      model.watch_inspector(before, swab)
+    }
+
     check_plates(edit service, model)
     for case in service.cases[first_told.size..] {
       first_told.push(case.chains(service.kitchen.ledger))
@@ -177,21 +219,28 @@ fn play_beside_model(night: Night, seed: Int) -> List<Deed> {
   expect tally.guests() == service.kitchen.orders_taken
   expect service.cases.size + service.repeats.size == tally.returned + tally.failed_swabs
   expect tally.enjoyed + tally.returned > 0 and tally.failed_swabs > 0
+  expect swab_files(service) == model.files
   for case in service.cases { check_case(case, service.kitchen) }
   check_chart(service, moments)
 
   // The report tells each case just as it was told when it opened.
   expect service.cases.map(case => case.chains(service.kitchen.ledger)) == first_told
-  model.deeds
+  model
 }
 
-test "a chaotic night agrees with the model" { expect play_beside_model(:friday, each(0..6)) == [] }
+test "a chaotic night agrees with the model" {
+  expect play_beside_model(:friday, each(0..6)).deeds == []
+}
 
 test "so do chaotic Sundays, on which he does deeds of every kind" {
   set_time_limit(120s)
-  var deeds = List<Deed>()
-  for seed in 0..12 { deeds += play_beside_model(:sunday, seed) }
+  models = List.filled_by(12, seed => play_beside_model(:sunday, seed))
+  deeds = models.flat_map(model => model.deeds)
   expect deeds.count(deed => deed is :raid(_)) > 5 and deeds.count(deed => deed is :borrow(_)) > 5
   expect deeds.count(deed => deed is :taste(_)) > 5
   expect deeds.count(deed => deed is :straighten(_)) > 5
+
+  // Those nights had repeats of both kinds.
+  repeated = models.flat_map(model => model.files).filter(file => file.times.size > 1)
+  expect repeated.any(file => file.spot is :tool(_)) and repeated.any(file => file.spot == :hands)
 }

@@ -90,7 +90,8 @@ fn inspection_marks(service: Service, lane: Washable?) -> List<Mark> {
     }
   }
 
-  marks
+  // Marks overlap on a phone, and one that's drawn before both its neighbors would be hidden.
+  marks.sorted_by(mark => mark.time)
 }
 
 fn lane_of(spot: Spot) -> Washable? {
