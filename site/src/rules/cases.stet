@@ -40,14 +40,35 @@ pub fn Case.open(ledger: Ledger, cause: Cause, thing: Thing, banned: Traces) -> 
   Case { cause, thing, banned, time: ledger.now, count: ledger.entries.size }
 }
 
-// Whether this would only tell an earlier case again. A plate's case never does.
-pub fn Case.is_repeat_of(self, earlier: Case, ledger: Ledger) -> Bool {
-  @cause is :swab(:tool(_) | :hands)
-    and @cause == earlier.cause
-    and @blamed(ledger) == earlier.blamed(ledger)
+// The rule for a repeat, stated apart from the code: both cases are swabs of the same tool, or of
+// the apprentice's hands, and they blame exactly the same traces.
+pub spec fn Case.is_repeat_of(self, earlier: Case, ledger: Ledger) -> Bool {
+  :swab(spot) = @cause else return false
+  spot is :tool(_) | :hands
+    and earlier.cause == :swab(spot)
+    and every trace: Trace { @blames(ledger, trace) == earlier.blames(ledger, trace) }
+}
+
+spec fn Case.blames(self, ledger: Ledger, trace: Trace) -> Bool {
+  0 <= @count <= ledger.entries.size
+    and @banned.has(trace)
+    and carried(ledger.entries[..@count], @thing).has(trace)
+}
+
+// The index of the earlier case that this one would only tell again.
+pub fn Case.find_original(self, earlier: [Case], ledger: Ledger) -> Int? {
+  proved require 0 <= @count <= ledger.entries.size
+  proved require every case in earlier { 0 <= case.count <= ledger.entries.size }
+  claim (result is none) == every case in earlier { not @is_repeat_of(case, ledger) }
+  claim if result is some(i) { 0 <= i < earlier.size and @is_repeat_of(earlier[i], ledger) }
+
+  if @cause is not :swab(:tool(_) | :hands) { return none }
+  earlier.find_where(case => case.cause == @cause and case.blamed(ledger) == @blamed(ledger))
 }
 
 fn Case.blamed(self, ledger: Ledger) -> Traces {
+  require 0 <= @count <= ledger.entries.size
+
   ledger.traces_after(@count, @thing).intersection(@banned)
 }
 

@@ -51,7 +51,9 @@ pub type Service {
       and identical(@kitchen.foods, old @kitchen.foods)
   }
   claim every pub method except [tick] {
-    identical(@inspector, old @inspector) and identical(@apprentice, old @apprentice)
+    identical(@inspector, old @inspector)
+      and identical(@apprentice, old @apprentice)
+      and @repeats == old @repeats
   }
   claim @kitchen.has_apprentice == (@night == :sunday)
   // The apprentice touches nothing while a swab is on its way.
@@ -62,6 +64,12 @@ pub type Service {
     }
   }
   claim every case in @cases { case.stands(@kitchen.ledger) }
+  // The cook is never shown the same case twice.
+  claim every later in 0..@cases.size {
+    every earlier in 0..later {
+      not @cases[later].is_repeat_of(@cases[earlier], @kitchen.ledger)
+    }
+  }
   // No plate reaches a guest without being checked by `serve`.
   claim every pub method except [serve] {
     every i in old @outcomes.size..@outcomes.size { @outcomes[i].verdict == :walked_out }
@@ -253,7 +261,13 @@ pub fn Service.tick(edit self) {
   is_free = @kitchen.is_apprentice_about() and not @inspector.is_about_to_swab(@now())
   @kitchen.tick()
   if is_free { @apprentice.go_on(edit @kitchen) }
-  if @inspector.act(@kitchen) is some(case) { @file(case) }
+  if @inspector.act(@kitchen) is some(case) {
+    match case.find_original(@cases, @kitchen.ledger) {
+      some(case_index) => @repeats.push(Repeat { time: case.time, case_index })
+      none => @cases.push(case)
+    }
+  }
+
   @lose_impatient_guests()
   if @is_taking_orders() and @now() >= @next_order_at and @kitchen.rail.size < rail_size {
     @take_order()
@@ -273,13 +287,6 @@ spec fn Service.has_filed(self, before: Service, found: Case?) -> Bool {
     and repeat.time == case.time
     and @cases.get(repeat.case_index) is some(earlier)
     and case.is_repeat_of(earlier, @kitchen.ledger)
-}
-
-fn Service.file(edit self, case: Case) {
-  match @cases.find_where(earlier => case.is_repeat_of(earlier, @kitchen.ledger)) {
-    some(case_index) => @repeats.push(Repeat { time: case.time, case_index })
-    none => @cases.push(case)
-  }
 }
 
 // His turn stands still while he's at the sink, and for the three seconds before each swab is due.
