@@ -70,6 +70,20 @@ pub type Service {
       not @cases[later].is_repeat_of(@cases[earlier], @kitchen.ledger)
     }
   }
+  // A repeat is filed under an earlier swab's case, and only where a swab of that thing failed.
+  claim every repeat in @repeats {
+    @cases.get(repeat.case_index) is some(case)
+      and case.time <= repeat.time
+      and case.cause is :swab(spot)
+      and @inspector.swabs.has(Swab { time: repeat.time, spot, is_clean: false })
+  }
+  // At any moment at most one swab fails, and it has either a case or a repeat.
+  claim every swab in @inspector.swabs { swab.time <= @now() }
+  claim every time: Int {
+    @failed_swabs_at(time) <= 1
+      and @failed_swabs_at(time)
+        == @findings_at(time) + @repeats.count(repeat => repeat.time == time)
+  }
   // No plate reaches a guest without being checked by `serve`.
   claim every pub method except [serve] {
     every i in old @outcomes.size..@outcomes.size { @outcomes[i].verdict == :walked_out }
@@ -91,6 +105,37 @@ pub proof fn no_swab_is_sprung(service: Service, entry: Entry, swab: Swab) {
   require service.kitchen.ledger.entries.has(entry) and entry.is_made_by(:apprentice)
   require service.inspector.swabs.has(swab) and swab.time >= entry.time
   claim swab.time - entry.time >= 3 * second
+}
+
+// The case files give a failed swab's time exactly once, as a finding or as found again, and give
+// no other time for a swab.
+pub proof fn each_failed_swab_is_told_once(service: Service, time: Int) {
+  spec has_failed = any swab in service.inspector.swabs { swab.time == time and not swab.is_clean }
+  claim service.findings_at(time) + service.found_again_at(time, service.cases.size)
+    == if has_failed { 1 } else { 0 }
+
+  repeats_are_shared_out(service, time, service.cases.size)
+}
+
+proof fn repeats_are_shared_out(service: Service, time: Int, files: Int) {
+  require 0 <= files <= service.cases.size
+  claim service.found_again_at(time, files)
+    == service.repeats.count(repeat => repeat.time == time and repeat.case_index < files)
+
+  if files > 0 { repeats_are_shared_out(service, time, files - 1) }
+}
+
+spec fn Service.failed_swabs_at(self, time: Int) -> Int {
+  @inspector.swabs.count(swab => swab.time == time and not swab.is_clean)
+}
+
+spec fn Service.findings_at(self, time: Int) -> Int {
+  @cases.count(case => case.time == time and case.cause is :swab(_))
+}
+
+// How often the first few case files give this time as found again.
+spec fn Service.found_again_at(self, time: Int, files: Int) -> Int {
+  range_list(0, files).sum(i => @found_again(i).count(again => again == time))
 }
 
 spec fn Service.cases_owed(self) -> Int {

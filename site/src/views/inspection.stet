@@ -32,7 +32,9 @@ pub view InspectorCorner() {
   live is_cross = @inspector.swabs.last()?.is_clean == false
 
   <div class="corner" class.absent={game.service.now() < @inspector.arrives_at}>
-    <p id="inspector" role="status">{speech(@inspector, game.service.repeats, game.gaze, game.service.now())}</p>
+    <p id="inspector" role="status">
+      {speech(@inspector, game.service.repeats, game.gaze, game.service.now())}
+    </p>
     <div class="bust">
       if game.gaze is not :eyeing(_) { <Portrait is_cross={@is_cross}/> }
     </div>
