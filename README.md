@@ -54,7 +54,7 @@ Every touch and wash goes in one ledger, and nothing else stores what a thing ca
 **Every chain the inspector shows is real and runs in time order.**
 - Proved: a case's chain starts at a food that has the trace by nature, and ends at the thing that was examined. Each link is a recorded touch with who made it and when, comes after the one before, and starts where that one ended, with no wash of that thing in between. Each brought the trace to something that didn't have it, and none is later than the case.
 - Proved: a case has one chain for each banned trace that was there, and for no other. It always has at least one, and no chain is empty.
-- Proved: nothing later in the night changes an old entry, case, swab or verdict, so all this still holds in the report.
+- Proved: nothing later in the night changes an old entry, case, repeat, swab or verdict, so all this still holds in the report.
 - Only tested: that the page draws and words those chains as they are, and that each trace's button leads to its chain. One test plays a whole careless night, and reads back every ticket and case, and then the report's cases. Sunday's headings and answers are only tested too.
 
 **Within a case, two foods or plates have the same name only if they're the same one.** Several of one ingredient are "first tomato", "second tomato" and so on, in the order in which they left the crate, counting only those in that case. Figures take over at "21st".
@@ -62,10 +62,17 @@ Every touch and wash goes in one ledger, and nothing else stores what a thing ca
 - Only tested: the order of the numbers, that a lone one has none, and that every caption and sentence uses those names.
 
 **A plate fails a swab exactly when it carries a trace that its ordered dish doesn't have by nature, and a tool when it carries any but the own trace of the food that's on it. His hands fail for any trace.**
-- Proved: that's exactly when each fails. No plate is blamed for what its guest ordered, and none passes that its guest would refuse. A failed swab opens one case, which blames the traces that weren't excused and no others.
+- Proved: that's exactly when each fails. No plate is blamed for what its guest ordered, and none passes that its guest would refuse. A failed swab blames the traces that weren't excused and no others, and opens one case unless it's a repeat.
 - Proved: from halfway, and every twelve seconds, she eyes a tool or an apprentice that isn't at the sink, or a plate that's been started, if there is one. Three seconds later she swabs it, or something else if it has gone. She starts with his hands if she can reach them.
 - Proved: her warning names that thing for just as long as she can still swab it. If it would fail, the chef's advice is to wash, bin or serve it. The chef never serves a plate that would come back.
 - Only tested: that she starts with the spoon on the other nights and gets around to everything, and that her words, her mark and its countdown follow her warning.
+
+**No case is shown twice. Every failed swab still costs 5 points, and the case files give its time exactly once, as a finding or as found again.**
+- Proved: a failed swab is a repeat exactly when it's of a tool or his hands, and an earlier case swabbed the same thing and blamed the same traces. It's then filed under that case, with its own time, and adds no case. No case of a night is a repeat of an earlier one.
+- Proved: among the swabs' cases and their lists of times found again, each failed swab's time comes exactly once, and no other time does.
+- Only tested: that the report prints those times, in order, and marks them on the chart. The same goes for the clock running on, your keeping what you hold, and her words. The plain model files whole nights of swabs too.
+- Only tested: that the same moves give the same orders, swabs, verdicts and score as before there were repeats, on twenty nights of random cooking. Fifteen compare what happened, and five the score.
+- Neither: that a repeat sounds like any failed swab, which was checked once by hand.
 
 **The apprentice touches only what his warning said, after three full seconds of it, and never less than three seconds before a swab.**
 - Proved: he touches something only as a warning runs out, and then just its target, with the spoon and the food for a taste. A warning starts with three seconds, keeps its deed, and never runs faster than the clock. Any later swab is at least three seconds after that touch.
@@ -74,13 +81,13 @@ Every touch and wash goes in one ledger, and nothing else stores what a thing ca
 
 **The other four nights play as they did before Sunday, and saved results are kept.**
 - Proved: they have no apprentice to drag or swab, and he never takes a turn.
-- Only tested: that twelve nights of random cooking give the same orders, verdicts, swabs and cases as before, and that a saved result outlasts a Sunday.
+- Only tested: that twelve nights of random cooking give the same orders, verdicts, swabs and cases as before, with each repeat counted as the case that it used to be, and that a saved result outlasts a Sunday.
 
 **No press closes a case unless it began after the case's first second.**
 - Only tested, with Escape, Enter, Space, the mouse and a finger, each begun before, during and after that second.
 
 **The grade.**
-- Proved: the tally counts each guest who has left, and each case, once. The score and its letter are as given above, so a returned plate rules out an A, and feeding nobody earns an F. Once a night is over, no verdict or swab is added.
+- Proved: the tally counts each guest who has left, each case and each repeat, once. The score and its letter are as given above, so a returned plate rules out an A, and feeding nobody earns an F. Once a night is over, no verdict or swab is added.
 - Only tested: that a finished night has been counted toward the best result. That's checked after every event of the page's tests. The report's sum, and its note about 0, are only tested too.
 
 The proofs stop at `Service`, the night that the page holds, and say nothing of a call that panics. They count time in ticks. It's only tested that the page ticks ten times a second, stops the clock when it should, passes on the drags and taps that you made, in order, and shows what the service holds. The same goes for when orders come and the night ends, the chart, the lamp and the rest of the chef's advice. At run time, an order is checked not to forbid its own dish. The sounds are played in a test, but nobody has listened to them.
