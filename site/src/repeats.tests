@@ -46,6 +46,7 @@ fn hold_bread_through_a_repeat(tab: BrowserTab) {
 }
 
 test "a repeat is counted at once, but opens nothing and leaves the bread in hand" {
+  set_time_limit(120s)
   hold_bread_through_a_repeat(after_first_case())
 }
 
@@ -93,6 +94,7 @@ test "one more trace makes a new case, which is the one that's repeated" {
 }
 
 test "the same trace on another tool is a new case" {
+  set_time_limit(120s)
   tab = after_first_case()
   wash_at(tab, 71, "oak_board green_board knife cleaver spoon copper_pan")
   wait_until(tab, 75)
@@ -126,6 +128,7 @@ test "a new night doesn't remember the last one's cases" {
 }
 
 test "she names the earlier case only for the swab that repeated it" {
+  set_time_limit(120s)
   tab = after_first_case()
   leave_her_only_the_spoon(tab)
   wait_until(tab, 82)

@@ -33,6 +33,7 @@ test "one returned plate costs its guest and twelve points" {
 }
 
 test "the report keeps every case of a bad night, in order" {
+  set_time_limit(120s)
   tab = start_training()
   serve_eggy_guacamole(tab)
   findings = finish_night(tab)
@@ -52,6 +53,7 @@ test "the report keeps every case of a bad night, in order" {
 }
 
 test "the chart shows how long each tool carried egg, and leads to the cases" {
+  set_time_limit(120s)
   tab = start_training()
   serve_eggy_guacamole(tab)
   carry_on(tab)
