@@ -1,6 +1,6 @@
 # Who Touched the Spoon
 
-A kitchen game in HTML and SVG. You rush out dinners while traces of nuts, fish and raw egg travel unseen from touch to touch. Halfway through the night an inspector starts swabbing. She pins up each failed swab and returned plate as the chain of touches that caused it, but doesn't show the same case twice. The night ends with a grade, and a chart of what every tool carried and when.
+A kitchen game in HTML and SVG. You rush out dinners while traces of nuts, fish and raw egg travel unseen from touch to touch. Halfway through the night an inspector starts swabbing. She pins up each failed swab and returned plate as the chain of touches that caused it, but if a tool fails again for the same traces, she just refers you to its earlier case. The night ends with a grade, and a chart of what every tool carried and when.
 
 It's written in Stet, whose pages are experimental. It has been tried only in Chromium. The smallest screen that the kitchen must fit without scrolling is 375 by 667.
 
@@ -18,7 +18,7 @@ Start with Training, where a lamp shows the traces and the chef gives advice. On
 - **Mind the inspector.** She eyes a tool or a started plate for three seconds, and then swabs it. A tool may carry only the own trace of the food that's sitting on it, so a fresh fish on a fishy board passes. A plate may carry only what its ordered dish has by nature, whether or not that part is plated yet. Any other trace fails, even if the guest could eat it. If you whisk the thing away, she swabs something else, and doesn't say what.
 - **Read the case.** If it has several chains, a button for each trace at its top brings that chain into view, in the report too.
 - **A repeat opens nothing.** A failed swab of a tool, or of the apprentice's hands, is a repeat if an earlier case that night was a swab of the same thing and blamed exactly the same traces. That holds even if it was washed in between, and an excused trace doesn't count. A plate is never a repeat. The clock runs on and you keep what you're holding, but it sounds and costs like any failed swab, and she says "The spoon again. See case 1." It takes no number. In the report, that case gains a line such as "Found again at 1:15 and 1:27.", and the chart has a mark with its number at each of those times.
-- **The score** is the percentage of guests who were fed, less 12 for each returned plate and 5 for each failed swab. It can't fall below 0, and the report says so when the deductions exceed the points. A starts at 90, B at 75, C at 55 and D at 35. A returned plate loses its guest.
+- **The score** is the percentage of guests who were fed, rounded down, less 12 for each returned plate and 5 for each failed swab. It can't fall below 0, and the report says so when the deductions exceed the points. A starts at 90, B at 75, C at 55 and D at 35. A returned plate loses its guest.
 
 The clock stops while a case is open or the tab is hidden. Escape, Enter or Carry on closes a case, but a press that began before the case had been open for a second does nothing, however long it's held. The browser keeps your best result for each night from the moment that it ends, but not a night in progress.
 
@@ -38,22 +38,26 @@ Sunday is a Friday with an apprentice in the kitchen, and its first order is Bru
 
 Every touch and wash goes in one ledger, and nothing else stores what a thing carries.
 
+The proofs are about the game behind the page, and say nothing of a call that panics. **What the page shows is only tested,** and so is that it passes on your drags and taps in order, keeps time, and stops the clock when it should. So are when orders come and the night ends, the chart, the lamp, and any advice of the chef's that isn't named below. The sounds are played in a test, but nobody has listened to them.
+
 **A trace moves only through a recorded contact, and washing clears only the washed object.**
-- Proved of the ledger: what a thing carries is exactly what follows from the recorded touches and washes. Only nuts, fish and egg bring a trace, each its own. A touch gives both sides all that either had, a wash leaves its tool or his hands clean, and neither changes anything else.
+- Proved of the ledger: what a thing carries is exactly what follows from the recorded touches and washes. Only nuts, fish and egg bring a trace, each its own. A touch gives both sides all that either had, a wash leaves that tool or the apprentice's hands clean, and neither changes anything else.
 - Proved of a move: it's the one that the drag asked for, and records its own touches and no others. It removes no trace, and gives none to anything that isn't at one end of the drag. A refused drag changes nothing.
-- Proved of the sink: any empty tool can be sent there, and is out of use until it's done. The apprentice can be sent exactly when his hands are used and he isn't there already, and takes part in no other drag. All are washed in turn, for five seconds each, and time passing records nothing else but his deeds. Whatever is unused since its last wash carries nothing.
+- Proved of the sink: any empty tool can be sent there, and is out of use until it's done. The apprentice can be sent exactly when the game counts his hands as used and he isn't there already, and takes part in no other drag. All are washed in turn, for five seconds each. Whatever the game counts as clean carries nothing.
+- Proved of waiting: while you do nothing, the ledger gains only washes and the apprentice's deeds.
 - Proved of his deeds: each records its own touches, in order and in his name, and no others. It moves and changes no food or plate, removes no trace, and gives none to a tool in the sink. A raid takes a new piece.
 - Proved of food and plates: each has an id of its own, which is never used again. Food keeps its id when it's moved or cut, new food has only its own trace, and a plate is clean until something is put on it.
-- Only tested: which other drags are allowed, what each tool turns food into, and how long frying takes. Whole nights of random cooking are also compared with a plain model.
+- Only tested: that a thing counts as used exactly when it's been touched since its last wash, which other drags are allowed, what each tool turns food into, and how long frying takes. Whole nights of random cooking are also compared with a plain model.
 
 **A plate is refused exactly when it carries something its ticket forbids.**
 - Proved: a plate takes only the parts that were ordered, and can be served exactly when it has them all. It's then returned if it carries a forbidden trace, and enjoyed otherwise. A returned plate opens one case, about that plate and its ticket's allergies.
 - Proved: each waiting guest has a ticket on one of the rail's hooks, and their order never changes. A guest who isn't served walks out just when they've waited as long as that night allows.
 - Only tested: that a ticket shows all of its allergies, on a phone too, and that Serve sends that ticket's plate.
+- Checked as each order is made: no guest is allergic to their own dish.
 
 **Every chain the inspector shows is real and runs in time order.**
 - Proved: a case's chain starts at a food that has the trace by nature, and ends at the thing that was examined. Each link is a recorded touch with who made it and when, comes after the one before, and starts where that one ended, with no wash of that thing in between. Each brought the trace to something that didn't have it, and none is later than the case.
-- Proved: a case has one chain for each banned trace that was there, and for no other. It always has at least one, and no chain is empty.
+- Proved: a case has one chain for each trace that failed the swab or sent the plate back, and for no other. It always has at least one, and no chain is empty.
 - Proved: nothing later in the night changes an old entry, case, repeat, swab or verdict, so all this still holds in the report.
 - Only tested: that the page draws and words those chains as they are, and that each trace's button leads to its chain. One test plays a whole careless night, and reads back every ticket and case, and then the report's cases. Sunday's headings and answers are only tested too.
 
@@ -61,36 +65,34 @@ Every touch and wash goes in one ledger, and nothing else stores what a thing ca
 - Proved: no two foods or plates in a case's chains get the same name, however many there are.
 - Only tested: the order of the numbers, that a lone one has none, and that every caption and sentence uses those names.
 
-**A plate fails a swab exactly when it carries a trace that its ordered dish doesn't have by nature, and a tool when it carries any but the own trace of the food that's on it. His hands fail for any trace.**
-- Proved: that's exactly when each fails. No plate is blamed for what its guest ordered, and none passes that its guest would refuse. A failed swab blames the traces that weren't excused and no others, and opens one case unless it's a repeat.
+**A swab fails exactly when it finds a trace that isn't excused.** A plate is excused what its ordered dish has by nature, and a tool what the food that's on it has by nature. The apprentice's hands are excused nothing.
+- Proved: all of that. No plate is blamed for what its guest ordered, and none passes that its guest would refuse. A failed swab blames the traces that weren't excused and no others, and opens one case unless it's a repeat.
 - Proved: from halfway, and every twelve seconds, she eyes a tool or an apprentice that isn't at the sink, or a plate that's been started, if there is one. Three seconds later she swabs it, or something else if it has gone. She starts with his hands if she can reach them.
-- Proved: her warning names that thing for just as long as she can still swab it. If it would fail, the chef's advice is to wash, bin or serve it. The chef never serves a plate that would come back.
-- Only tested: that she starts with the spoon on the other nights and gets around to everything, and that her words, her mark and its countdown follow her warning.
+- Proved: she goes on eyeing that thing until the swab, unless it's out of her reach. If it would fail, Training's chef says to wash, bin or serve it. The chef never says to serve a plate that would come back.
+- Only tested: that she starts with the spoon on the other nights and gets around to everything, and that her words, her mark and its countdown show what she's eyeing.
 
-**No case is shown twice. Every failed swab still costs 5 points, and the case files give its time exactly once, as a finding or as found again.**
+**A repeat opens no case. It costs 5 points like any failed swab, and the case files give each failed swab's time exactly once, as a finding or as found again.** A plate is never a repeat, so its chain can be shown twice. A tool that was washed and soiled again can be one, and then the touches that soiled it again aren't shown.
 - Proved: a failed swab is a repeat exactly when it's of a tool or his hands, and an earlier case swabbed the same thing and blamed the same traces. It's then filed under that case, with its own time, and adds no case. No case of a night is a repeat of an earlier one.
-- Proved: among the swabs' cases and their lists of times found again, each failed swab's time comes exactly once, and no other time does.
+- Proved: each failed swab is filed exactly once, with its time, and no other swab is filed.
 - Only tested: that the report prints those times, in order, and marks them on the chart. The same goes for the clock running on, your keeping what you hold, and her words. The plain model files whole nights of swabs too.
-- Only tested: that the same moves give the same orders, swabs, verdicts and score as before there were repeats, on twenty nights of random cooking. Fifteen compare what happened, and five the score.
-- Neither: that a repeat sounds like any failed swab, which was checked once by hand.
+- Only tested: that the same moves give the same orders, swabs, verdicts and score as before there were repeats, on twenty nights of random cooking.
+- Only checked by hand: that a repeat sounds like any failed swab.
 
 **The apprentice touches only what his warning said, after three full seconds of it, and never less than three seconds before a swab.**
 - Proved: he touches something only as a warning runs out, and then just its target, with the spoon and the food for a taste. A warning starts with three seconds, keeps its deed, and never runs faster than the clock. Any later swab is at least three seconds after that touch.
 - Proved: a turn takes eight seconds, and stands still just while he's at the sink or a swab is near. He does what he warned of exactly when the game finds it possible, after the sink and before the inspector.
-- Only tested: which deeds are possible, which he picks, and that his line, his mark and its countdown follow his warning. The plain model plays whole Sundays too. His mark is square and solid, with a hand and a number, and hers is dashed, with her face.
+- Only tested: which deeds are possible, whether he picks one and which, and that his line, his mark and its countdown follow his warning. The plain model plays whole Sundays too. His mark is square and solid, with a hand and a number, and hers is dashed, with her face.
 
-**The other four nights play as they did before Sunday, and saved results are kept.**
-- Proved: they have no apprentice to drag or swab, and he never takes a turn.
-- Only tested: that twelve nights of random cooking give the same orders, verdicts, swabs and cases as before, with each repeat counted as the case that it used to be, and that a saved result outlasts a Sunday.
+**Adding Sunday changed neither the other four nights nor any saved result.**
+- Proved: those nights have no apprentice to drag or swab, and he never takes a turn.
+- Only tested: that twelve nights of random cooking give the same orders, verdicts, swabs and cases as before, apart from repeats, and that playing Sunday keeps your other results.
 
 **No press closes a case unless it began after the case's first second.**
 - Only tested, with Escape, Enter, Space, the mouse and a finger, each begun before, during and after that second.
 
 **The grade.**
-- Proved: the tally counts each guest who has left, each case and each repeat, once. The score and its letter are as given above, so a returned plate rules out an A, and feeding nobody earns an F. Once a night is over, no verdict or swab is added.
+- Proved: each guest who has left and each failed swab is counted once, repeats included. The score and its letter are as given under How to play, so a returned plate rules out an A, and feeding nobody earns an F. Once a night is over, no verdict or swab is added.
 - Only tested: that a finished night has been counted toward the best result. That's checked after every event of the page's tests. The report's sum, and its note about 0, are only tested too.
-
-The proofs stop at `Service`, the night that the page holds, and say nothing of a call that panics. They count time in ticks. It's only tested that the page ticks ten times a second, stops the clock when it should, passes on the drags and taps that you made, in order, and shows what the service holds. The same goes for when orders come and the night ends, the chart, the lamp and the rest of the chef's advice. At run time, an order is checked not to forbid its own dish. The sounds are played in a test, but nobody has listened to them.
 
 ## The code
 
