@@ -34,3 +34,36 @@ These follow the ticket, so I don't count them as bugs.
 - **Should a tool that was washed and soiled again be a repeat?** In Training, let case 1 find egg on the spoon, and wash the spoon. At 1:09 stir a tomato with it in the iron pan, which still has egg. At 1:15 she says "The spoon again. See case 1." That case blames the egg at 0:01, which was washed off. The pan that really caused the failure is in no chain, so the player loses 5 points and is given the wrong reason. SPEC.md says that every failed swab unrolls "the exact touches that caused it".
 - **Should an open case show its number?** She says "See case 1", but no case is numbered until the report, and an earlier one can't be opened during the night.
 - **Should an untouched plate be a repeat?** A plate that failed at 1:03 and again at 1:15 stopped the clock twice, with the very same chain.
+
+## 2027-01-08, second review, at 7fd284c
+
+Two more small bugs: a swab that comes with no warning, and case tabs that are out of sight. I found no wrong trace, chain or chart. The code hasn't changed since the first review, so its two bugs are still open.
+
+### What I tried
+All but the chef was on the built page, in Chromium.
+- Eight whole nights of random cooking (four Sundays, two Saturdays and two Trainings), beside a model of my own. It checked the lamp, the sink's countdowns, "used" and "clean", and each stain, touch and wash on the chart. In 111 chains it checked every name and time, and who was blamed, with Sunday's answers. All agreed.
+- Obeying the chef on 240 Trainings, at half a second to three seconds a move. No plate came back, no swab failed and no guest left.
+- Which button is under each point of each station, at 12 sizes, with phones on their side and tablets. None covers another.
+- Double clicks on Pause, Carry on and Play again, a press on a Serve that's disabled, and turning the phone during a drag.
+- A request to close a case with no press, as a phone's Back button makes, and pausing just after the last guest.
+- Storage that's blocked, Caps Lock, the number pad, other keyboard layouts, dark mode and high contrast. In high contrast, a crate's name is black on black while you hold its food.
+
+### Bugs
+
+**1. If she has nothing to eye, she can still swab, with no warning at all.**
+- Input: start Training, and do nothing until 0:55. Then send the iron pan to the sink, and the other six tools after it, before 1:00. The pan is back just after 1:00. At 1:01 put an egg in it, and bin the egg.
+- Right: a warning before the swab, or no swab until her next round. How to play says that she "swabs things at 3 seconds' notice", and README.md that she "eyes a tool or a started plate for three seconds, and then swabs it". Its one exception is for whisking away what she's eyeing, and she was eyeing nothing.
+- Seen: from 1:00 to 1:03 she says "Don't mind me.", and nothing is marked. At 1:03 a case opens for raw egg on the iron pan, and it counts as a failed swab.
+- It's rare, since everything must be out of her reach as a round starts.
+
+**2. In a long report, the later cases' tabs are out of sight, even the selected one.**
+- Input: play Saturday, filling every order and washing nothing. Two such nights gave 16 and 20 cases. In the report, click the chart's last mark. Then try to reach case 11 by its tab, with a mouse.
+- Right: the tab of the case that's shown is in view, since the file itself has no number. Each tab can be reached with the mouse, as the rest of the game can.
+- Seen, at 1280 by 800: the row ends at "Case 10,", and has no scroll bar or arrows. The last case's file is shown under tabs 1 to 10, with none selected. Clicking the last tab in sight, dragging the row and turning the wheel all leave the row where it is. The arrow keys and sideways scrolling do move it.
+- The selected tab is out of sight at 1920 by 1080 too, and at 375 by 667, where the row ends at the third tab.
+- The first review falls back on the tabs for a case whose mark is hidden. Past case 10, clicking can't do that.
+
+### For the owner to decide
+- **Should the keys be able to bin a finished plate?** In Training, make order 2 with the eggy spoon. The chef says to drag its plate to the bin. Pressing the plate's key and then K, which bins an unfinished plate, serves this one, and it comes back. README.md does say that the key serves it.
+- **Is 375 by 667 the screen or the window?** The kitchen needs a window that's 610 high, and a phone's browser takes some of the screen for its bars. In a window of 375 by 553, you have to scroll down to choose Sunday, and the night then starts scrolled down, with the clock, the tally and Pause out of sight.
+- **Should the keys go by position?** They go by letter, so with a Russian layout the J key did nothing, and with a French one the 1 key needed Shift.
