@@ -1,6 +1,9 @@
 // A failed swab that would only tell an earlier case again.
 import test_tabs { BrowserTab, css, wait }
-import ./player { carry_on, finish_night, start_training, tap, text_of, wait_until }
+import ./player {
+  LoadedDice, carry_on, finish_night, start_sunday, start_training, tap, text_of, wait_until,
+}
+import ./state/dice { Dice }
 
 with test_tabs
 
@@ -138,4 +141,54 @@ test "she names the earlier case only for the swab that repeated it" {
   wait_until(tab, 87)
   carry_on(tab)
   expect text_of(tab, "#inspector") == "The spoon goes in my report."
+}
+
+test "a wash ends a case, so a spoon that's soiled again opens its own" {
+  set_time_limit(120s)
+  tab = after_first_case()
+  wash_at(tab, 63, "spoon")
+  wait_until(tab, 69)
+  tap(tab, "crate-tomato tool-iron_pan tool-spoon tool-iron_pan tool-iron_pan bin")
+  leave_her_only_the_spoon(tab)
+  wait_until(tab, 75)
+  expect text_of(tab, "dialog .finding") == "A swab at 1:15 found raw egg on the spoon."
+  expect text_of(tab, ".chain :is(figcaption, time)")
+    == "egg | iron pan | 0:01 | tomato | 1:09 | spoon | 1:09"
+  carry_on(tab)
+  do_so_again(tab)
+  wash_at(tab, 87, "spoon")
+  expect text_of(tab, "#inspector") == "The spoon again. See case 2."
+  expect finish_night(tab) == []
+  expect tab.texts(css("#score dt"))[2] == "3 failed swabs"
+  expect tab.texts(css("#score dd"))[2] == "−15"
+  expect text_of(tab, "#lane-spoon button") == "1 | 2 | 2"
+  expect text_of(tab, ".finding, .again") == "A swab at 1:03 found raw egg on the spoon."
+  tab.click("Case 2, 1:15")
+  expect text_of(tab, ".again") == "Found again at 1:27."
+}
+
+// On this night she swabs his hands at 1:33, 2:09 and 3:21, and opens other cases in between.
+test "a wash ends the case about his hands too" with Dice = LoadedDice { always: 19 } {
+  set_time_limit(120s)
+  found = "found nuts, fish and raw egg on the apprentice's hands."
+  tab = start_sunday()
+  wait_until(tab, 93)
+  expect text_of(tab, "dialog .finding") == "A swab at 1:33 {found}"
+  carry_on(tab)
+  tab.press("o")
+  wait_until(tab, 117)
+  carry_on(tab)
+  wait_until(tab, 129)
+  expect text_of(tab, "dialog .finding") == "A swab at 2:09 {found}"
+
+  // His wash ended at 1:38.
+  last_links = tab.texts(css(".chain li:last-child time"))
+  expect last_links.size == 3 and last_links.all(time => time > "1:38")
+  for seconds in [141, 165, 201] {
+    carry_on(tab)
+    wait_until(tab, seconds)
+  }
+
+  expect tab.count(css("dialog")) == 0
+  expect text_of(tab, "#inspector") == "The apprentice's hands again. See case 3."
 }
