@@ -49,6 +49,16 @@ pub spec fn Case.is_repeat_of(self, earlier: Case, ledger: Ledger) -> Bool {
     and every trace: Trace { @blames(ledger, trace) == earlier.blames(ledger, trace) }
 }
 
+// Whether this case's chains are the exact touches that caused a finding: there's one for each
+// trace that the finding blames, and each is real as of that finding.
+pub spec fn Case.explains(self, finding: Case, ledger: Ledger) -> Bool {
+  @stands(ledger)
+    and (every trace: Trace { @blames(ledger, trace) == finding.blames(ledger, trace) })
+    and every chain in @chains(ledger) {
+      is_real(ledger.entries, finding.count, finding.thing, chain.trace, chain.links)
+    }
+}
+
 spec fn Case.blames(self, ledger: Ledger, trace: Trace) -> Bool {
   0 <= @count <= ledger.entries.size
     and @banned.has(trace)

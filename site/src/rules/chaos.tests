@@ -159,6 +159,16 @@ fn check_case(case: Case, kitchen: Kitchen) {
   }
 }
 
+// A case that has just been found again has the chains that would be followed afresh.
+fn check_reason(service: Service) {
+  ledger = service.kitchen.ledger
+  for i, case in service.cases {
+    if service.found_again(i).has(service.now()) {
+      expect case.chains(ledger) == Case { ..case, count: ledger.entries.size }.chains(ledger)
+    }
+  }
+}
+
 fn times_of(lane: Lane, kind: MarkKind) -> List<Int> {
   lane.marks.filter(mark => mark.kind == kind).map(mark => mark.time)
 }
@@ -207,6 +217,7 @@ fn play_beside_model(night: Night, seed: Int) -> Model {
     expect service.kitchen.rail.size <= rail_size
     if service.inspector.swabs.last() is some(swab) and swab.time == service.now() {
       model.watch_inspector(before, swab)
+      check_reason(service)
     }
 
     check_plates(edit service, model)

@@ -300,6 +300,13 @@ pub fn Service.tick(edit self) {
     }
   }
 
+  // The cook is never given the wrong reason for a failed swab.
+  claim every Inspector.act(_, _) returned found {
+    if found is some(finding) {
+      @filed_under(old self) is some(case) and case.explains(finding, @kitchen.ledger)
+    }
+  }
+
   if @is_over() { return }
 
   // This is asked first, since the tick that ends his wash is one that he spent at the sink.
@@ -332,6 +339,12 @@ spec fn Service.has_filed(self, before: Service, found: Case?) -> Bool {
     and repeat.time == case.time
     and @cases.get(repeat.case_index) is some(earlier)
     and case.is_repeat_of(earlier, @kitchen.ledger)
+}
+
+// The case that has been opened or found again since `before`.
+spec fn Service.filed_under(self, before: Service) -> Case? {
+  if @repeats.get(before.repeats.size) is some(repeat) { return @cases.get(repeat.case_index) }
+  @cases.get(before.cases.size)
 }
 
 // His turn stands still while he's at the sink, and for the three seconds before each swab is due.
