@@ -1,6 +1,6 @@
 # Who Touched the Spoon
 
-A kitchen game in HTML and SVG. You rush out dinners while traces of nuts, fish and raw egg travel unseen from touch to touch. Halfway through the night an inspector starts swabbing. She pins up each failed swab and returned plate as the chain of touches that caused it, but if a tool fails again for the same traces, she just refers you to its earlier case. The night ends with a grade, and a chart of what every tool carried and when.
+A kitchen game in HTML and SVG. You rush out dinners while traces of nuts, fish and raw egg travel unseen from touch to touch. Halfway through the night an inspector starts swabbing. She pins up each failed swab and returned plate as the chain of touches that caused it, but if a tool fails again for the same traces with no wash in between, she just refers you to its earlier case. The night ends with a grade, and a chart of what every tool carried and when.
 
 It's written in Stet, whose pages are experimental. It has been tried only in Chromium. The smallest screen that the kitchen must fit without scrolling is 375 by 667.
 
@@ -17,7 +17,7 @@ Start with Training, where a lamp shows the traces and the chef gives advice. On
 - **Wash.** Drag an empty tool to the sink, which takes five seconds for each, one at a time. Cooking removes no trace. Food or a plate that you doubt can go in the bin. A plate that's put in the bin or the sink is replaced at once, empty.
 - **Mind the inspector.** She eyes a tool or a started plate for three seconds, and then swabs it. A tool may carry only the own trace of the food that's sitting on it, so a fresh fish on a fishy board passes. A plate may carry only what its ordered dish has by nature, whether or not that part is plated yet. Any other trace fails, even if the guest could eat it. If you whisk the thing away, she swabs something else, and doesn't say what.
 - **Read the case.** If it has several chains, a button for each trace at its top brings that chain into view, in the report too.
-- **A repeat opens nothing.** A failed swab of a tool, or of the apprentice's hands, is a repeat if an earlier case that night was a swab of the same thing and blamed exactly the same traces. That holds even if it was washed in between, and an excused trace doesn't count. A plate is never a repeat. The clock runs on and you keep what you're holding, but it sounds and costs like any failed swab, and she says "The spoon again. See case 1." It takes no number. In the report, that case gains a line such as "Found again at 1:15 and 1:27.", and the chart has a mark with its number at each of those times.
+- **A repeat opens nothing.** A failed swab of a tool, or of the apprentice's hands, is a repeat if an earlier case that night was a swab of the same thing and blamed exactly the same traces, and that thing hasn't been washed since. So a wash ends a case: the next failure opens a new one, and later repeats refer to that. Washing something else ends nothing, and an excused trace doesn't count. A plate is never a repeat. The clock runs on and you keep what you're holding, but it sounds and costs like any failed swab, and she says "The spoon again. See case 1." It takes no number. In the report, that case gains a line such as "Found again at 1:15 and 1:27.", and the chart has a mark with its number at each of those times.
 - **The score** is the percentage of guests who were fed, rounded down, less 12 for each returned plate and 5 for each failed swab. It can't fall below 0, and the report says so when the deductions exceed the points. A starts at 90, B at 75, C at 55 and D at 35. A returned plate loses its guest.
 
 The clock stops while a case is open or the tab is hidden. Escape, Enter or Carry on closes a case, but a press that began before the case had been open for a second does nothing, however long it's held. The browser keeps your best result for each night from the moment that it ends, but not a night in progress.
@@ -71,8 +71,9 @@ The proofs are about the game behind the page, and say nothing of a call that pa
 - Proved: she goes on eyeing that thing until the swab, unless it's out of her reach. If it would fail, Training's chef says to wash, bin or serve it. The chef never says to serve a plate that would come back.
 - Only tested: that she starts with the spoon on the other nights and gets around to everything, and that her words, her mark and its countdown show what she's eyeing.
 
-**A repeat opens no case. It costs 5 points like any failed swab, and the case files give each failed swab's time exactly once, as a finding or as found again.** A plate is never a repeat, so its chain can be shown twice. A tool that was washed and soiled again can be one, and then the touches that soiled it again aren't shown.
-- Proved: a failed swab is a repeat exactly when it's of a tool or his hands, and an earlier case swabbed the same thing and blamed the same traces. It's then filed under that case, with its own time, and adds no case. No case of a night is a repeat of an earlier one.
+**A repeat opens no case. It costs 5 points like any failed swab, and the case files give each failed swab's time exactly once, as a finding or as found again.** A plate is never a repeat, so its chain can be shown twice.
+- Proved: every failed swab is filed under a case whose chains are the exact touches that caused that swab. The case has a chain for just the traces that the swab blamed, and each is still real at the time of the swab.
+- Proved: a failed swab is a repeat exactly when it's of a tool or his hands, and an earlier case swabbed the same thing and blamed the same traces, with no wash of it in between. It's then filed under that case, with its own time, and adds no case. No case of a night is a repeat of an earlier one.
 - Proved: each failed swab is filed exactly once, with its time, and no other swab is filed.
 - Only tested: that the report prints those times, in order, and marks them on the chart. The same goes for the clock running on, your keeping what you hold, and her words. The plain model files whole nights of swabs too.
 - Only tested: that the same moves give the same orders, swabs, verdicts and score as before there were repeats, on twenty nights of random cooking.

@@ -4,7 +4,7 @@ import ./moves { Spot }
 import ./things { Thing }
 import ./tickets { Ticket }
 import ./traces { Trace, Traces }
-import ./trail { Link, all_mattered, follow, is_real }
+import ./trail { Link, all_mattered, follow, is_real, is_unwashed }
 
 pub type Cause = returned(Ticket) | swab(Spot)
 
@@ -17,7 +17,7 @@ pub data Repeat { time: Int, case_index: Int }
 pub data Chain { key trace: Trace, links: List<Link> }
 
 // Whether the ledger bears a case out: `count` is where it stood at `time`, and a thing other
-// than food then carried something that was banned.
+// than food then carried something that was banned. A swab of a tool or his hands is about them.
 pub spec fn Case.stands(self, ledger: Ledger) -> Bool {
   0 <= @count <= ledger.entries.size
     and @time <= ledger.now
@@ -25,6 +25,8 @@ pub spec fn Case.stands(self, ledger: Ledger) -> Bool {
       if i < @count { entry.time <= @time } else { entry.time >= @time }
     }
     and @thing is not :food(_, _)
+    and (if @cause is :swab(:tool(tool)) { @thing == :tool(tool) })
+    and (if @cause == :swab(:hands) { @thing == :hands })
     and carried(ledger.entries[..@count], @thing).overlaps(@banned)
 }
 
@@ -41,11 +43,12 @@ pub fn Case.open(ledger: Ledger, cause: Cause, thing: Thing, banned: Traces) -> 
 }
 
 // The rule for a repeat, stated apart from the code: both cases are swabs of the same tool, or of
-// the apprentice's hands, and they blame exactly the same traces.
+// the apprentice's hands, with no wash of that in between, and they blame exactly the same traces.
 pub spec fn Case.is_repeat_of(self, earlier: Case, ledger: Ledger) -> Bool {
   :swab(spot) = @cause else return false
   spot is :tool(_) | :hands
     and earlier.cause == :swab(spot)
+    and is_unwashed(ledger.entries, @thing, earlier.count, @count)
     and every trace: Trace { @blames(ledger, trace) == earlier.blames(ledger, trace) }
 }
 
@@ -68,12 +71,17 @@ spec fn Case.blames(self, ledger: Ledger, trace: Trace) -> Bool {
 // The index of the earlier case that this one would only tell again.
 pub fn Case.find_original(self, earlier: [Case], ledger: Ledger) -> Int? {
   proved require 0 <= @count <= ledger.entries.size
-  proved require every case in earlier { 0 <= case.count <= ledger.entries.size }
+  proved require every case in earlier { 0 <= case.count <= @count }
   claim (result is none) == every case in earlier { not @is_repeat_of(case, ledger) }
   claim if result is some(i) { 0 <= i < earlier.size and @is_repeat_of(earlier[i], ledger) }
 
   if @cause is not :swab(:tool(_) | :hands) { return none }
-  earlier.find_where(case => case.cause == @cause and case.blamed(ledger) == @blamed(ledger))
+  earlier.find_where(case => {
+    is_ended = ledger.entries[case.count..@count].any(
+      entry => entry.event is :wash(item) and item.thing() == @thing
+    )
+    case.cause == @cause and not is_ended and case.blamed(ledger) == @blamed(ledger)
+  })
 }
 
 fn Case.blamed(self, ledger: Ledger) -> Traces {

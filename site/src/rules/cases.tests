@@ -64,14 +64,16 @@ test "an excused trace doesn't make a new case" {
   expect times(service) == [[630, 750]]
 }
 
-test "after a wash, the same trace is a repeat, and a different one isn't" {
-  (ingredient, expected) = each((Ingredient.nuts, 1), (Ingredient.egg, 2))
+test "after a wash, any trace makes a new case, which is the one that's repeated" {
+  ingredient = each(Ingredient.nuts, Ingredient.egg)
   var service = first_case_for([:nuts])
   _ = service.drag(board, :sink)
   while service.kitchen.is_washing(:tool(:oak_board)) { service.tick() }
   soil_board(edit service, [ingredient])
-  swab_only(edit service, board)
-  expect service.cases.size == expected and service.tally().failed_swabs == 2
+  for _ in 0..2 { swab_only(edit service, board) }
+
+  // The board queued behind the other tools, so she had nothing to swab at 1:15 and 1:27.
+  expect times(service) == [[630], [990, 1110]] and service.tally().failed_swabs == 3
 }
 
 test "a plate opens a case every time" {

@@ -15,13 +15,15 @@ import ./traces { Trace, Traces }
 type Place = tool(Tool) | hands | food_on(Tool) | plate(Int)
 
 // `worked` counts the ticks for which the apprentice's turn hasn't stood still.
-// `files` has the times at which each swabbed thing was blamed for the same traces.
+// `files` has the times at which each swabbed thing was blamed for the same traces, and `open` has
+// the positions of those whose tool or hands haven't been washed since.
 type Model {
   traces: Map<Place, Traces> = Map(),
   worked: Int = 0,
   warning: Deed? = none,
   deeds: List<Deed> = [],
   files: List<File> = [],
+  open: List<(Place, Int)> = [],
 }
 
 type File { spot: Spot, blamed: List<Trace>, times: List<Int> }
@@ -36,6 +38,11 @@ fn Model.mix(edit self, places: [Place]) {
   var all = Traces {}
   for place in places { all = all.union(@at(place)) }
   for place in places { @traces[place] = all }
+}
+
+fn Model.wash(edit self, place: Place) {
+  @traces[place] = Traces {}
+  @open.retain(((swabbed, _)) => swabbed != place)
 }
 
 fn Model.apply(edit self, move: Move) {
@@ -96,7 +103,7 @@ fn Model.meddle(edit self, deed: Deed) {
   }
 }
 
-// A failed swab of a tool or his hands goes in an earlier file, if that has the same thing and
+// A failed swab of a tool or his hands goes in an open file, if that has the same thing and
 // traces. The kitchen is from `before` the tick, since a guest may leave just after the swab.
 fn Model.watch_inspector(edit self, before: Kitchen, swab: Swab) {
   (place, excused) = match swab.spot {
@@ -108,13 +115,14 @@ fn Model.watch_inspector(edit self, before: Kitchen, swab: Swab) {
   blamed = @at(place).list().filter(trace => not (excused else Traces {}).has(trace))
   expect swab.is_clean == blamed.is_empty()
   if swab.is_clean { return }
-  for edit file in @files {
-    if place is not :plate(_) and file.spot == swab.spot and file.blamed == blamed {
-      file.times.push(swab.time)
+  for (swabbed, i) in @open {
+    if swabbed == place and @files[i].blamed == blamed {
+      @files[i].times.push(swab.time)
       return
     }
   }
 
+  if place is not :plate(_) { @open.push((place, @files.size)) }
   @files.push(File { spot: swab.spot, blamed, times: [swab.time] })
 }
 
@@ -205,7 +213,7 @@ fn play_beside_model(night: Night, seed: Int) -> Model {
     before = copy service.kitchen
     service.tick()
     for wash in before.sink {
-      if not service.kitchen.is_washing(wash.item) { model.traces[place_of(wash.item)] = Traces {} }
+      if not service.kitchen.is_washing(wash.item) { model.wash(place_of(wash.item)) }
     }
 
     warning = if service.apprentice.activity is :warning(deed) { some(deed) } else { none }

@@ -15,7 +15,7 @@ spec fn is_recorded(entries: [Entry], link: Link) -> Bool {
     and (sides == (link.from, link.to) or sides == (link.to, link.from))
 }
 
-spec fn is_unwashed(entries: [Entry], thing: Thing, start: Int, end: Int) -> Bool {
+pub spec fn is_unwashed(entries: [Entry], thing: Thing, start: Int, end: Int) -> Bool {
   every i in start..end {
     if entries.get(i) is some(entry) and entry.event is :wash(item) { thing != item.thing() }
   }
