@@ -1,7 +1,7 @@
 import test_tabs { css, wait }
 import ./player {
-  carry_on, is_holding, serve_eggy_guacamole, start_sunday, start_training, state_of, tap, text_of,
-  wait_until,
+  carry_on, failed_swabs, finish_night, is_holding, serve_eggy_guacamole, soil_spoon, start_sunday,
+  start_training, state_of, tap, text_of, wait_until, wash_at,
 }
 
 with test_tabs
@@ -87,6 +87,38 @@ test "she stops naming and marking the spoon once it's been whisked away" {
   tap(tab, "tool-spoon sink")
   expect text_of(tab, "#inspector") == "Gone, is it? I'll find something else…"
   expect tab.count(css(".suspicion")) == 0 and tab.count(css(".bust > svg")) == 1
+}
+
+test "if what she's eyeing is whisked away, she swabs the one thing that's left" {
+  set_time_limit(120s)
+  tab = start_training()
+  soil_spoon(tab)
+  wait_until(tab, 61)
+  expect tab.count(css("#tool-spoon .suspicion")) == 1
+  wash_at(tab, 61, "spoon oak_board copper_pan green_board knife cleaver")
+  wait_until(tab, 63)
+  expect text_of(tab, "dialog .finding") == "A swab at 1:03 found raw egg on the iron pan."
+}
+
+test "with nothing to eye she skips that swab, and her next round is on time" {
+  set_time_limit(120s)
+  tab = start_training()
+  wash_at(tab, 56, "iron_pan oak_board copper_pan green_board knife cleaver spoon")
+  wait_until(tab, 61)
+  tap(tab, "crate-egg tool-iron_pan tool-iron_pan bin")
+  wait_until(tab, 63)
+  expect tab.count(css("dialog")) == 0 and failed_swabs(tab) == "0"
+  wash_at(tab, 71, "oak_board copper_pan")
+  wait_until(tab, 72)
+  expect tab.count(css("#tool-iron_pan .suspicion")) == 1
+  wait_until(tab, 75)
+  expect text_of(tab, "dialog .finding") == "A swab at 1:15 found raw egg on the iron pan."
+  _ = finish_night(tab)
+  expect text_of(tab, "[role=tab]") == "Case 1, 1:15"
+
+  // Nothing is marked at 1:03, which is 30% of the way through the night, but a wash is at 1:01.
+  expect tab.count(css(".track [x='30%']")) == 0
+  expect tab.count(css("#lane-iron_pan .track svg[x='{6100.0 / 210.0}%']")) == 2
 }
 
 test "on Sunday she starts with his hands, and his turn waits for her swab" {

@@ -30,6 +30,7 @@ pub fn tap(tab: BrowserTab, ids: Str) {
 pub fn text_of(tab: BrowserTab, selector: Str) -> Text { tab.texts(css(selector)).join(" | ") }
 pub fn state_of(tab: BrowserTab, tool: Str) -> Text { text_of(tab, "#tool-{tool} .state") }
 pub fn hands_of(tab: BrowserTab) -> Text { text_of(tab, "#hands .state") }
+pub fn failed_swabs(tab: BrowserTab) -> Text { tab.texts(css("#tally dd"))[3] }
 pub fn is_holding(tab: BrowserTab) -> Bool { tab.count(css(".station[aria-pressed=true]")) > 0 }
 
 // Serves training's first two orders without washing up, so the second comes back at 0:09.
@@ -65,6 +66,17 @@ pub fn wait_until(tab: BrowserTab, seconds: Int) {
     expect tab.count(css("dialog")) == 0
     wait(1s)
   }
+}
+
+pub fn wash_at(tab: BrowserTab, seconds: Int, tools: Str) {
+  wait_until(tab, seconds)
+  for tool in tools.split(' ') { tap(tab, "tool-{tool} sink") }
+}
+
+// Leaves raw egg on the spoon and the empty iron pan, at 0:01.
+pub fn soil_spoon(tab: BrowserTab) {
+  wait_until(tab, 1)
+  tap(tab, "crate-egg tool-iron_pan tool-spoon tool-iron_pan tool-iron_pan bin")
 }
 
 // Makes and serves Sunday's first order, which takes three seconds.

@@ -1,7 +1,8 @@
 // A failed swab that would only tell an earlier case again.
 import test_tabs { BrowserTab, css, wait }
 import ./player {
-  LoadedDice, carry_on, finish_night, start_sunday, start_training, tap, text_of, wait_until,
+  LoadedDice, carry_on, failed_swabs, finish_night, soil_spoon, start_sunday, start_training, tap,
+  text_of, wait_until, wash_at,
 }
 import ./state/dice { Dice }
 
@@ -9,8 +10,7 @@ with test_tabs
 
 // Returns at 1:03, with the case for raw egg on the spoon closed.
 fn close_first_case(tab: BrowserTab) {
-  wait_until(tab, 1)
-  tap(tab, "crate-egg tool-iron_pan tool-spoon tool-iron_pan tool-iron_pan bin")
+  soil_spoon(tab)
   wait_until(tab, 63)
   expect text_of(tab, "dialog .finding") == "A swab at 1:03 found raw egg on the spoon."
   carry_on(tab)
@@ -22,18 +22,11 @@ fn after_first_case() -> BrowserTab {
   tab
 }
 
-fn wash_at(tab: BrowserTab, seconds: Int, tools: Str) {
-  wait_until(tab, seconds)
-  for tool in tools.split(' ') { tap(tab, "tool-{tool} sink") }
-}
-
 fn leave_her_only_the_spoon(tab: BrowserTab) {
   wash_at(tab, 71, "oak_board copper_pan green_board knife cleaver iron_pan")
 }
 
 fn do_so_again(tab: BrowserTab) { wash_at(tab, 83, "oak_board copper_pan") }
-
-fn failed_swabs(tab: BrowserTab) -> Text { tab.texts(css("#tally dd"))[3] }
 
 // Returns at 1:16.
 fn hold_bread_through_a_repeat(tab: BrowserTab) {
