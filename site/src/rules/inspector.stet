@@ -21,7 +21,7 @@ pub type Gaze = idle | eyeing(Spot) | searching
 
 pub type Inspector {
   pub readonly arrives_at: Int,
-  eyeing: Spot? = none,
+  pub readonly eyeing: Spot? = none,
   pub readonly swabs: List<Swab> = [],
   rng: Rng,
 }

@@ -63,6 +63,18 @@ pub type Service {
       not (0 < waited % (12 * second) <= 3 * second)
     }
   }
+  // She swabs only three seconds after she began to eye something. Her gaze begins only as a round
+  // starts, it lasts for no more than three seconds, and a swab comes only at the end of it.
+  claim if @inspector.eyeing is not none {
+    @now() >= @inspector.arrives_at
+      and (@now() - @inspector.arrives_at) % (12 * second) < 3 * second
+  }
+  claim every pub method {
+    into_round = (@now() - @inspector.arrives_at) % (12 * second)
+    was_idle = old @inspector.eyeing is none
+    (if was_idle and @inspector.eyeing is not none { into_round == 0 })
+      and if @inspector.swabs != old @inspector.swabs { not was_idle and into_round == 3 * second }
+  }
   claim every case in @cases { case.stands(@kitchen.ledger) }
   // The cook is never shown the same case twice.
   claim every later in 0..@cases.size {
