@@ -15,7 +15,7 @@ Start with Training, where a lamp shows the traces and the chef gives advice. On
 - **Cook.** Drag food to a board or a pan, bring a knife or the spoon to it if the ticket asks, drag it to its plate, and press Serve. You can also tap twice, or press the key that each station shows. With an empty hand, a finished plate's key serves it. P pauses.
 - **Use both thumbs.** Taps that overlap count once each, in the order in which the fingers came down, so a tap waits for any earlier finger to lift. That goes for Serve, Pause and Sound too. Once a finger has dragged something off its station, the others do nothing, even those that came down first.
 - **Wash.** Drag an empty tool to the sink, which takes five seconds for each, one at a time. Cooking removes no trace. Food or a plate that you doubt can go in the bin. A plate that's put in the bin or the sink is replaced at once, empty.
-- **Mind the inspector.** She eyes a tool or a started plate for three seconds, and then swabs it. A tool may carry only the own trace of the food that's sitting on it, so a fresh fish on a fishy board passes. A plate may carry only what its ordered dish has by nature, whether or not that part is plated yet. Any other trace fails, even if the guest could eat it. If you whisk the thing away, she swabs something else, and doesn't say what.
+- **Mind the inspector.** She eyes a tool or a started plate for three seconds, and then swabs it. A tool may carry only the own trace of the food that's sitting on it, so a fresh fish on a fishy board passes. A plate may carry only what its ordered dish has by nature, whether or not that part is plated yet. Any other trace fails, even if the guest could eat it. If you whisk the thing away, she swabs something else, and doesn't say what. If she has nothing to eye as a round starts, she skips that round's swab, and her next round comes at its usual time.
 - **Read the case.** If it has several chains, a button for each trace at its top brings that chain into view, in the report too.
 - **A repeat opens nothing.** A failed swab of a tool, or of the apprentice's hands, is a repeat if an earlier case that night was a swab of the same thing and blamed exactly the same traces, and that thing hasn't been washed since. So a wash ends a case: the next failure opens a new one, and later repeats refer to that. Washing something else ends nothing, and an excused trace doesn't count. A plate is never a repeat. The clock runs on and you keep what you're holding, but it sounds and costs like any failed swab, and she says "The spoon again. See case 1." It takes no number. In the report, that case gains a line such as "Found again at 1:15 and 1:27.", and the chart has a mark with its number at each of those times.
 - **The score** is the percentage of guests who were fed, rounded down, less 12 for each returned plate and 5 for each failed swab. It can't fall below 0, and the report says so when the deductions exceed the points. A starts at 90, B at 75, C at 55 and D at 35. A returned plate loses its guest.
@@ -30,7 +30,7 @@ Sunday is a Friday with an apprentice in the kitchen, and its first order is Bru
 - **His first four turns** raid the nuts, borrow the knife, taste from the oak board and straighten the plate for order 1. He idles through one that's impossible when its warning is due. After those he picks a possible kind of deed at random, and then its target.
 - **His warning** is about a place, so he tastes whatever food is there by then, and straightens whatever started plate that order has. A fresh plate foils him only if it's still empty when the warning ends. If the deed is impossible when the warning ends, he touches nothing. Holding a thing doesn't protect it. His line says which happened, until his next warning is due.
 - **Wash him** when his hands read "used": drag or tap him to the sink, or press O, which sends him at once unless you're holding something else. O and then I does the same. He queues like a tool. He refuses if they're clean, and no other drag to or from him is allowed.
-- **His turn stands still** while he's at the sink, queuing or washing, and for the three seconds before each swab is due. A warning stays up meanwhile. Within one instant the sink comes first, then he, then the inspector, then guests leaving.
+- **His turn stands still** while he's at the sink, queuing or washing, and for the three seconds before each swab is due, even one that she skips. A warning stays up meanwhile. Within one instant the sink comes first, then he, then the inspector, then guests leaving.
 - **The inspector** starts with his hands, unless he's at the sink, and any trace on them fails. That case is headed "Where have those hands been?" Sunday's other cases answer their heading, with whoever made the first chain's last link onto the thing that it names. A case's plates are numbered in the order in which they were set out, which is when the order came or the plate was replaced. The heading stays "Who touched the plate?" even then, and its answer is about the plate that was examined.
 - **The report's chart** has a row for his hands, and a mark of its own for his touches.
 
@@ -67,7 +67,8 @@ The proofs are about the game behind the page, and say nothing of a call that pa
 
 **A swab fails exactly when it finds a trace that isn't excused.** A plate is excused what its ordered dish has by nature, and a tool what the food that's on it has by nature. The apprentice's hands are excused nothing.
 - Proved: all of that. No plate is blamed for what its guest ordered, and none passes that its guest would refuse. A failed swab blames the traces that weren't excused and no others, and opens one case unless it's a repeat.
-- Proved: from halfway, and every twelve seconds, she eyes a tool or an apprentice that isn't at the sink, or a plate that's been started, if there is one. Three seconds later she swabs it, or something else if it has gone. She starts with his hands if she can reach them.
+- Proved: from halfway, and every twelve seconds, she eyes a tool or an apprentice that isn't at the sink, or a plate that's been started, if there is one. Three seconds later she swabs it, or something else if it has gone and anything is left. She starts with his hands if she can reach them.
+- Proved: she swabs only three seconds after she began to eye something, so a round in which she eyes nothing has no swab.
 - Proved: she goes on eyeing that thing until the swab, unless it's out of her reach. If it would fail, Training's chef says to wash, bin or serve it. The chef never says to serve a plate that would come back.
 - Only tested: that she starts with the spoon on the other nights and gets around to everything, and that her words, her mark and its countdown show what she's eyeing.
 
@@ -76,7 +77,7 @@ The proofs are about the game behind the page, and say nothing of a call that pa
 - Proved: a failed swab is a repeat exactly when it's of a tool or his hands, and an earlier case swabbed the same thing and blamed the same traces, with no wash of it in between. It's then filed under that case, with its own time, and adds no case. No case of a night is a repeat of an earlier one.
 - Proved: each failed swab is filed exactly once, with its time, and no other swab is filed.
 - Only tested: that the report prints those times, in order, and marks them on the chart. The same goes for the clock running on, your keeping what you hold, and her words. The plain model files whole nights of swabs too.
-- Only tested: that the same moves give the same orders, swabs, verdicts and score as before there were repeats, on twenty nights of random cooking.
+- Only tested: that the same moves give the same orders, swabs, verdicts and score as before there were repeats or skipped swabs, on twenty nights of random cooking.
 - Only checked by hand: that a repeat sounds like any failed swab.
 
 **The apprentice touches only what his warning said, after three full seconds of it, and never less than three seconds before a swab.**

@@ -116,7 +116,7 @@ test "with nothing to eye she skips that swab, and her next round is on time" {
   _ = finish_night(tab)
   expect text_of(tab, "[role=tab]") == "Case 1, 1:15"
 
-  // Nothing is marked at 1:03, which is 30% of the way through the night, but a wash is at 1:01.
+  // The night lasts 210 seconds. Nothing is marked at 1:03, but a wash and a touch are at 1:01.
   expect tab.count(css(".track [x='30%']")) == 0
   expect tab.count(css("#lane-iron_pan .track svg[x='{6100.0 / 210.0}%']")) == 2
 }

@@ -86,7 +86,11 @@ pub spec fn Inspector.has_taken_turn(self, before: Inspector, kitchen: Kitchen) 
 
   is_due = waited >= 0 and waited % (12 * second) == 3 * second
   if not is_due { return @swabs == before.swabs and @eyeing == before.eyeing }
-  if not can_reach_any { return @swabs == before.swabs and @eyeing is none }
+
+  // She skips the swab if she had nothing to eye, or has nothing to swab.
+  if before.eyeing is none or not can_reach_any {
+    return @swabs == before.swabs and @eyeing is none
+  }
 
   // Three seconds later she takes one fair swab, of that thing if it's still there.
   swab = @swabs.last() else return false
@@ -164,8 +168,9 @@ pub fn Inspector.act(edit self, kitchen: Kitchen) -> Case? {
 
   if since_arrival % swab_gap != warning_time { return none }
 
-  // If what she was eyeing has been whisked away, she swabs something else at once.
-  eyed = @eyeing.take()
+  // If she had nothing to eye, she skips this swab. If what she was eyeing has been whisked away,
+  // she swabs something else at once.
+  eyed = try @eyeing.take()
   target = try choose(edit @rng, kitchen, eyed)
   is_clean = target.passes(kitchen)
   @swabs.push(Swab { time: kitchen.now(), spot: target.spot, is_clean })
