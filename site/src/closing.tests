@@ -1,6 +1,8 @@
 // Which presses close a case.
 import test_tabs { BrowserTab, css, wait }
-import ./player { is_holding, serve_eggy_guacamole, start_training, tap, text_of }
+import ./player {
+  is_holding, serve_eggy_guacamole, soil_spoon, start_training, tap, text_of, wait_until,
+}
 
 with test_tabs
 
@@ -127,4 +129,24 @@ test "each case has a first second of its own, and the pause dialog has none" {
   expect tab.is_visible("Back to work")
   tab.press("escape")
   expect not tab.is_visible("Back to work")
+}
+
+test "Enter and Space close a case after a click on the bread or its text, but not at once" {
+  set_time_limit(240s)
+  key = each("enter", "space")
+  is_on_text = each(false, true)
+  tab = start_training()
+  tab.resize(1280, 800)
+  soil_spoon(tab)
+  wait_until(tab, 62)
+  tab.hover(css("#crate-bread"))
+  wait_until(tab, 63)
+  if is_on_text { tab.hover(css(".finding")) }
+  tab.pointer_down()
+  tab.pointer_up()
+  tab.press(key)
+  wait(2s)
+  expect is_open(tab)
+  tab.press(key)
+  expect not is_open(tab) and not is_holding(tab)
 }
