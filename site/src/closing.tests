@@ -1,8 +1,11 @@
 // Which presses close a case.
+import random { Rng }
 import test_tabs { BrowserTab, css, wait }
 import ./player {
-  is_holding, serve_eggy_guacamole, soil_spoon, start_training, tap, text_of, wait_until,
+  LoadedDice, cook_without_washing, is_holding, serve_eggy_guacamole, soil_spoon, start_night,
+  start_training, tap, text_of, wait_until,
 }
+import ./state/dice { Dice }
 
 with test_tabs
 
@@ -149,4 +152,54 @@ test "Enter and Space close a case after a click on the bread or its text, but n
   expect is_open(tab)
   tab.press(key)
   expect not is_open(tab) and not is_holding(tab)
+}
+
+// Presses something other than Carry on, with either button of the mouse or with a finger.
+fn click_astray(tab: BrowserTab, edit rng: Rng) {
+  inside = ["h2", ".finding", "footer span", "nav button:last-child"].map(part => "dialog {part}")
+  target =
+    css(rng.choice(inside.filter(part => tab.count(css(part)) > 0)) else panic("it has text"))
+  match rng.below(5) {
+    0 => tab.click(target)
+    1 => tab.right_click(target)
+    2 => tab.tap(target)
+    3 => {
+      tab.point_at(css("dialog"), -5.0, 40.0)
+      tab.pointer_down()
+      tab.pointer_up()
+    }
+    else => {
+      tab.finger_down(css("dialog"), -5.0, 40.0)
+      tab.finger_up()
+    }
+  }
+}
+
+test "wherever I've clicked, Enter and Space close a case after its first second, and only then"
+    with Dice = LoadedDice { always: 1 } {
+  set_time_limit(600s)
+  tab = start_night("Saturday")
+  var rng = random.new(1), tabbed = 0
+  cook_without_washing(tab, () => {
+    key = ["enter", "space"][rng.below(2)]
+    for _ in 0..rng.below(2) { click_astray(tab, edit rng) }
+    tab.press(key)
+    wait(1s)
+    expect tab.count(css("dialog")) == 1
+
+    // They press a trace's button instead if the keyboard went to it, but not after another click.
+    if tab.count(css("dialog nav")) > 0 and rng.below(2) == 0 {
+      tab.press("shift+tab")
+      expect tab.count(css("dialog nav button:focus")) == 1
+      tab.press(key)
+      expect tab.count(css("dialog")) == 1
+      tabbed += 1
+    }
+
+    for _ in 0..=rng.below(2) { click_astray(tab, edit rng) }
+    tab.press(key)
+    expect tab.count(css("dialog")) == 0 and not is_holding(tab)
+  })
+
+  expect tabbed >= 3 and tab.count(css("[role=tab]")) >= 20
 }

@@ -1,6 +1,7 @@
 // Steps and questions that the page's tests share.
 import test_tabs { BrowserTab, css, open_blank_tab, wait }
 import ./rules/clock { clock_text, second }
+import ./rules/menu { Dish }
 import ./state/dice { Dice }
 import ./words
 
@@ -126,4 +127,39 @@ pub fn obey_chef(tab: BrowserTab) -> Int {
   }
 
   served
+}
+
+// Fills every order as it comes and washes nothing, until the report appears. `close` is called for
+// each case that opens, and has to close it.
+pub fn cook_without_washing(tab: BrowserTab, close: fn()) {
+  var served = 0
+  while tab.count(css("#grade")) == 0 {
+    number = served + 1
+    label = text_of(tab, "#order-{number} h2")
+    dish = Dish.all.first_where(dish => dish.label == label) else {
+      pass_second(tab, close)
+      continue
+    }
+
+    var surfaces = List<Text>()
+    for i, part in dish.parts() {
+      is_hot = part.prep is :fried | :stirred
+      surface = if is_hot { ["iron_pan", "copper_pan"][i] } else { ["oak_board", "green_board"][i] }
+      tap(tab, "crate-{part.ingredient.name} tool-{surface}")
+      if part.prep == :chopped { tap(tab, "tool-knife tool-{surface}") }
+      if part.prep is :mashed | :stirred { tap(tab, "tool-spoon tool-{surface}") }
+      surfaces.push(surface)
+    }
+
+    for _ in 0..3 { pass_second(tab, close) }
+    for surface in surfaces { tap(tab, "tool-{surface} plate-{number}") }
+    tab.click("Serve order {number}")
+    served += 1
+    if tab.count(css("dialog")) > 0 { close() }
+  }
+}
+
+fn pass_second(tab: BrowserTab, close: fn()) {
+  wait(1s)
+  if tab.count(css("dialog")) > 0 { close() }
 }
