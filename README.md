@@ -20,7 +20,7 @@ Start with Training, where a lamp shows the traces and the chef gives advice. On
 - **A repeat opens nothing.** A failed swab of a tool, or of the apprentice's hands, is a repeat if an earlier case that night was a swab of the same thing and blamed exactly the same traces, and that thing hasn't been washed since. So a wash ends a case: the next failure opens a new one, and later repeats refer to that. Washing something else ends nothing, and an excused trace doesn't count. A plate is never a repeat. The clock runs on and you keep what you're holding, but it sounds and costs like any failed swab, and she says "The spoon again. See case 1." It takes no number. In the report, that case gains a line such as "Found again at 1:15 and 1:27.", and the chart has a mark with its number at each of those times.
 - **The score** is the percentage of guests who were fed, rounded down, less 12 for each returned plate and 5 for each failed swab. It can't fall below 0, and the report says so when the deductions exceed the points. A starts at 90, B at 75, C at 55 and D at 35. A returned plate loses its guest.
 
-The clock stops while a case is open or the tab is hidden. Escape, Enter or Carry on closes a case, but a press that began before the case had been open for a second does nothing, however long it's held. The browser keeps your best result for each night from the moment that it ends, but not a night in progress.
+The clock stops while a case is open or the tab is hidden. Escape, Enter, Space or Carry on closes a case, wherever you've clicked, but a press that began before the case had been open for a second does nothing, however long it's held. If you've tabbed to a trace's button and haven't clicked since, Enter and Space press that button instead. The browser keeps your best result for each night from the moment that it ends, but not a night in progress.
 
 ## Sunday
 
@@ -90,7 +90,7 @@ The proofs are about the game behind the page, and say nothing of a call that pa
 - Only tested: that twelve nights of random cooking give the same orders, verdicts, swabs and cases as before, apart from repeats, and that playing Sunday keeps your other results.
 
 **No press closes a case unless it began after the case's first second.**
-- Only tested, with Escape, Enter, Space, the mouse and a finger, each begun before, during and after that second.
+- Only tested, with Escape, Enter, Space, the mouse and a finger, each begun before, during and after that second. That Enter and Space work wherever you've clicked is only tested too, with random clicks and taps at every case of a careless night.
 
 **The grade.**
 - Proved: each guest who has left and each failed swab is counted once, repeats included. The score and its letter are as given under How to play, so a returned plate rules out an A, and feeding nobody earns an F. Once a night is over, no verdict or swab is added.

@@ -41,17 +41,25 @@ pub view CaseDialog(case: Case) {
     if @is_noticed { game.close_case() }
   }
 
+  // Enter and Space go to Carry on, so only the keyboard may take the focus from it. A click gives
+  // the focus to a trace's button, or else to the dialog itself.
+  fn restore_focus() { Window.focus("carry-on") }
+
   <dialog.AlertDialog
     class="sheet-of-paper"
     aria-label="The inspector's case"
     on.close={close()}
     on.keydown={if event.key == "Escape" { key_down(event) }}
+    on.focus={restore_focus()}
+    on.mouseup={restore_focus()}
+    on.contextmenu={restore_focus()}
     on.pointerup={_ = @deliberate.swap_remove(:pointer(event.id))}
   >
     <CaseFile case={case}/>
     <footer>
       <span>"The clock is stopped."</span>
       <button
+        id="carry-on"
         class="primary"
         class.waiting={not @is_noticed}
         autofocus
