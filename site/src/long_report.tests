@@ -1,5 +1,5 @@
 // A report with many cases: its chart's numbered marks, and its tabs.
-import test_tabs { BrowserTab, css, wait }
+import test_tabs { BoundingBox, BrowserTab, css }
 import ./player {
   LoadedDice, carry_on, cook_without_washing, finish_night, soil_spoon, start_night, start_training,
   tap, text_of, wait_until, wash_at,
@@ -32,5 +32,58 @@ test "a plate that fails its swab and comes back in the same second has two mark
       == "Order 2 (Avocado toast) came back at 1:03 with raw egg on it."
     tab.click("Show case 1")
     expect text_of(tab, ".finding") == "A swab at 1:03 found raw egg on the plate for order 2."
+  }
+}
+
+fn is_within(inner: BoundingBox, outer: BoundingBox) -> Bool {
+  inner.x >= outer.x
+    and inner.y >= outer.y
+    and inner.x + inner.width <= outer.x + outer.width
+    and inner.y + inner.height <= outer.y + outer.height
+}
+
+fn seconds_in(text: Str) -> List<Int> {
+  text.words().list().filter_map(word => {
+    (minutes, some(seconds)) = word.cut(':') else return none
+    60 * try minutes.to_int() + try seconds[..2].to_int()
+  })
+}
+
+// Each mark is whole, in its row and at one of its case's times, and its middle shows that case.
+fn check_marks(tab: BrowserTab, length: Int) {
+  expect not tab.overflows_horizontally(css("html"))
+    and not tab.overflows_horizontally(css(".lane button"))
+  boxes = tab.bounding_boxes(css(".lane button"))
+  for box in boxes {
+    expect boxes.count(other => other.overlaps(box)) == 1 and box.width >= 24.0
+    expect is_within(box, tab.bounding_box(css("section:has(.lane)")))
+  }
+
+  for row in 1..=tab.count(css(".lane")) {
+    track = ".lane:nth-of-type({row}) .track"
+    for i, number in tab.texts(css("{track} button")) {
+      mark = css("{track} button:nth-of-type({i + 1})")
+      (box, lane) = (tab.bounding_box(mark), tab.bounding_box(css(track)))
+      expect lane.y <= box.y and box.y + box.height <= lane.y + lane.height
+      tab.click(mark)
+      expect text_of(tab, "[role=tab][aria-selected=true]").starts_with("Case {number},")
+      drawn_at = F64(length) * (box.x + box.width / 2.0 - lane.x) / lane.width
+      expect seconds_in(text_of(tab, ".finding, .again"))
+        .any(time => (F64(time) - drawn_at).abs() < 0.5)
+    }
+  }
+}
+
+test "every mark of a careless Saturday can be read and pressed, at any width"
+    with Dice = LoadedDice { always: 1 } {
+  set_time_limit(900s)
+  tab = start_night("Saturday")
+  cook_without_washing(tab, () => carry_on(tab))
+  expect tab.count(css("[role=tab]")) >= 30
+
+  // The chart's names grow wider at 761.
+  for (width, height) in screens[..] + [(761, 667)] {
+    tab.resize(width, height)
+    check_marks(tab, 180)
   }
 }
