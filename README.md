@@ -18,6 +18,7 @@ Start with Training, where a lamp shows the traces and the chef gives advice. On
 - **Mind the inspector.** She eyes a tool or a started plate for three seconds, and then swabs it. A tool may carry only the own trace of the food that's sitting on it, so a fresh fish on a fishy board passes. A plate may carry only what its ordered dish has by nature, whether or not that part is plated yet. Any other trace fails, even if the guest could eat it. If you whisk the thing away, she swabs something else, and doesn't say what. If she has nothing to eye as a round starts, she skips that round's swab, and her next round comes at its usual time.
 - **Read the case.** If it has several chains, a button for each trace at its top brings that chain into view, in the report too.
 - **A repeat opens nothing.** A failed swab of a tool, or of the apprentice's hands, is a repeat if an earlier case that night was a swab of the same thing and blamed exactly the same traces, and that thing hasn't been washed since. So a wash ends a case: the next failure opens a new one, and later repeats refer to that. Washing something else ends nothing, and an excused trace doesn't count. A plate is never a repeat. The clock runs on and you keep what you're holding, but it sounds and costs like any failed swab, and she says "The spoon again. See case 1." It takes no number. In the report, that case gains a line such as "Found again at 1:15 and 1:27.", and the chart has a mark with its number at each of those times.
+- **The report's chart** has a numbered mark for each case and repeat, in its row and at its time, and a press on one shows its case. Marks that would touch are stacked, and their row grows taller.
 - **The score** is the percentage of guests who were fed, rounded down, less 12 for each returned plate and 5 for each failed swab. It can't fall below 0, and the report says so when the deductions exceed the points. A starts at 90, B at 75, C at 55 and D at 35. A returned plate loses its guest.
 
 The clock stops while a case is open or the tab is hidden. Escape, Enter, Space or Carry on closes a case, wherever you've clicked, but a press that began before the case had been open for a second does nothing, however long it's held. If you've tabbed to a trace's button and haven't clicked since, Enter and Space press that button instead. The browser keeps your best result for each night from the moment that it ends, but not a night in progress.
@@ -32,7 +33,7 @@ Sunday is a Friday with an apprentice in the kitchen, and its first order is Bru
 - **Wash him** when his hands read "used": drag or tap him to the sink, or press O, which sends him at once unless you're holding something else. O and then I does the same. He queues like a tool. He refuses if they're clean, and no other drag to or from him is allowed.
 - **His turn stands still** while he's at the sink, queuing or washing, and for the three seconds before each swab is due, even one that she skips. A warning stays up meanwhile. Within one instant the sink comes first, then he, then the inspector, then guests leaving.
 - **The inspector** starts with his hands, unless he's at the sink, and any trace on them fails. That case is headed "Where have those hands been?" Sunday's other cases answer their heading, with whoever made the first chain's last link onto the thing that it names. A case's plates are numbered in the order in which they were set out, which is when the order came or the plate was replaced. The heading stays "Who touched the plate?" even then, and its answer is about the plate that was examined.
-- **The report's chart** has a row for his hands, and a mark of its own for his touches.
+- **The chart** has a row for his hands, and a mark of its own for his touches.
 
 ## The rules, and how they're kept
 
@@ -91,6 +92,10 @@ The proofs are about the game behind the page, and say nothing of a call that pa
 
 **No press closes a case unless it began after the case's first second.**
 - Only tested, with Escape, Enter, Space, the mouse and a finger, each begun before, during and after that second. That Enter and Space work wherever you've clicked is only tested too, with random clicks and taps at every case of a careless night.
+
+**No numbered mark on the chart covers another.**
+- Proved: stacking keeps each mark that it's given, at its own time, and two that are closer than a mark's width never share a tier, however many there are.
+- Only tested: that the page works out that width rightly and draws the marks there, whole, and that each shows its case. That's on a careless Saturday, at three sizes.
 
 **The grade.**
 - Proved: each guest who has left and each failed swab is counted once, repeats included. The score and its letter are as given under How to play, so a returned plate rules out an A, and feeding nobody earns an F. Once a night is over, no verdict or swab is added.

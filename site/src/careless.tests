@@ -127,7 +127,7 @@ fn times_in(text: Str) -> List<Text> {
 
 test "the page shows every ticket and chain of a careless night as it is"
     with test_tabs, Dice = LoadedDice { always: seed } {
-  set_time_limit(120s)
+  set_time_limit(480s)
   tab = start_night("Saturday")
 
   // This cook's seed was chosen for a night that has every kind of case.

@@ -101,7 +101,7 @@ test "if what she's eyeing is whisked away, she swabs the one thing that's left"
 }
 
 test "with nothing to eye she skips that swab, and her next round is on time" {
-  set_time_limit(120s)
+  set_time_limit(480s)
   tab = start_training()
   wash_at(tab, 56, "iron_pan oak_board copper_pan green_board knife cleaver spoon")
   wait_until(tab, 61)

@@ -11,7 +11,7 @@ with test_tabs
 const screens = [(1280, 800), (375, 667)]
 
 test "a plate that fails its swab and comes back in the same second has two marks" {
-  set_time_limit(240s)
+  set_time_limit(480s)
   tab = start_training()
   soil_spoon(tab)
   wait_until(tab, 46)

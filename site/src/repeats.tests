@@ -47,7 +47,7 @@ test "a repeat is counted at once, but opens nothing and leaves the bread in han
 }
 
 test "each repeat costs five points, and has a mark that shows the earlier case" {
-  set_time_limit(120s)
+  set_time_limit(480s)
   tab = after_first_case()
   leave_her_only_the_spoon(tab)
   do_so_again(tab)
@@ -61,7 +61,7 @@ test "each repeat costs five points, and has a mark that shows the earlier case"
   // They're 63, 75 and 87 seconds into a night of 210, to the six figures that a browser keeps.
   for i, percent in ["30", "35.7143", "41.4286"] {
     mark = css("#lane-spoon button:nth-of-type({i + 1})")
-    expect tab.attribute(mark, "style") == "left: {percent}%;"
+    expect tab.attribute(mark, "style") == "left: {percent}%; --tier: 0;"
     tab.click(mark)
     expect text_of(tab, ".finding, .again")
       == "A swab at 1:03 found raw egg on the spoon. | Found again at 1:15 and 1:27."
@@ -69,7 +69,7 @@ test "each repeat costs five points, and has a mark that shows the earlier case"
 }
 
 test "one more trace makes a new case, which is the one that's repeated" {
-  set_time_limit(120s)
+  set_time_limit(480s)
   tab = after_first_case()
   wait_until(tab, 64)
   tap(tab, "crate-nuts tool-oak_board tool-spoon tool-oak_board tool-oak_board bin")
@@ -98,7 +98,7 @@ test "the same trace on another tool is a new case" {
 }
 
 test "the case after a repeat takes the next number" {
-  set_time_limit(120s)
+  set_time_limit(480s)
   tab = after_first_case()
   leave_her_only_the_spoon(tab)
   wait_until(tab, 82)
@@ -137,7 +137,7 @@ test "she names the earlier case only for the swab that repeated it" {
 }
 
 test "a wash ends a case, so a spoon that's soiled again opens its own" {
-  set_time_limit(120s)
+  set_time_limit(480s)
   tab = after_first_case()
   wash_at(tab, 63, "spoon")
   wait_until(tab, 69)

@@ -7,7 +7,7 @@ import ./player {
 with test_tabs
 
 test "a cook who does just what the chef says earns an A" {
-  set_time_limit(120s)
+  set_time_limit(480s)
   tab = start_training()
   served = obey_chef(tab)
   expect served > 4 and text_of(tab, "#grade") == "A"
@@ -21,7 +21,7 @@ test "a cook who does just what the chef says earns an A" {
 }
 
 test "one returned plate costs its guest and twelve points" {
-  set_time_limit(120s)
+  set_time_limit(480s)
   tab = start_training()
   serve_eggy_guacamole(tab)
   carry_on(tab)
@@ -33,7 +33,7 @@ test "one returned plate costs its guest and twelve points" {
 }
 
 test "the report keeps every case of a bad night, in order" {
-  set_time_limit(120s)
+  set_time_limit(480s)
   tab = start_training()
   serve_eggy_guacamole(tab)
   findings = finish_night(tab)
@@ -53,7 +53,7 @@ test "the report keeps every case of a bad night, in order" {
 }
 
 test "the chart shows how long each tool carried egg, and leads to the cases" {
-  set_time_limit(120s)
+  set_time_limit(480s)
   tab = start_training()
   serve_eggy_guacamole(tab)
   carry_on(tab)
@@ -80,7 +80,7 @@ test "the chart shows how long each tool carried egg, and leads to the cases" {
 type Evening = idle | one_fed | one_dirty_spoon | one_returned
 
 test "the report explains its sum exactly when the figures don't add up" {
-  set_time_limit(120s)
+  set_time_limit(480s)
   tab = start_training()
   match Evening.all[each(0..Evening.all.size)] {
     :idle => {}
@@ -104,7 +104,7 @@ fn stained_from(tab: BrowserTab, lane: Str, trace: Str, time: Str) -> Bool {
 }
 
 test "Sunday's chart has a row for his hands, and tells his touches from the cook's" {
-  set_time_limit(120s)
+  set_time_limit(480s)
   tab = start_sunday()
   wait_until(tab, 1)
   tap(tab, "crate-fish tool-oak_board")

@@ -90,7 +90,6 @@ fn inspection_marks(service: Service, lane: Washable?) -> List<Mark> {
     }
   }
 
-  // Marks overlap on a phone, and one that's drawn before both its neighbors would be hidden.
   marks.sorted_by(mark => mark.time)
 }
 
@@ -100,4 +99,32 @@ fn lane_of(spot: Spot) -> Washable? {
     :hands => Washable.hands
     else => none
   }
+}
+
+// A lane's tiers are counted from 0, at its top.
+pub data Stacked { mark: Mark, tier: Int }
+
+// Puts each mark in the first tier that has room for it, where a mark is as wide as `span` ticks.
+pub fn stack(marks: [Mark], span: Int) -> List<Stacked> {
+  claim result.map(stacked => stacked.mark) == marks
+
+  // No mark covers another.
+  claim every later in 0..result.size {
+    every earlier in 0..later {
+      result[earlier].tier != result[later].tier
+        or (result[later].mark.time - result[earlier].mark.time).abs() >= span
+    }
+  }
+
+  var placed = List<Stacked>()
+  for mark in marks {
+    var tier = 0
+    while placed.any(other => other.tier == tier and (mark.time - other.mark.time).abs() < span) {
+      tier += 1
+    }
+
+    placed.push(Stacked { mark, tier })
+  }
+
+  placed
 }

@@ -15,3 +15,8 @@ test "each lane has its own stains, touches, washes and cases" {
   expect pan.stains == [Stain { trace: :egg, start: 0, end: 110 }]
   expect pan.marks.map(mark => mark.kind) == [:touch, :touch, :touch, :wash, :touch]
 }
+
+test "a mark takes the first tier that has room for it" {
+  marks = [0, 0, 9, 10, 18, 30].map(time => Mark { time, kind: :case(0) })
+  expect stack(marks, 10).map(stacked => stacked.tier) == [0, 1, 2, 0, 1, 0] and stack([], 10) == []
+}

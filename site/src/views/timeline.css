@@ -5,10 +5,11 @@ h2 { margin: 0; color: inherit; font: italic bold 1.3rem var(--font-heading) }
 .legend span, .name { display: flex; align-items: center; gap: .35rem }
 .legend svg { width: 1rem; height: 1rem }
 
-.lane { display: grid; grid-template-columns: var(--names) minmax(0, 1fr); border-top: 1px solid #fff2 }
+.lane { display: grid; grid-template-columns: var(--names) minmax(0, 1fr); align-items: start; border-top: 1px solid #fff2 }
 #lane-hands .name { line-height: 1 }
+.name { min-height: 32px }
 .name svg { flex: none; width: 1.6rem }
-.track { position: relative; height: 32px }
+.track { --tier-height: 26px; position: relative; height: calc(32px + var(--last-tier) * var(--tier-height)) }
 .track svg { overflow: visible }
 .track > svg { display: block; width: 100%; height: 100% }
 .track .his-touch { translate: 0 -12px }
@@ -16,15 +17,15 @@ h2 { margin: 0; color: inherit; font: italic bold 1.3rem var(--font-heading) }
 
 .track button {
   position: absolute;
-  top: 4px;
+  top: calc(4px + var(--tier) * var(--tier-height));
   display: grid;
   place-content: center;
-  width: 24px;
+  width: var(--mark-width);
   height: 24px;
   min-height: 0;
   padding: 0;
   border: 1.5px solid #fff;
-  border-radius: 50%;
+  border-radius: 12px;
   background: #d6341f;
   color: #fff;
   font-size: .75rem;

@@ -1,4 +1,5 @@
 // The whole night under the inspector's lamp: what each tool carried, and for how long.
+import page
 import ../art/scenes { ThingArt }
 import ../art/tools { PlateArt }
 import ../rules/clock { clock_text, second }
@@ -10,6 +11,9 @@ import ../words
 
 const axis_step = 30 * second
 
+// Numbered marks are stacked in tiers, so as to be at least this many pixels apart.
+const mark_gap = 2
+
 const legend: List<(MarkKind, Text)> = [
   (:touch, "touched"),
   (:apprentice_touch, "touched by the apprentice"),
@@ -20,12 +24,26 @@ const legend: List<(MarkKind, Text)> = [
   (:case(0), "case"),
 ]
 
+// In pixels. The marks are round until their numbers need more room.
+fn mark_width(last_number: Int) -> Int { 8 + 8 * max("{last_number}".size, 2) }
+
 fn percent(time: Int, length: Int) -> F64 { 100.0 * F64(time) / F64(max(length, 1)) }
 
 pub view Timeline(service: Service, on.choose_case: Int) {
+  var track_width = 800
   live length = service.now()
+  live lanes = history.lanes(service)
+  live width = mark_width(service.cases.size)
+  live span = (@length * (@width + mark_gap)).ceil_div(@track_width)
 
-  <section>
+  // The axis is as wide as each lane's track. Until it has been measured, that's a guess.
+  task measure {
+    await page.watch_rect(".axis", box => {
+      if box?.width.to_int() is some(width) and width > 0 { @track_width = width }
+    })
+  }
+
+  <section style.--mark-width="{@width}px">
     <h2>"The night under the lamp"</h2>
     <p class="legend">
       for trace in Trace.all { <b class="trace trace-{trace.name}">{trace.label}</b> }
@@ -36,8 +54,8 @@ pub view Timeline(service: Service, on.choose_case: Int) {
         </span>
       }
     </p>
-    for i, lane in history.lanes(service) key i {
-      <LaneRow lane={lane} length={@length} on.choose_case={on.choose_case(value)}/>
+    for i, lane in @lanes key i {
+      <LaneRow lane={lane} length={@length} span={@span} on.choose_case={on.choose_case(value)}/>
     }
     <div class="axis">
       for step in 0..=@length / axis_step {
@@ -57,7 +75,9 @@ fn lane_id(lane: Lane) -> HtmlName {
   }
 }
 
-view LaneRow(lane: Lane, length: Int, on.choose_case: Int) {
+view LaneRow(lane: Lane, length: Int, span: Int, on.choose_case: Int) {
+  live numbered = history.stack(lane.marks.filter(mark => mark.kind is :case(_)), span)
+
   <div class="lane" id={lane_id(lane)}>
     <span class="name">
       <svg class="art" viewBox="-60 -60 120 120" aria-hidden="true">
@@ -65,7 +85,7 @@ view LaneRow(lane: Lane, length: Int, on.choose_case: Int) {
       </svg>
       {words.capitalized(lane.item.map(item => words.spot_name(home_of(item))) else "plates")}
     </span>
-    <div class="track">
+    <div class="track" style.--last-tier={@numbered.map(stacked => stacked.tier).max() else 0}>
       <svg>
         for i, stain in lane.stains key i {
           <rect
@@ -80,15 +100,17 @@ view LaneRow(lane: Lane, length: Int, on.choose_case: Int) {
           />
         }
         for i, mark in lane.marks key i {
+          if mark.kind is :case(_) { continue }
           <svg x="{percent(mark.time, length)}%" y="16"><Symbol kind={mark.kind}/></svg>
         }
       </svg>
-      for i, mark in lane.marks key i {
-        if mark.kind is :case(index) {
+      for i, stacked in @numbered key i {
+        if stacked.mark.kind is :case(index) {
           <button
             class="plain"
             aria-label="Show case {index + 1}"
-            style.left="{percent(mark.time, length)}%"
+            style.left="{percent(stacked.mark.time, length)}%"
+            style.--tier={stacked.tier}
             on.click={on.choose_case(index)}
           >
             {index + 1}
