@@ -9,6 +9,7 @@ import ./state/dice { Dice }
 with test_tabs
 
 const screens = [(1280, 800), (375, 667)]
+const selected = "[role=tab][aria-selected=true]"
 
 test "a plate that fails its swab and comes back in the same second has two marks" {
   set_time_limit(480s)
@@ -66,7 +67,7 @@ fn check_marks(tab: BrowserTab, length: Int) {
       (box, lane) = (tab.bounding_box(mark), tab.bounding_box(css(track)))
       expect lane.y <= box.y and box.y + box.height <= lane.y + lane.height
       tab.click(mark)
-      expect text_of(tab, "[role=tab][aria-selected=true]").starts_with("Case {number},")
+      expect text_of(tab, selected).starts_with("Case {number},")
       drawn_at = F64(length) * (box.x + box.width / 2.0 - lane.x) / lane.width
       expect seconds_in(text_of(tab, ".finding, .again"))
         .any(time => (F64(time) - drawn_at).abs() < 0.5)
@@ -74,7 +75,27 @@ fn check_marks(tab: BrowserTab, length: Int) {
   }
 }
 
-test "every mark of a careless Saturday can be read and pressed, at any width"
+// Whether this is wholly inside the window and the box that holds the tabs.
+fn is_in_view(tab: BrowserTab, window: BoundingBox, box: BoundingBox) -> Bool {
+  is_within(box, window) and is_within(box, tab.bounding_box(css("[role=tablist]")))
+}
+
+// Starting from case 1, it keeps clicking the last tab that's wholly in view.
+fn click_through_tabs(tab: BrowserTab, window: BoundingBox) {
+  tab.click(css("#lane-plates button", text: "1"))
+  boxes = tab.bounding_boxes(css("[role=tab]"))
+  var reached = 0
+  while reached < boxes.size - 1 {
+    last =
+      tab.bounding_boxes(css("[role=tab]")).find_last_where(box => is_in_view(tab, window, box))
+    expect last is some(index) and index > reached
+    reached = last else return
+    tab.click(css("[role=tab]:nth-of-type({reached + 1})"))
+    expect text_of(tab, selected).starts_with("Case {reached + 1},")
+  }
+}
+
+test "every mark and tab of a careless Saturday can be read and pressed, at any width"
     with Dice = LoadedDice { always: 1 } {
   set_time_limit(900s)
   tab = start_night("Saturday")
@@ -84,6 +105,8 @@ test "every mark of a careless Saturday can be read and pressed, at any width"
   // The chart's names grow wider at 761.
   for (width, height) in screens[..] + [(761, 667)] {
     tab.resize(width, height)
+    window = BoundingBox { x: 0.0, y: 0.0, width: F64(width), height: F64(height) }
     check_marks(tab, 180)
+    click_through_tabs(tab, window)
   }
 }
