@@ -1,4 +1,5 @@
 // A report with many cases: its chart's numbered marks, and its tabs.
+import random
 import test_tabs { BoundingBox, BrowserTab, css }
 import ./player {
   LoadedDice, carry_on, cook_without_washing, finish_night, soil_spoon, start_night, start_training,
@@ -50,8 +51,20 @@ fn seconds_in(text: Str) -> List<Int> {
   })
 }
 
+// Whether this is wholly inside the window and the box that holds the tabs.
+fn is_in_view(tab: BrowserTab, window: BoundingBox, box: BoundingBox) -> Bool {
+  is_within(box, window) and is_within(box, tab.bounding_box(css("[role=tablist]")))
+}
+
+// This case's tab is selected and wholly in view, and so is the top of its file.
+fn expect_shown(tab: BrowserTab, window: BoundingBox, number: Int) {
+  expect text_of(tab, selected).starts_with("Case {number},")
+  expect is_in_view(tab, window, tab.bounding_box(css(selected)))
+  expect is_within(tab.bounding_box(css(".case-file header")), window)
+}
+
 // Each mark is whole, in its row and at one of its case's times, and its middle shows that case.
-fn check_marks(tab: BrowserTab, length: Int) {
+fn check_marks(tab: BrowserTab, window: BoundingBox, length: Int) {
   expect not tab.overflows_horizontally(css("html"))
     and not tab.overflows_horizontally(css(".lane button"))
   boxes = tab.bounding_boxes(css(".lane button"))
@@ -67,17 +80,12 @@ fn check_marks(tab: BrowserTab, length: Int) {
       (box, lane) = (tab.bounding_box(mark), tab.bounding_box(css(track)))
       expect lane.y <= box.y and box.y + box.height <= lane.y + lane.height
       tab.click(mark)
-      expect text_of(tab, selected).starts_with("Case {number},")
+      expect_shown(tab, window, number.to_int() else panic("a mark bears a number"))
       drawn_at = F64(length) * (box.x + box.width / 2.0 - lane.x) / lane.width
       expect seconds_in(text_of(tab, ".finding, .again"))
         .any(time => (F64(time) - drawn_at).abs() < 0.5)
     }
   }
-}
-
-// Whether this is wholly inside the window and the box that holds the tabs.
-fn is_in_view(tab: BrowserTab, window: BoundingBox, box: BoundingBox) -> Bool {
-  is_within(box, window) and is_within(box, tab.bounding_box(css("[role=tablist]")))
 }
 
 // Starting from case 1, it keeps clicking the last tab that's wholly in view.
@@ -91,7 +99,49 @@ fn click_through_tabs(tab: BrowserTab, window: BoundingBox) {
     expect last is some(index) and index > reached
     reached = last else return
     tab.click(css("[role=tab]:nth-of-type({reached + 1})"))
-    expect text_of(tab, selected).starts_with("Case {reached + 1},")
+    expect_shown(tab, window, reached + 1)
+  }
+}
+
+// Scrolls the page until the selected tab is about this far from the top of the window.
+fn scroll_tab_to(tab: BrowserTab, y: F64) {
+  heading = css("#case-files > h2")
+  tab.hover(heading)
+  tab.scroll_by(heading, 0.0, tab.bounding_box(css(selected)).y - y)
+}
+
+// Chooses cases at random, by key or by a tab that's in view, wherever the page has been scrolled.
+// The first choice is the case that's selected already, at the very bottom of the window.
+fn choose_at_random(tab: BrowserTab, window: BoundingBox) {
+  count = tab.count(css("[role=tab]"))
+  var rng = random.new(1), index = count - 1
+  scroll_tab_to(tab, window.height - 45.0)
+  tab.click(css(selected))
+  expect_shown(tab, window, count)
+  for _ in 0..30 {
+    scroll_tab_to(
+      tab,
+      [-300.0, 0.0, 300.0, window.height - 45.0, window.height + 50.0][rng.below(5)],
+    )
+    boxes = tab.bounding_boxes(css("[role=tab]"))
+    in_view = List.filled_by(count, i => i).filter(i => is_in_view(tab, window, boxes[i]))
+    if rng.below(2) == 0 and rng.choice(in_view) is some(clicked) {
+      tab.click(css("[role=tab]:nth-of-type({clicked + 1})"))
+      index = clicked
+    } else {
+      keys = [
+        ("left", index - 1),
+        ("right", index + 1),
+        ("home", 0),
+        ("end", count - 1),
+        ("enter", index),
+      ]
+      (key, next) = keys[rng.below(keys.size)]
+      tab.press(key)
+      index = next.floor_mod(count)
+    }
+
+    expect_shown(tab, window, index + 1)
   }
 }
 
@@ -106,7 +156,8 @@ test "every mark and tab of a careless Saturday can be read and pressed, at any 
   for (width, height) in screens[..] + [(761, 667)] {
     tab.resize(width, height)
     window = BoundingBox { x: 0.0, y: 0.0, width: F64(width), height: F64(height) }
-    check_marks(tab, 180)
+    check_marks(tab, window, 180)
     click_through_tabs(tab, window)
+    choose_at_random(tab, window)
   }
 }
