@@ -19,6 +19,7 @@ Start with Training, where a lamp shows the traces and the chef gives advice. On
 - **Read the case.** If it has several chains, a button for each trace at its top brings that chain into view, in the report too.
 - **A repeat opens nothing.** A failed swab of a tool, or of the apprentice's hands, is a repeat if an earlier case that night was a swab of the same thing and blamed exactly the same traces, and that thing hasn't been washed since. So a wash ends a case: the next failure opens a new one, and later repeats refer to that. Washing something else ends nothing, and an excused trace doesn't count. A plate is never a repeat. The clock runs on and you keep what you're holding, but it sounds and costs like any failed swab, and she says "The spoon again. See case 1." It takes no number. In the report, that case gains a line such as "Found again at 1:15 and 1:27.", and the chart has a mark with its number at each of those times.
 - **The report's chart** has a numbered mark for each case and repeat, in its row and at its time, and a press on one shows its case. Marks that would touch are stacked, and their row grows taller.
+- **The report's tabs,** one for each case, are set out in rows. If there are too many rows to show, they scroll, and choosing a tab brings the rows beside it into view. However you choose a case, its tab and the top of its file come into view.
 - **The score** is the percentage of guests who were fed, rounded down, less 12 for each returned plate and 5 for each failed swab. It can't fall below 0, and the report says so when the deductions exceed the points. A starts at 90, B at 75, C at 55 and D at 35. A returned plate loses its guest.
 
 The clock stops while a case is open or the tab is hidden. Escape, Enter, Space or Carry on closes a case, wherever you've clicked, but a press that began before the case had been open for a second does nothing, however long it's held. If you've tabbed to a trace's button and haven't clicked since, Enter and Space press that button instead. The browser keeps your best result for each night from the moment that it ends, but not a night in progress.
@@ -96,6 +97,9 @@ The proofs are about the game behind the page, and say nothing of a call that pa
 **No numbered mark on the chart covers another.**
 - Proved: stacking keeps each mark that it's given, at its own time, and two that are closer than a mark's width never share a tier, however many there are.
 - Only tested: that the page works out that width rightly and draws the marks there, whole, and that each shows its case. That's on a careless Saturday, at three sizes.
+
+**Clicks alone reach every case's tab, and a chosen case's tab is wholly in view, with the top of its file.**
+- Only tested, on that same Saturday, by mark, tab and key, with the page scrolled to different places.
 
 **The grade.**
 - Proved: each guest who has left and each failed swab is counted once, repeats included. The score and its letter are as given under How to play, so a returned plate rules out an A, and feeding nobody earns an F. Once a night is over, no verdict or swab is added.

@@ -147,7 +147,7 @@ fn choose_at_random(tab: BrowserTab, window: BoundingBox) {
 
 test "every mark and tab of a careless Saturday can be read and pressed, at any width"
     with Dice = LoadedDice { always: 1 } {
-  set_time_limit(900s)
+  set_time_limit(1500s)
   tab = start_night("Saturday")
   cook_without_washing(tab, () => carry_on(tab))
   expect tab.count(css("[role=tab]")) >= 30

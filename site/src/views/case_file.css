@@ -1,5 +1,5 @@
 .case-file { display: flex; flex-direction: column; gap: .8rem }
-header { display: flex; align-items: center; gap: 1rem }
+header { display: flex; align-items: center; gap: 1rem; scroll-margin-bottom: 1rem }
 .face { flex: none; width: 4.6rem }
 h2 { margin: 0; font: italic bold clamp(1.25rem, 3vw, 1.9rem)/1.15 var(--font-heading) }
 .answer { margin: 0; color: var(--red); font: italic bold clamp(1.1rem, 2.4vw, 1.4rem)/1.3 var(--font-heading) }

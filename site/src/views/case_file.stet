@@ -13,7 +13,7 @@ pub view CaseFile(case: Case, found_again: [Int] = []) {
   live chains = case.chains(game.service.kitchen.ledger)
 
   <article class="case-file">
-    <header>
+    <header id="case-header">
       <div class="face"><Portrait is_cross={true}/></div>
       <div>
         <h2>{testimony.question(@chains)}</h2>

@@ -4,6 +4,21 @@ header { display: flex; flex-wrap: wrap; align-items: center; justify-content: c
 h1, h2 { margin: 0 0 .5rem; outline: none; font: italic bold 1.7rem var(--font-heading) }
 h2 { font-size: 1.3rem }
 .summary { flex: 1 1 17rem }
+
+/* The tabs leave room for the top of a file. If there are more than fit, half a row shows that they
+   go on, and choosing one brings the next row into view, so clicks alone reach them all. */
+section :global([role="tablist"]) {
+  --row: 2.5rem;
+  display: grid;
+  grid: auto-flow var(--row) / repeat(auto-fill, minmax(6.2rem, 1fr));
+  gap: 0 .3rem;
+  max-height: min(7.5 * var(--row), 45dvh);
+  overflow-y: auto;
+  scrollbar-width: thin;
+}
+
+section :global([role="tab"]) { display: grid; place-content: stretch; place-items: stretch; min-height: 0; padding: 0 }
+section :global([role="tab"]) span { display: grid; place-content: center; scroll-margin-block: calc(1.5 * var(--row)) }
 section :global([role="tabpanel"]) { padding-top: 1rem }
 
 .placard { display: grid; padding: .7rem 1rem .2rem; border: 8px double; background: #fff; color: var(--grade); text-align: center; rotate: -4deg; animation: pop .5s ease-in }

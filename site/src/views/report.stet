@@ -25,6 +25,7 @@ pub view Report() {
   fn show_case(index: Int) {
     @chosen_case = index
     Window.scroll_into_view("case-files")
+    bring_into_view(index)
   }
 
   <main>
@@ -83,6 +84,16 @@ fn deduction(points: Int) -> Text {
   if points == 0 { "0" } else { "−{points}" }
 }
 
+// Scrolls only as far as it takes to show a case's tab and the top of its file.
+fn bring_into_view(index: Int) {
+  Window.scroll_into_view("case-header")
+  Window.scroll_into_view("case-tab-{index}")
+}
+
+const tab_keys: List<Text> = ["ArrowLeft", "ArrowRight", "Home", "End", "Enter", " "]
+
+// Tabs says nothing when the selected tab is chosen again, and keeps its clicks and keydowns to
+// itself. So that's heard as the key lifts, or by the label, which fills the tab.
 view Cases(edit chosen: Int) {
   live cases = game.service.cases
 
@@ -94,9 +105,21 @@ view Cases(edit chosen: Int) {
         aria-label="Cases"
         items={List.filled_by(@cases.size, i => i)}
         selected={@chosen}
-        on.select={@chosen = value}
+        on.select={
+          @chosen = value
+          bring_into_view(value)
+        }
+        on.keyup={if tab_keys.has(event.key) { bring_into_view(@chosen) }}
       >
-        view label(i) { "Case {i + 1}, {clock_text(@cases[i].time)}" }
+        view label(i) {
+          <span
+            id="case-tab-{i}"
+            role="presentation"
+            on.click={if i == @chosen { bring_into_view(i) }}
+          >
+            "Case {i + 1}, {clock_text(@cases[i].time)}"
+          </span>
+        }
       </tabs.Tabs>
       <tabs.Panel id="cases">
         <CaseFile key={@chosen} case={case} found_again={game.service.found_again(@chosen)}/>
