@@ -2,7 +2,7 @@
 
 A kitchen game in HTML and SVG. You rush out dinners while traces of nuts, fish and raw egg travel unseen from touch to touch. Halfway through the night an inspector starts swabbing. She pins up each failed swab and returned plate as the chain of touches that caused it, but if a tool fails again for the same traces with no wash in between, she just refers you to its earlier case. The night ends with a grade, and a chart of what every tool carried and when.
 
-It's written in Stet, whose pages are experimental. It has been tried only in Chromium. The smallest screen that the kitchen must fit without scrolling is 375 by 667.
+It's written in Stet, whose pages are experimental. It has been tried only in Chromium. The smallest window that the kitchen must fit without scrolling is 375 by 667.
 
     stet run --watch                 # serves the page, with Node 22.15 or later
     stet prove --thorough
@@ -35,6 +35,13 @@ Sunday is a Friday with an apprentice in the kitchen, and its first order is Bru
 - **His turn stands still** while he's at the sink, queuing or washing, and for the three seconds before each swab is due, even one that she skips. A warning stays up meanwhile. Within one instant the sink comes first, then he, then the inspector, then guests leaving.
 - **The inspector** starts with his hands, unless he's at the sink, and any trace on them fails. That case is headed "Where have those hands been?" Sunday's other cases answer their heading, with whoever made the first chain's last link onto the thing that it names. A case's plates are numbered in the order in which they were set out, which is when the order came or the plate was replaced. The heading stays "Who touched the plate?" even then, and its answer is about the plate that was examined.
 - **The chart** has a row for his hands, and a mark of its own for his touches.
+
+## Limits
+
+- A case shows its number only in the report, and a plate is never a repeat.
+- A finished plate's key serves it. To bin it by keyboard, Tab to it, and press Enter and then K.
+- Keys go by letter, and not by their place on the keyboard.
+- 375 by 667 means the window, and not the screen, some of which a phone's browser takes for its bars.
 
 ## The rules, and how they're kept
 

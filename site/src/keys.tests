@@ -35,3 +35,16 @@ test "nothing can be cooked while the night is paused" {
   tab.click("Back to work")
   expect state_of(tab, "iron_pan") == "clean"
 }
+
+test "a finished plate can be binned by keyboard, with Enter on it and then K" {
+  tab = start_training()
+  plate_scramble_on_toast(tab)
+  for _ in 0..40 {
+    if not tab.is_focused(css("#plate-1")) { tab.press("tab") }
+  }
+
+  expect tab.is_focused(css("#plate-1")) and tab.is_enabled("Serve order 1")
+  tab.press("enter")
+  tab.press("k")
+  expect tab.is_disabled("Serve order 1") and text_of(tab, "#tally dd") == "0 | 0 | 0 | 0"
+}
