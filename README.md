@@ -22,7 +22,7 @@ Start with Training, where a lamp shows the traces and the chef gives advice. On
 - **The report's tabs,** one for each case, are set out in rows. If there are too many rows to show, they scroll, and choosing a tab brings the rows beside it into view. However you choose a case, its tab and the top of its file come into view.
 - **The score** is the percentage of guests who were fed, rounded down, less 12 for each returned plate and 5 for each failed swab. It can't fall below 0, and the report says so when the deductions exceed the points. A starts at 90, B at 75, C at 55 and D at 35. A returned plate loses its guest.
 
-The clock stops while a case is open or the tab is hidden. Escape, Enter, Space or Carry on closes a case, wherever you've clicked, but a press that began before the case had been open for a second does nothing, however long it's held. If you've tabbed to a trace's button and haven't clicked since, Enter and Space press that button instead. The browser keeps your best result for each night from the moment that it ends, but not a night in progress.
+The clock stops while a case is open or the tab is hidden. Escape, Enter, Space or Carry on closes a case, wherever you've clicked, but a press that began before the case had been open for a second does nothing, however long it's held. If you've tabbed to a trace's button and haven't clicked since, Enter and Space press that button instead. A mouse click on that button counts as any other click. The browser keeps your best result for each night from the moment that it ends, but not a night in progress.
 
 ## Sunday
 
@@ -40,6 +40,8 @@ Sunday is a Friday with an apprentice in the kitchen, and its first order is Bru
 
 - A case shows its number only in the report, and a plate is never a repeat.
 - A finished plate's key serves it. To bin it by keyboard, Tab to it, and press Enter and then K.
+- On the chart, a numbered mark can hide a small symbol.
+- After a click on the pause dialog's text, Enter and Space don't resume, though Escape does.
 - Keys go by letter, and not by their place on the keyboard.
 - 375 by 667 means the window, and not the screen, some of which a phone's browser takes for its bars.
 
