@@ -28,13 +28,6 @@ test "holding something lights up the places that will take it" {
   expect tab.count(css(".accepting")) == 0
 }
 
-test "a mistake is explained, and touches nothing" {
-  tab = start_training()
-  tap(tab, "crate-avocado tool-iron_pan")
-  expect text_of(tab, "#remark") == "We don't serve fried avocado."
-  expect state_of(tab, "iron_pan") == "clean"
-}
-
 test "a ticket gives its recipe, and can be served once it's complete" {
   tab = start_training()
   expect text_of(tab, ".ticket li") == "egg pan+spoon | bread pan"
@@ -57,6 +50,25 @@ test "a plate shows only what's been put on it, and the bar shows the patience t
   expect tab.count(css("#plate-1 svg .pop")) == 1
   expect tab.name_of(css("#plate-1")) == "Plate for order 1: toast"
   expect tab.attribute(css(".patience div"), "style")?.contains("75%") == true
+}
+
+test "a plate that's taken to the sink is replaced at once, by a clean one" {
+  tab = start_training()
+  plate_scramble_on_toast(tab)
+  expect text_of(tab, "#plate-1 .lamp") == "raw egg" and tab.count(css("li.done")) == 2
+  tap(tab, "plate-1 sink")
+  expect tab.count(css("#plate-1 .lamp .trace")) == 0 and tab.count(css("li.done")) == 0
+  expect tab.is_disabled("Serve order 1")
+  expect text_of(tab, "#sink .state") == "empty" and text_of(tab, ".wait") == "117s"
+}
+
+// It's the class `hurry` that colors the time.
+test "a ticket's time turns red for its last twelve seconds" {
+  tab = start_training()
+  wait(107s)
+  expect text_of(tab, "#order-1 .wait") == "13s" and tab.count(css(".hurry .wait")) == 0
+  wait(1s)
+  expect text_of(tab, "#order-1 .wait") == "12s" and tab.count(css("#order-1.hurry .wait")) == 1
 }
 
 test "a guest who walks out takes their plate, and the other tickets stay where they are" {

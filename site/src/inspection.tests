@@ -100,6 +100,16 @@ test "if what she's eyeing is whisked away, she swabs the one thing that's left"
   expect text_of(tab, "dialog .finding") == "A swab at 1:03 found raw egg on the iron pan."
 }
 
+test "with nothing to eye she marks nothing, and asks not to be minded until her next round" {
+  set_time_limit(120s)
+  tab = start_training()
+  wash_at(tab, 56, "oak_board green_board knife cleaver spoon iron_pan copper_pan")
+  for seconds in 60..=71 {
+    wait_until(tab, seconds)
+    expect text_of(tab, "#inspector") == "Don't mind me." and tab.count(css(".suspicion")) == 0
+  }
+}
+
 test "with nothing to eye she skips that swab, and her next round is on time" {
   set_time_limit(480s)
   tab = start_training()

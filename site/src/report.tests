@@ -1,10 +1,32 @@
-import test_tabs { BrowserTab, css }
+import test_tabs { BrowserTab, css, wait }
 import ./player {
   carry_on, finish_night, obey_chef, plate_scramble_on_toast, serve_eggy_guacamole, start_sunday,
   start_training, tap, text_of, wait_until,
 }
 
 with test_tabs
+
+test "an idle night's report comes after a second and a half, with an F, a chart and Play again" {
+  set_time_limit(480s)
+  tab = start_training()
+  wait(209900ms)
+  expect tab.count(css(".ticket")) == 1
+  wait(100ms)
+  expect text_of(tab, "[role=timer]") == "3:30" and tab.count(css(".ticket")) == 0
+  wait(1400ms)
+  expect not tab.is_visible("Training: the report")
+  wait(200ms)
+  expect tab.is_visible("Training: the report")
+
+  expect text_of(tab, "#grade") == "F" and tab.texts(css("#score dt"))[0] == "Fed 0 of 3 guests"
+  expect text_of(tab, "blockquote") == "Step away from the spoon."
+  expect text_of(tab, ".axis span") == "0:00 | 0:30 | 1:00 | 1:30 | 2:00 | 2:30 | 3:00 | 3:30"
+  expect text_of(tab, ".legend > *")
+    == "nuts | fish | raw egg | touched | washed | clean swab | guest fed | walked out | case"
+  tab.click("Play again")
+  expect text_of(tab, "h1, [role=timer], .ticket h2") == "Training | 0:00 | Scramble on toast"
+  expect text_of(tab, "#tally dd") == "0 | 0 | 0 | 0"
+}
 
 test "a cook who does just what the chef says earns an A" {
   set_time_limit(480s)
