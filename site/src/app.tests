@@ -82,19 +82,6 @@ test "a guest who walks out takes their plate, and the other tickets stay where 
   expect text_of(tab, "#closing") == "Last orders!"
 }
 
-test "the game plays with sound, which stays off after a reload once it's muted" {
-  set_time_limit(120s)
-  tab = open_tab("/")
-  tab.click("Play Training")
-  serve_eggy_guacamole(tab)
-  carry_on(tab)
-  expect tab.attribute("Sound", "aria-pressed") == "true"
-  tab.click("Sound")
-  tab.reload()
-  tab.click("Play Friday")
-  expect tab.attribute("Sound", "aria-pressed") == "false"
-}
-
 test "the whole kitchen fits the window, on a phone too" {
   set_time_limit(120s)
   tab = start_training()

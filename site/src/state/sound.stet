@@ -23,7 +23,21 @@ pub live is_on = not @muted.value
 pub fn toggle() { @muted.set(@is_on) }
 
 pub fn play(cue: Cue) {
-  if not @is_on { return }
+  if @is_on { Speaker.play(cue) }
+}
+
+// It's a port so that a test can hear what's played.
+pub port Speaker {
+  play(cue: Cue)
+}
+
+pub data BrowserSpeaker {}
+
+pub BrowserSpeaker is Speaker {
+  fn play(self, cue: Cue) { synthesize(cue) }
+}
+
+fn synthesize(cue: Cue) {
   if @audio is none and window.supports("AudioContext") { @audio = AudioContext() }
   context = @audio else return
   for i, frequency in cue.notes {
