@@ -65,7 +65,10 @@ fn transcript(played: Played) -> Text {
     }
   }
 
-  for lane in lanes(service) { lines.push("{lane.stains.size} {lane.marks.size}") }
+  for lane in lanes(service) {
+    lines.push("{lane.stains.size} {lane.symbols.size + lane.marks.size}")
+  }
+
   lines.join("\n")
 }
 

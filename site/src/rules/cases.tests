@@ -50,10 +50,10 @@ test "fewer traces make a new case, and the first can still be repeated after it
   _ = service.drag(board, :bin)
   swab_only(edit service, board)
   expect times(service) == [[630, 870], [750]]
-  expect lanes(service)[1].marks.filter(mark => mark.kind is :case(_)) == [
-    Mark { time: 630, kind: :case(0) },
-    Mark { time: 750, kind: :case(1) },
-    Mark { time: 870, kind: :case(0) },
+  expect lanes(service)[1].marks == [
+    Mark { time: 630, case_index: 0 },
+    Mark { time: 750, case_index: 1 },
+    Mark { time: 870, case_index: 0 },
   ]
 }
 

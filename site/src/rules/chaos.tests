@@ -3,7 +3,7 @@
 import random { Rng }
 import ./cases { Case, Chain }
 import ./deeds { Deed }
-import ./history { Lane, MarkKind, lanes }
+import ./history { Lane, SymbolKind, lanes }
 import ./inspector { Swab }
 import ./kitchen { Kitchen }
 import ./moves { Move, Spot, is_allowed }
@@ -177,8 +177,8 @@ fn check_reason(service: Service) {
   }
 }
 
-fn times_of(lane: Lane, kind: MarkKind) -> List<Int> {
-  lane.marks.filter(mark => mark.kind == kind).map(mark => mark.time)
+fn times_of(lane: Lane, kind: SymbolKind) -> List<Int> {
+  lane.symbols.filter(symbol => symbol.kind == kind).map(symbol => symbol.time)
 }
 
 // `moments` has what the model said that each place carried, at each tick.

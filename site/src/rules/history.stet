@@ -8,33 +8,39 @@ import ./traces { Trace }
 // A stretch of time for which something carried a trace.
 pub data Stain { trace: Trace, start: Int, end: Int }
 
-pub type MarkKind =
-  | touch
-  | apprentice_touch
-  | wash
-  | clean_swab
-  | fed
-  | walked_out
-  | case(index: Int)
+pub type SymbolKind = touch | apprentice_touch | wash | clean_swab | fed | walked_out
 
-pub data Mark { time: Int, kind: MarkKind }
+// Symbols are small, and may overlap.
+pub data Symbol { time: Int, kind: SymbolKind }
+
+// A mark bears a case's number, at a time when that case was opened or found again.
+pub data Mark { time: Int, case_index: Int }
 
 // The plates' lane has no item.
-pub data Lane { item: Washable?, stains: List<Stain> = [], marks: List<Mark> = [] }
+pub data Lane {
+  item: Washable?,
+  stains: List<Stain> = [],
+  symbols: List<Symbol> = [],
+  marks: List<Mark> = [],
+}
 
 pub fn lanes(service: Service) -> List<Lane> {
   var all: List<Lane> = [
-    Lane { item: none, marks: guest_marks(service) + inspection_marks(service, none) },
+    Lane {
+      item: none,
+      symbols: guest_symbols(service) + swab_symbols(service, none),
+      marks: case_marks(service, none),
+    },
   ]
   ledger = service.kitchen.ledger
   var items = Tool.all.map(tool => Washable.tool(tool))
   if service.kitchen.has_apprentice { items.push(:hands) }
   for item in items {
-    stains = Trace.all.flat_map(trace => stains_of(ledger, item, trace))
     all.push(Lane {
       item,
-      stains,
-      marks: handling_marks(ledger, item) + inspection_marks(service, item),
+      stains: Trace.all.flat_map(trace => stains_of(ledger, item, trace)),
+      symbols: handling_symbols(ledger, item) + swab_symbols(service, item),
+      marks: case_marks(service, item),
     })
   }
 
@@ -56,8 +62,8 @@ fn stains_of(ledger: Ledger, item: Washable, trace: Trace) -> List<Stain> {
   stains
 }
 
-fn handling_marks(ledger: Ledger, item: Washable) -> List<Mark> {
-  ledger.entries.filter(entry => entry.event.involves(item)).map(entry => Mark {
+fn handling_symbols(ledger: Ledger, item: Washable) -> List<Symbol> {
+  ledger.entries.filter(entry => entry.event.involves(item)).map(entry => Symbol {
     time: entry.time,
     kind: match entry.event {
       :touch(touch) => if touch.actor == :cook { :touch } else { :apprentice_touch }
@@ -66,27 +72,26 @@ fn handling_marks(ledger: Ledger, item: Washable) -> List<Mark> {
   })
 }
 
-fn guest_marks(service: Service) -> List<Mark> {
+fn guest_symbols(service: Service) -> List<Symbol> {
   service.outcomes.filter_map(outcome => match outcome.verdict {
-    :enjoyed => some(Mark { time: outcome.time, kind: :fed })
-    :walked_out => some(Mark { time: outcome.time, kind: :walked_out })
+    :enjoyed => some(Symbol { time: outcome.time, kind: :fed })
+    :walked_out => some(Symbol { time: outcome.time, kind: :walked_out })
     :returned => none  // Its case is marked instead.
   })
 }
 
-fn inspection_marks(service: Service, lane: Washable?) -> List<Mark> {
-  var marks = List<Mark>()
-  for swab in service.inspector.swabs {
-    if swab.is_clean and lane_of(swab.spot) == lane {
-      marks.push(Mark { time: swab.time, kind: :clean_swab })
-    }
-  }
+fn swab_symbols(service: Service, lane: Washable?) -> List<Symbol> {
+  passed = service.inspector.swabs.filter(swab => swab.is_clean and lane_of(swab.spot) == lane)
+  passed.map(swab => Symbol { time: swab.time, kind: :clean_swab })
+}
 
-  for index, case in service.cases {
+fn case_marks(service: Service, lane: Washable?) -> List<Mark> {
+  var marks = List<Mark>()
+  for case_index, case in service.cases {
     home = if case.cause is :swab(spot) { lane_of(spot) } else { none }
     if home != lane { continue }
-    for time in [case.time] + service.found_again(index) {
-      marks.push(Mark { time, kind: :case(index) })
+    for time in [case.time] + service.found_again(case_index) {
+      marks.push(Mark { time, case_index })
     }
   }
 
@@ -104,22 +109,24 @@ fn lane_of(spot: Spot) -> Washable? {
 // A lane's tiers are counted from 0, at its top.
 pub data Stacked { mark: Mark, tier: Int }
 
-// Puts each mark in the first tier that has room for it, where a mark is as wide as `span` ticks.
-pub fn stack(marks: [Mark], span: Int) -> List<Stacked> {
+// Puts each mark in the first tier where it's at least `spacing` ticks from every other.
+pub fn stack(marks: [Mark], spacing: Int) -> List<Stacked> {
   claim result.map(stacked => stacked.mark) == marks
 
   // No mark covers another.
   claim every later in 0..result.size {
     every earlier in 0..later {
       result[earlier].tier != result[later].tier
-        or (result[later].mark.time - result[earlier].mark.time).abs() >= span
+        or (result[later].mark.time - result[earlier].mark.time).abs() >= spacing
     }
   }
 
   var placed = List<Stacked>()
   for mark in marks {
     var tier = 0
-    while placed.any(other => other.tier == tier and (mark.time - other.mark.time).abs() < span) {
+    while placed.any(
+      other => other.tier == tier and (mark.time - other.mark.time).abs() < spacing
+    ) {
       tier += 1
     }
 

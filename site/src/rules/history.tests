@@ -8,15 +8,17 @@ test "each lane has its own stains, touches, washes and cases" {
   pass_seconds(edit service, 50)
   [plates, oak, green, _, _, spoon, pan, _] = lanes(service) else panic("expected eight lanes")
 
-  expect plates.marks == [Mark { time: 60, kind: :fed }, Mark { time: 140, kind: :case(0) }]
+  expect plates.symbols == [Symbol { time: 60, kind: :fed }]
+  expect plates.marks == [Mark { time: 140, case_index: 0 }]
   expect oak.stains == [Stain { trace: :egg, start: 110, end: 640 }]
   expect green == Lane { item: :tool(:green_board) }
-  expect spoon.marks.last() == Mark { time: 630, kind: :case(1) }
+  expect spoon.marks == [Mark { time: 630, case_index: 1 }]
   expect pan.stains == [Stain { trace: :egg, start: 0, end: 110 }]
-  expect pan.marks.map(mark => mark.kind) == [:touch, :touch, :touch, :wash, :touch]
+  expect pan.symbols.map(symbol => symbol.kind) == [:touch, :touch, :touch, :wash, :touch]
+  expect pan.marks == []
 }
 
 test "a mark takes the first tier that has room for it" {
-  marks = [0, 0, 9, 10, 18, 30].map(time => Mark { time, kind: :case(0) })
+  marks = [0, 0, 9, 10, 18, 30].map(time => Mark { time, case_index: 0 })
   expect stack(marks, 10).map(stacked => stacked.tier) == [0, 1, 2, 0, 1, 0] and stack([], 10) == []
 }
