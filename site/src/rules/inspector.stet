@@ -9,7 +9,7 @@ import ./things { Thing, Tool }
 import ./traces { Trace, Traces }
 
 pub const warning_time = 3 * second
-const swab_gap = 12 * second
+const round_time = 12 * second
 
 // Something that she can swab, and the traces that she won't hold against it.
 data Target { spot: Spot, thing: Thing, excused: Traces }
@@ -25,11 +25,22 @@ pub type Inspector {
   pub readonly swabs: List<Swab> = [],
   rng: Rng,
 }
-  claim every swab in @swabs {
-    swab.time >= @arrives_at and (swab.time - @arrives_at) % (12 * second) == 3 * second
-  }
+  claim every swab in @swabs { phase_at(swab.time, @arrives_at) == :swabbing }
 
 pub fn Inspector.new(arrives_at: Int, take rng: Rng) -> Inspector { Inspector { arrives_at, rng } }
+
+pub type Phase = absent | choosing | waiting | swabbing | resting
+
+// A round, as every claim states it, apart from the code. One starts as she arrives, and another
+// every twelve seconds. She chooses what to eye in its first instant, and swabs three seconds
+// later.
+pub spec fn phase_at(time: Int, arrives_at: Int) -> Phase {
+  if time < arrives_at { return :absent }
+  into_round = (time - arrives_at) % (12 * second)
+  if into_round == 0 { return :choosing }
+  if into_round < 3 * second { return :waiting }
+  if into_round == 3 * second { :swabbing } else { :resting }
+}
 
 // The rule for a swab, stated apart from the code. She can reach a tool or an apprentice that isn't
 // at the sink, and a plate that's been started.
@@ -71,11 +82,11 @@ pub spec fn Swab.is_fair(self, kitchen: Kitchen) -> Bool {
 
 // What one tick must make of the inspector, in this kitchen.
 pub spec fn Inspector.has_taken_turn(self, before: Inspector, kitchen: Kitchen) -> Bool {
-  waited = kitchen.ledger.now - before.arrives_at
+  phase = phase_at(kitchen.ledger.now, before.arrives_at)
   can_reach_any = any spot: Spot { swabbed_at(kitchen, spot) is not none }
 
-  // When she arrives, and then every twelve seconds, she eyes something that's within reach.
-  if waited >= 0 and waited % (12 * second) == 0 {
+  // As a round starts, she eyes something that's within reach.
+  if phase == :choosing {
     return @swabs == before.swabs
       and if @eyeing is some(spot) {
         swabbed_at(kitchen, spot) is not none
@@ -84,15 +95,14 @@ pub spec fn Inspector.has_taken_turn(self, before: Inspector, kitchen: Kitchen) 
       }
   }
 
-  is_due = waited >= 0 and waited % (12 * second) == 3 * second
-  if not is_due { return @swabs == before.swabs and @eyeing == before.eyeing }
+  if phase != :swabbing { return @swabs == before.swabs and @eyeing == before.eyeing }
 
   // She skips the swab if she had nothing to eye, or has nothing to swab.
   if before.eyeing is none or not can_reach_any {
     return @swabs == before.swabs and @eyeing is none
   }
 
-  // Three seconds later she takes one fair swab, of that thing if it's still there.
+  // Otherwise she takes one fair swab, of that thing if it's still there.
   swab = @swabs.last() else return false
   @swabs == before.swabs + [swab]
     and swab.is_fair(kitchen)
@@ -114,10 +124,13 @@ pub fn Inspector.gaze(self, kitchen: Kitchen) -> Gaze {
   if targets(kitchen).any(target => target.spot == spot) { :eyeing(spot) } else { :searching }
 }
 
-pub fn Inspector.time_spent_eyeing(self, now: Int) -> Int { (now - @arrives_at) % swab_gap }
+// How long ago her latest round started, or none before she arrives.
+pub fn Inspector.time_into_round(self, now: Int) -> Int? {
+  if now < @arrives_at { none } else { (now - @arrives_at) % round_time }
+}
 
 pub fn Inspector.is_about_to_swab(self, now: Int) -> Bool {
-  now >= @arrives_at and @time_spent_eyeing(now) < warning_time
+  @time_into_round(now) is some(elapsed) and elapsed < warning_time
 }
 
 // Does what's due at this tick, and returns the case if a swab has just failed.
@@ -158,15 +171,14 @@ pub fn Inspector.act(edit self, kitchen: Kitchen) -> Case? {
     @eyeing == :hands
   }
 
-  since_arrival = kitchen.now() - @arrives_at
-  if since_arrival < 0 { return none }
-  if since_arrival % swab_gap == 0 {
+  elapsed = try @time_into_round(kitchen.now())
+  if elapsed == 0 {
     first: Spot = if kitchen.has_apprentice { :hands } else { :tool(:spoon) }
-    favorite: Spot? = if since_arrival == 0 { first } else { none }
+    favorite: Spot? = if kitchen.now() == @arrives_at { first } else { none }
     @eyeing = choose(edit @rng, kitchen, favorite)?.spot
   }
 
-  if since_arrival % swab_gap != warning_time { return none }
+  if elapsed != warning_time { return none }
 
   // If she had nothing to eye, she skips this swab. If what she was eyeing has been whisked away,
   // she swabs something else at once.

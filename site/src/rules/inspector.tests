@@ -137,7 +137,7 @@ test "given time, she swabs every tool, every started plate and any apprentice" 
     _ = kitchen.drag(board, :plate(number))
   }
 
-  expect watch(edit inspector, edit kitchen, 100 * swab_gap) == []
+  expect watch(edit inspector, edit kitchen, 100 * round_time) == []
   expect Set.of(inspector.swabs.map(swab => swab.spot)).size
     == 7 + 4 + (if has_apprentice { 1 } else { 0 })
 }

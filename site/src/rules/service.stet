@@ -5,7 +5,7 @@ import ./cases { Case, Repeat }
 import ./clock { second }
 import ./effects { makes_move, passes_tick }
 import ./grade { Tally }
-import ./inspector { Gaze, Inspector, Swab }
+import ./inspector { Gaze, Inspector, Phase, Swab, phase_at }
 import ./kitchen { Kitchen }
 import ./ledger { Entry, carried }
 import ./menu { random_order }
@@ -56,24 +56,20 @@ pub type Service {
       and @repeats == old @repeats
   }
   claim @kitchen.has_apprentice == (@night == :sunday)
-  // The apprentice touches nothing while a swab is on its way.
+  // The apprentice touches nothing while a swab is on its way. Within an instant he comes before
+  // her, so he may still finish a deed as she's about to choose, but not as she's about to swab.
   claim every entry in @kitchen.ledger.entries {
-    waited = entry.time - @inspector.arrives_at
-    if entry.is_made_by(:apprentice) and waited > 0 {
-      not (0 < waited % (12 * second) <= 3 * second)
+    if entry.is_made_by(:apprentice) {
+      phase_at(entry.time, @inspector.arrives_at) is not :waiting | :swabbing
     }
   }
   // She swabs only three seconds after she began to eye something. Her gaze begins only as a round
   // starts, it lasts for no more than three seconds, and a swab comes only at the end of it.
-  claim if @inspector.eyeing is not none {
-    @now() >= @inspector.arrives_at
-      and (@now() - @inspector.arrives_at) % (12 * second) < 3 * second
-  }
+  claim if @inspector.eyeing is not none { @phase() is :choosing | :waiting }
   claim every pub method {
-    into_round = (@now() - @inspector.arrives_at) % (12 * second)
     was_idle = old @inspector.eyeing is none
-    (if was_idle and @inspector.eyeing is not none { into_round == 0 })
-      and if @inspector.swabs != old @inspector.swabs { not was_idle and into_round == 3 * second }
+    (if was_idle and @inspector.eyeing is not none { @phase() == :choosing })
+      and if @inspector.swabs != old @inspector.swabs { not was_idle and @phase() == :swabbing }
   }
   claim every case in @cases { case.stands(@kitchen.ledger) }
   // The cook is never shown the same case twice.
@@ -136,6 +132,8 @@ proof fn repeats_are_shared_out(service: Service, time: Int, files: Int) {
 
   if files > 0 { repeats_are_shared_out(service, time, files - 1) }
 }
+
+spec fn Service.phase(self) -> Phase { phase_at(@now(), @inspector.arrives_at) }
 
 spec fn Service.failed_swabs_at(self, time: Int) -> Int {
   @inspector.swabs.count(swab => swab.time == time and not swab.is_clean)
@@ -361,10 +359,7 @@ spec fn Service.filed_under(self, before: Service) -> Case? {
 
 // His turn stands still while he's at the sink, and for the three seconds before each swab is due.
 spec fn Service.is_apprentice_still(self) -> Bool {
-  waited = @now() - @inspector.arrives_at
-  @night != :sunday
-    or @kitchen.is_washing(:hands)
-    or (waited >= 0 and waited % (12 * second) < 3 * second)
+  @night != :sunday or @kitchen.is_washing(:hands) or @phase() is :choosing | :waiting
 }
 
 // Guests come and go without any effect on the cooking or the inspection.

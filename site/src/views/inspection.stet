@@ -42,10 +42,10 @@ pub view InspectorCorner() {
 }
 
 pub view Suspicion() {
-  live waited = game.service.inspector.time_spent_eyeing(game.service.now())
+  waited = game.service.inspector.time_into_round(game.service.now()) else return
 
   <span class="suspicion">
-    <span class="countdown" style.height="{100 * @waited / warning_time}%"></span>
+    <span class="countdown" style.height="{100 * waited / warning_time}%"></span>
     <span class="peering"><Portrait/></span>
   </span>
 }
