@@ -59,8 +59,8 @@ fn Cook.check_case(self, case: Case) {
 }
 
 fn Cook.check_kitchen(edit self) {
-  if @twin.cases.get(@cases_read) is some(case) {
-    @check_case(case)
+  if @twin.files.get(@cases_read) is some(file) {
+    @check_case(file.case)
     carry_on(@tab)
     @cases_read += 1
   }
@@ -90,7 +90,7 @@ fn Cook.pass_seconds(edit self, seconds: Int) {
   while @twin.now() < end and not @twin.is_over() {
     wait(1s)
     for _ in 0..second {
-      if @twin.cases.size == @cases_read { @twin.tick() }
+      if @twin.files.size == @cases_read { @twin.tick() }
     }
 
     @check_kitchen()
@@ -146,12 +146,12 @@ test "the page shows every ticket and chain of a careless night as it is"
   }
 
   // The night had cases of every kind, and the report shows each of them again.
-  cases = cook.twin.cases
+  cases = cook.twin.files.map(file => file.case)
   expect cases.any(case => case.cause is :returned(_))
   expect cases.any(case => case.cause is :swab(:tool(_)))
   expect cases.any(case => case.cause is :swab(:plate(_)))
   expect cases.any(case => case.chains(cook.twin.kitchen.ledger).size == 3)
-  expect not cook.twin.repeats.is_empty()
+  expect cook.twin.files.any(file => not file.found_again.is_empty())
   wait(2s)
   var told = List<Text>()
   for i, case in cases {

@@ -2,7 +2,7 @@
 import codec
 import random
 import sha256
-import ./rules/cases { Case, Repeat }
+import ./rules/cases { Case }
 import ./rules/history { lanes }
 import ./rules/moves { is_allowed, spots }
 import ./rules/nights { Night }
@@ -25,23 +25,24 @@ fn play_at_random(night: Night, seed: Int) -> Played {
       _ = service.drag(from, to)
     }
 
-    (opened, repeated) = (service.cases.size, service.repeats.size)
+    opened = service.files.size
     for ticket in copy service.kitchen.rail { _ = service.serve(ticket.number) }
     service.tick()
-    cases.extend(service.cases[opened..])
-    for repeat in service.repeats[repeated..] { cases.push(written_out(service, repeat)) }
+    for file in service.files[opened..] { cases.push(file.case) }
+    for file in service.files {
+      if file.found_again.has(service.now()) { cases.push(written_out(service, file.case)) }
+    }
   }
 
   Played { service, cases }
 }
 
 // It takes what was swabbed and what was blamed from the earlier case, so the digests check both.
-fn written_out(service: Service, repeat: Repeat) -> Case {
+fn written_out(service: Service, earlier: Case) -> Case {
   ledger = service.kitchen.ledger
-  earlier = service.cases[repeat.case_index]
   var banned = Traces {}
   for chain in earlier.chains(ledger) { banned = banned.union(Traces.only(chain.trace)) }
-  Case { ..earlier, banned, time: repeat.time, count: ledger.entries.size }
+  Case { ..earlier, banned, time: ledger.now, count: ledger.entries.size }
 }
 
 fn transcript(played: Played) -> Text {

@@ -4,15 +4,12 @@ import ./moves { Spot }
 import ./things { Thing }
 import ./tickets { Ticket }
 import ./traces { Trace, Traces }
-import ./trail { Link, all_mattered, follow, is_real, is_unwashed }
+import ./trail { Link, all_mattered, follow, is_real }
 
 pub type Cause = returned(Ticket) | swab(Spot)
 
 // `thing` was examined for the `banned` traces at `time`, when the ledger had `count` entries.
 pub data Case { cause: Cause, thing: Thing, banned: Traces, time: Int, count: Int }
-
-// A failed swab that she files under the earlier case at `case_index`, in place of opening its own.
-pub data Repeat { time: Int, case_index: Int }
 
 pub data Chain { key trace: Trace, links: List<Link> }
 
@@ -40,54 +37,6 @@ pub proof fn still_stands(case: Case, earlier: Ledger, later: Ledger) {
 
 pub fn Case.open(ledger: Ledger, cause: Cause, thing: Thing, banned: Traces) -> Case {
   Case { cause, thing, banned, time: ledger.now, count: ledger.entries.size }
-}
-
-// The rule for a repeat, stated apart from the code: both cases are swabs of the same tool, or of
-// the apprentice's hands, with no wash of that in between, and they blame exactly the same traces.
-pub spec fn Case.is_repeat_of(self, earlier: Case, ledger: Ledger) -> Bool {
-  :swab(spot) = @cause else return false
-  spot is :tool(_) | :hands
-    and earlier.cause == :swab(spot)
-    and is_unwashed(ledger.entries, @thing, earlier.count, @count)
-    and every trace: Trace { @blames(ledger, trace) == earlier.blames(ledger, trace) }
-}
-
-// Whether this case's chains are the exact touches that caused a finding: there's one for each
-// trace that the finding blames, and each is real as of that finding.
-pub spec fn Case.explains(self, finding: Case, ledger: Ledger) -> Bool {
-  @stands(ledger)
-    and (every trace: Trace { @blames(ledger, trace) == finding.blames(ledger, trace) })
-    and every chain in @chains(ledger) {
-      is_real(ledger.entries, finding.count, finding.thing, chain.trace, chain.links)
-    }
-}
-
-spec fn Case.blames(self, ledger: Ledger, trace: Trace) -> Bool {
-  0 <= @count <= ledger.entries.size
-    and @banned.has(trace)
-    and carried(ledger.entries[..@count], @thing).has(trace)
-}
-
-// The index of the earlier case that this one would only tell again.
-pub fn Case.find_original(self, earlier: [Case], ledger: Ledger) -> Int? {
-  proved require 0 <= @count <= ledger.entries.size
-  proved require every case in earlier { 0 <= case.count <= @count }
-  claim (result is none) == every case in earlier { not @is_repeat_of(case, ledger) }
-  claim if result is some(i) { 0 <= i < earlier.size and @is_repeat_of(earlier[i], ledger) }
-
-  if @cause is not :swab(:tool(_) | :hands) { return none }
-  earlier.find_where(case => {
-    is_ended = ledger.entries[case.count..@count].any(
-      entry => entry.event is :wash(item) and item.thing() == @thing
-    )
-    case.cause == @cause and not is_ended and case.blamed(ledger) == @blamed(ledger)
-  })
-}
-
-fn Case.blamed(self, ledger: Ledger) -> Traces {
-  require 0 <= @count <= ledger.entries.size
-
-  ledger.traces_after(@count, @thing).intersection(@banned)
 }
 
 pub fn Case.chains(self, ledger: Ledger) -> List<Chain> {

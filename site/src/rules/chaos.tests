@@ -128,10 +128,10 @@ fn Model.watch_inspector(edit self, before: Kitchen, swab: Swab) {
 
 fn swab_files(service: Service) -> List<File> {
   var files = List<File>()
-  for i, case in service.cases {
-    :swab(spot) = case.cause else continue
-    blamed = case.chains(service.kitchen.ledger).map(chain => chain.trace)
-    files.push(File { spot, blamed, times: [case.time] + service.found_again(i) })
+  for filed in service.files {
+    :swab(spot) = filed.case.cause else continue
+    blamed = filed.case.chains(service.kitchen.ledger).map(chain => chain.trace)
+    files.push(File { spot, blamed, times: [filed.case.time] + filed.found_again })
   }
 
   files
@@ -170,8 +170,9 @@ fn check_case(case: Case, kitchen: Kitchen) {
 // A case that has just been found again has the chains that would be followed afresh.
 fn check_reason(service: Service) {
   ledger = service.kitchen.ledger
-  for i, case in service.cases {
-    if service.found_again(i).has(service.now()) {
+  for filed in service.files {
+    case = filed.case
+    if filed.found_again.has(service.now()) {
       expect case.chains(ledger) == Case { ..case, count: ledger.entries.size }.chains(ledger)
     }
   }
@@ -229,21 +230,22 @@ fn play_beside_model(night: Night, seed: Int) -> Model {
     }
 
     check_plates(edit service, model)
-    for case in service.cases[first_told.size..] {
-      first_told.push(case.chains(service.kitchen.ledger))
+    for filed in service.files[first_told.size..] {
+      first_told.push(filed.case.chains(service.kitchen.ledger))
     }
   }
 
   tally = service.tally()
   expect tally.guests() == service.kitchen.orders_taken
-  expect service.cases.size + service.repeats.size == tally.returned + tally.failed_swabs
+  expect service.files.sum(filed => 1 + filed.found_again.size)
+    == tally.returned + tally.failed_swabs
   expect tally.enjoyed + tally.returned > 0 and tally.failed_swabs > 0
   expect swab_files(service) == model.files
-  for case in service.cases { check_case(case, service.kitchen) }
+  for filed in service.files { check_case(filed.case, service.kitchen) }
   check_chart(service, moments)
 
   // The report tells each case just as it was told when it opened.
-  expect service.cases.map(case => case.chains(service.kitchen.ledger)) == first_told
+  expect service.files.map(filed => filed.case.chains(service.kitchen.ledger)) == first_told
   model
 }
 

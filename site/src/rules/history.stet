@@ -87,12 +87,10 @@ fn swab_symbols(service: Service, lane: Washable?) -> List<Symbol> {
 
 fn case_marks(service: Service, lane: Washable?) -> List<Mark> {
   var marks = List<Mark>()
-  for case_index, case in service.cases {
-    home = if case.cause is :swab(spot) { lane_of(spot) } else { none }
+  for case_index, file in service.files {
+    home = if file.case.cause is :swab(spot) { lane_of(spot) } else { none }
     if home != lane { continue }
-    for time in [case.time] + service.found_again(case_index) {
-      marks.push(Mark { time, case_index })
-    }
+    for time in [file.case.time] + file.found_again { marks.push(Mark { time, case_index }) }
   }
 
   marks.sorted_by(mark => mark.time)

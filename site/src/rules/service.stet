@@ -1,9 +1,13 @@
-// One night's service: orders come in, plates go out, and guests run out of patience.
+// One night's service. Orders come in, plates go out and guests run out of patience, while the
+// sink, the apprentice and the inspector take their turns. filing.stet keeps what she finds.
 import random { Rng }
 import ./apprentice { Apprentice }
-import ./cases { Case, Repeat }
+import ./cases { Case }
 import ./clock { second }
 import ./effects { makes_move, passes_tick }
+import ./filing {
+  File, agree_with_ledger, agree_with_swabs, are_kept, count_findings, file_finding, is_filed,
+}
 import ./grade { Tally }
 import ./inspector { Gaze, Inspector, Phase, Swab, phase_at }
 import ./kitchen { Kitchen }
@@ -29,8 +33,7 @@ pub type Service {
   pub readonly apprentice: Apprentice,
   pub readonly inspector: Inspector,
   pub readonly outcomes: List<Outcome> = [],
-  pub readonly cases: List<Case> = [],
-  pub readonly repeats: List<Repeat> = [],
+  pub readonly files: List<File> = [],
   next_order_at: Int = 0,
   rng: Rng,
 }
@@ -40,8 +43,7 @@ pub type Service {
   // What has happened stays as it was, so the report can be trusted.
   claim every pub method { @kitchen.ledger.continues(old @kitchen.ledger) }
   claim every pub method {
-    (old @cases).is_prefix_of(@cases)
-      and (old @repeats).is_prefix_of(@repeats)
+    are_kept(old @files, @files)
       and (old @outcomes).is_prefix_of(@outcomes)
       and (old @inspector.swabs).is_prefix_of(@inspector.swabs)
   }
@@ -51,10 +53,9 @@ pub type Service {
       and identical(@kitchen.foods, old @kitchen.foods)
   }
   claim every pub method except [tick] {
-    identical(@inspector, old @inspector)
-      and identical(@apprentice, old @apprentice)
-      and @repeats == old @repeats
+    identical(@inspector, old @inspector) and identical(@apprentice, old @apprentice)
   }
+  claim every pub method except [serve, tick] { @files == old @files }
   claim @kitchen.has_apprentice == (@night == :sunday)
   // The apprentice touches nothing while a swab is on its way. Within an instant he comes before
   // her, so he may still finish a deed as she's about to choose, but not as she's about to swab.
@@ -71,27 +72,12 @@ pub type Service {
     (if was_idle and @inspector.eyeing is not none { @phase() == :choosing })
       and if @inspector.swabs != old @inspector.swabs { not was_idle and @phase() == :swabbing }
   }
-  claim every case in @cases { case.stands(@kitchen.ledger) }
-  // The cook is never shown the same case twice.
-  claim every later in 0..@cases.size {
-    every earlier in 0..later {
-      not @cases[later].is_repeat_of(@cases[earlier], @kitchen.ledger)
-    }
-  }
-  // A repeat is filed under an earlier swab's case, and only where a swab of that thing failed.
-  claim every repeat in @repeats {
-    @cases.get(repeat.case_index) is some(case)
-      and case.time <= repeat.time
-      and case.cause is :swab(spot)
-      and @inspector.swabs.has(Swab { time: repeat.time, spot, is_clean: false })
-  }
-  // At any moment at most one swab fails, and it has either a case or a repeat.
   claim every swab in @inspector.swabs { swab.time <= @now() }
-  claim every time: Int {
-    @failed_swabs_at(time) <= 1
-      and @failed_swabs_at(time)
-        == @findings_at(time) + @repeats.count(repeat => repeat.time == time)
-  }
+  // The files have each returned plate and each failed swab, and nothing else.
+  claim agree_with_ledger(@files, @kitchen.ledger) and agree_with_swabs(@files, @inspector.swabs)
+  claim count_findings(@files)
+    == @outcomes.count(outcome => outcome.verdict == :returned)
+      + @inspector.swabs.count(swab => not swab.is_clean)
   // No plate reaches a guest without being checked by `serve`.
   claim every pub method except [serve] {
     every i in old @outcomes.size..@outcomes.size { @outcomes[i].verdict == :walked_out }
@@ -99,8 +85,6 @@ pub type Service {
   // Every guest has had a verdict, or has a ticket on one of the hooks that the page draws.
   claim @kitchen.orders_taken == @outcomes.size + @kitchen.rail.size
   claim every ticket in @kitchen.rail { 0 <= ticket.hook < rail_size }
-  // Each returned plate and failed swab has one case or repeat: a night starts with none owed.
-  claim every pub method { @cases_owed() == old @cases_owed() }
   // A night that's over stays over, and its result is final.
   claim every pub method {
     if old @is_over() {
@@ -115,47 +99,11 @@ pub proof fn no_swab_is_sprung(service: Service, entry: Entry, swab: Swab) {
   claim swab.time - entry.time >= 3 * second
 }
 
-// The case files give a failed swab's time exactly once, as a finding or as found again, and give
-// no other time for a swab.
-pub proof fn each_failed_swab_is_told_once(service: Service, time: Int) {
-  spec has_failed = any swab in service.inspector.swabs { swab.time == time and not swab.is_clean }
-  claim service.findings_at(time) + service.found_again_at(time, service.cases.size)
-    == if has_failed { 1 } else { 0 }
-
-  repeats_are_shared_out(service, time, service.cases.size)
-}
-
-proof fn repeats_are_shared_out(service: Service, time: Int, files: Int) {
-  require 0 <= files <= service.cases.size
-  claim service.found_again_at(time, files)
-    == service.repeats.count(repeat => repeat.time == time and repeat.case_index < files)
-
-  if files > 0 { repeats_are_shared_out(service, time, files - 1) }
-}
-
 spec fn Service.phase(self) -> Phase { phase_at(@now(), @inspector.arrives_at) }
-
-spec fn Service.failed_swabs_at(self, time: Int) -> Int {
-  @inspector.swabs.count(swab => swab.time == time and not swab.is_clean)
-}
-
-spec fn Service.findings_at(self, time: Int) -> Int {
-  @cases.count(case => case.time == time and case.cause is :swab(_))
-}
-
-// How often the first few case files give this time as found again.
-spec fn Service.found_again_at(self, time: Int, files: Int) -> Int {
-  range_list(0, files).sum(i => @found_again(i).count(again => again == time))
-}
-
-spec fn Service.cases_owed(self) -> Int {
-  returned = @outcomes.count(outcome => outcome.verdict == :returned)
-  returned + @inspector.swabs.count(swab => not swab.is_clean) - @cases.size - @repeats.size
-}
 
 pub fn Service.new(night: Night, seed: Int) -> Service {
   // A night starts spotless, and the inspector is due halfway through.
-  claim result.kitchen.ledger.entries.is_empty() and result.now() == 0 and result.cases_owed() == 0
+  claim result.kitchen.ledger.entries.is_empty() and result.now() == 0
   claim result.night == night and 2 * result.inspector.arrives_at == night.length
   claim result.apprentice.activity == :idle and result.apprentice.ticks_left == 8 * second
   claim every ticket in result.kitchen.rail { ticket.leaves_at == night.patience }
@@ -177,17 +125,12 @@ pub fn Service.count(self, verdict: Verdict) -> Size {
   @outcomes.count(outcome => outcome.verdict == verdict)
 }
 
-// The times at which the case at this index was found again, earliest first.
-pub fn Service.found_again(self, case_index: Int) -> List<Int> {
-  @repeats.filter(repeat => repeat.case_index == case_index).map(repeat => repeat.time)
-}
-
 pub fn Service.tally(self) -> Tally {
-  // The grade counts every guest who has left, and charges for just the cases and the repeats.
+  // The grade counts every guest who has left, and charges for just what's in the files.
   claim result.enjoyed + result.returned + result.walked_out == @outcomes.size
   claim result.enjoyed == @outcomes.count(outcome => outcome.verdict == :enjoyed)
   claim result.returned == @outcomes.count(outcome => outcome.verdict == :returned)
-  claim result.returned + result.failed_swabs == @cases.size + @repeats.size + @cases_owed()
+  claim result.returned + result.failed_swabs == count_findings(@files)
 
   Tally {
     enjoyed: @count(:enjoyed),
@@ -224,9 +167,10 @@ pub fn Service.serve(edit self, number: Int) -> Verdict? {
   }
 
   // No plate comes back without a case, and no case is opened over a plate that was eaten.
-  claim @cases.size == old @cases.size + (if result == :returned { 1 } else { 0 })
+  claim if result != :returned { @files == old @files }
   claim if result == :returned and before.ticket(number) is some(ticket) {
-    @cases.last() is some(case)
+    @files.last()?.case is some(case)
+      and @files == old @files + [File { case }]
       and case.cause == :returned(ticket)
       and case.time == before.now()
       and case.thing == :plate(ticket.plate_id)
@@ -242,10 +186,6 @@ pub fn Service.serve(edit self, number: Int) -> Verdict? {
   ticket = try @kitchen.ticket(number)
   if not ticket.is_complete() { return none }
   verdict: Verdict = if ticket.is_refused(@kitchen.ledger) { :returned } else { :enjoyed }
-  if verdict == :returned {
-    @cases.push(Case.open(@kitchen.ledger, :returned(ticket), ticket.plate(), ticket.order.forbids))
-  }
-
   @settle(ticket, verdict)
   verdict
 }
@@ -305,15 +245,8 @@ pub fn Service.tick(edit self) {
         and @kitchen.ledger == seen.ledger
         and @kitchen.sink == seen.sink
         and identical(@kitchen.foods, seen.foods)
-        and @has_filed(old self, found)
+        and is_filed(found, old @files, @files, @kitchen.ledger)
         and @inspector.has_taken_turn(old @inspector, seen)
-    }
-  }
-
-  // The cook is never given the wrong reason for a failed swab.
-  claim every Inspector.act(_, _) returned found {
-    if found is some(finding) {
-      @filed_under(old self) is some(case) and case.explains(finding, @kitchen.ledger)
     }
   }
 
@@ -323,38 +256,14 @@ pub fn Service.tick(edit self) {
   is_free = @kitchen.is_apprentice_about() and not @inspector.is_about_to_swab(@now())
   @kitchen.tick()
   if is_free { @apprentice.go_on(edit @kitchen) }
-  if @inspector.act(@kitchen) is some(case) {
-    match case.find_original(@cases, @kitchen.ledger) {
-      some(case_index) => @repeats.push(Repeat { time: case.time, case_index })
-      none => @cases.push(case)
-    }
+  if @inspector.act(@kitchen) is some(finding) {
+    _ = file_finding(edit @files, finding, @kitchen.ledger)
   }
 
   @lose_impatient_guests()
   if @is_taking_orders() and @now() >= @next_order_at and @kitchen.rail.size < rail_size {
     @take_order()
   }
-}
-
-// What a tick must make of the cases and the repeats, given what the inspector found in it.
-spec fn Service.has_filed(self, before: Service, found: Case?) -> Bool {
-  case = found else return @cases == before.cases and @repeats == before.repeats
-  if every earlier in before.cases { not case.is_repeat_of(earlier, @kitchen.ledger) } {
-    return @cases == before.cases + [case] and @repeats == before.repeats
-  }
-
-  repeat = @repeats.last() else return false
-  @cases == before.cases
-    and @repeats == before.repeats + [repeat]
-    and repeat.time == case.time
-    and @cases.get(repeat.case_index) is some(earlier)
-    and case.is_repeat_of(earlier, @kitchen.ledger)
-}
-
-// The case that has been opened or found again since `before`.
-spec fn Service.filed_under(self, before: Service) -> Case? {
-  if @repeats.get(before.repeats.size) is some(repeat) { return @cases.get(repeat.case_index) }
-  @cases.get(before.cases.size)
 }
 
 // His turn stands still while he's at the sink, and for the three seconds before each swab is due.
@@ -368,13 +277,12 @@ spec fn Service.differs_only_in_guests(self, earlier: Service) -> Bool {
     and @kitchen.sink == earlier.kitchen.sink
     and identical(@kitchen.foods, earlier.kitchen.foods)
     and identical(@inspector, earlier.inspector)
-    and @cases == earlier.cases
-    and @repeats == earlier.repeats
+    and @files == earlier.files
 }
 
 fn Service.lose_impatient_guests(edit self) {
   spec waiting = old @kitchen.rail
-  claim @differs_only_in_guests(old self) and @cases_owed() == old @cases_owed()
+  claim @differs_only_in_guests(old self)
   claim @kitchen.orders_taken == old @kitchen.orders_taken
   claim every ticket: Ticket {
     @kitchen.rail.has(ticket) == (waiting.has(ticket) and ticket.leaves_at > @now())
@@ -415,12 +323,18 @@ fn Service.take_order(edit self) {
 
 fn Service.settle(edit self, ticket: Ticket, verdict: Verdict) {
   proved require @kitchen.rail.has(ticket)
+  proved require if verdict == :returned { ticket.is_refused(@kitchen.ledger) }
   claim @outcomes == old @outcomes + [Outcome { time: @now(), ticket, verdict }]
   claim every other: Ticket {
     @kitchen.rail.has(other) == ((old @kitchen.rail).has(other) and other != ticket)
   }
 
-  @outcomes.push(Outcome { time: @now(), ticket, verdict })
+  @outcomes.push(Outcome { time: @kitchen.now(), ticket, verdict })
+  if verdict == :returned {
+    finding = Case.open(@kitchen.ledger, :returned(ticket), ticket.plate(), ticket.order.forbids)
+    _ = file_finding(edit @files, finding, @kitchen.ledger)
+  }
+
   @kitchen.remove_ticket(ticket.number)
   if @kitchen.rail.is_empty() { @next_order_at = min(@next_order_at, @now() + breather) }
 }

@@ -8,7 +8,7 @@ test "an unwashed spoon sends the second plate back, and the case says how" {
 
   // Washing the evidence afterward doesn't change the case.
   wash(edit service, [:spoon])
-  [chain] = service.cases[0].chains(service.kitchen.ledger) else panic("expected one chain")
+  [chain] = service.files[0].case.chains(service.kitchen.ledger) else panic("expected one chain")
   expect chain.trace == :egg
   expect chain.links.map(link => link.time) == [0, 110, 110]
   expect chain.links[0].to == :tool(:spoon)
@@ -19,7 +19,7 @@ test "washing the spoon and the pan saves the second plate" {
   _ = fill_oldest(edit service)
   wash(edit service, [:iron_pan, :spoon])
   expect fill_oldest(edit service) == :enjoyed
-  expect service.count(:enjoyed) == 2 and service.cases == []
+  expect service.count(:enjoyed) == 2 and service.files == []
 }
 
 test "half a dish can't be served, and a whole one can't be served twice" {
@@ -48,6 +48,6 @@ test "the inspector comes halfway through, and a failed swab opens a case" {
   pass_seconds(edit service, 56)
   expect service.inspector.swabs == []
   pass_seconds(edit service, 1)
-  expect service.cases.map(case => case.time) == [630]
+  expect service.files.map(file => file.case.time) == [630]
   expect service.tally() == Tally { enjoyed: 1, failed_swabs: 1 }
 }

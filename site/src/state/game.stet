@@ -21,7 +21,7 @@ pub var remark: Remark? = none
 var cases_read = 0
 
 // The clock stops while the inspector shows a case.
-pub live open_case: Case? = @service.cases.get(@cases_read)
+pub live open_case: Case? = @service.files.get(@cases_read)?.case
 pub live is_running = @screen == :kitchen and not @is_paused and @open_case is none
 
 pub live gaze = @service.gaze()

@@ -1,12 +1,12 @@
 // The inspector's corner of the kitchen, and the mark on what she's about to swab.
 import ../art/portrait { Portrait }
-import ../rules/cases { Repeat }
 import ../rules/clock { clock_text }
+import ../rules/filing { File }
 import ../rules/inspector { Gaze, Inspector, warning_time }
 import ../state/game
 import ../words
 
-fn speech(inspector: Inspector, repeats: [Repeat], gaze: Gaze, now: Int) -> Text {
+fn speech(inspector: Inspector, files: [File], gaze: Gaze, now: Int) -> Text {
   if now < inspector.arrives_at {
     return "The inspector is due at {clock_text(inspector.arrives_at)}."
   }
@@ -15,8 +15,8 @@ fn speech(inspector: Inspector, repeats: [Repeat], gaze: Gaze, now: Int) -> Text
   if gaze is :eyeing(spot) { return "Let's have a look at that {words.spot_name(spot)}…" }
   if gaze == :searching { return "Gone, is it? I'll find something else…" }
   swab = inspector.swabs.last() else return "Don't mind me."
-  if repeats.last() is some(repeat) and repeat.time == swab.time {
-    return "The {words.spot_name(swab.spot)} again. See case {repeat.case_index + 1}."
+  if files.find_where(file => file.found_again.last() == swab.time) is some(index) {
+    return "The {words.spot_name(swab.spot)} again. See case {index + 1}."
   }
 
   (passes, goes) = if swab.spot == :hands { ("pass", "go") } else { ("passes", "goes") }
@@ -33,7 +33,7 @@ pub view InspectorCorner() {
 
   <div class="corner" class.absent={game.service.now() < @inspector.arrives_at}>
     <p id="inspector" role="status">
-      {speech(@inspector, game.service.repeats, game.gaze, game.service.now())}
+      {speech(@inspector, game.service.files, game.gaze, game.service.now())}
     </p>
     <div class="bust">
       if game.gaze is not :eyeing(_) { <Portrait is_cross={@is_cross}/> }

@@ -95,15 +95,15 @@ const tab_keys: List<Text> = ["ArrowLeft", "ArrowRight", "Home", "End", "Enter",
 // Tabs says nothing when the selected tab is chosen again, and keeps its clicks and keydowns to
 // itself. So that's heard as the key lifts, or by the label, which fills the tab.
 view Cases(edit chosen: Int) {
-  live cases = game.service.cases
+  live files = game.service.files
 
   <section id="case-files">
     <h2>"Case files"</h2>
-    if @cases.get(@chosen) is some(case) {
+    if @files.get(@chosen) is some(file) {
       <tabs.Tabs
         id="cases"
         aria-label="Cases"
-        items={List.filled_by(@cases.size, i => i)}
+        items={List.filled_by(@files.size, i => i)}
         selected={@chosen}
         on.select={
           @chosen = value
@@ -117,12 +117,12 @@ view Cases(edit chosen: Int) {
             role="presentation"
             on.click={if i == @chosen { bring_into_view(i) }}
           >
-            "Case {i + 1}, {clock_text(@cases[i].time)}"
+            "Case {i + 1}, {clock_text(@files[i].case.time)}"
           </span>
         }
       </tabs.Tabs>
       <tabs.Panel id="cases">
-        <CaseFile key={@chosen} case={case} found_again={game.service.found_again(@chosen)}/>
+        <CaseFile key={@chosen} case={file.case} found_again={file.found_again}/>
       </tabs.Panel>
     } else {
       <p>"No plate came back, and no swab failed."</p>

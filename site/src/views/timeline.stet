@@ -31,12 +31,12 @@ fn mark_spacing(width: Int, length: Int, track_width: Int) -> Int {
 }
 
 table legend_label(kind: SymbolKind) -> Str {
-  :touch => "touched"
+  :touch            => "touched"
   :apprentice_touch => "touched by the apprentice"
-  :wash => "washed"
-  :clean_swab => "clean swab"
-  :fed => "guest fed"
-  :walked_out => "walked out"
+  :wash             => "washed"
+  :clean_swab       => "clean swab"
+  :fed              => "guest fed"
+  :walked_out       => "walked out"
 }
 
 fn percent(time: Int, length: Int) -> F64 { 100.0 * F64(time) / F64(max(length, 1)) }
@@ -45,7 +45,7 @@ pub view Timeline(service: Service, on.choose_case: Int) {
   var track_width = 800
   live length = service.now()
   live lanes = history.lanes(service)
-  live width = mark_width(service.cases.size)
+  live width = mark_width(service.files.size)
   live spacing = mark_spacing(@width, @length, @track_width)
 
   // The axis is as wide as each lane's track. Until it has been measured, that's a guess.
@@ -59,7 +59,12 @@ pub view Timeline(service: Service, on.choose_case: Int) {
     <h2>"The night under the lamp"</h2>
     <Legend has_apprentice={service.kitchen.has_apprentice}/>
     for i, lane in @lanes key i {
-      <LaneRow lane={lane} length={@length} spacing={@spacing} on.choose_case={on.choose_case(value)}/>
+      <LaneRow
+        lane={lane}
+        length={@length}
+        spacing={@spacing}
+        on.choose_case={on.choose_case(value)}
+      />
     }
     <div class="axis">
       for step in 0..=@length / axis_step {

@@ -1,6 +1,7 @@
 // Which failed swabs are repeats. Each test has her swab the same thing every twelve seconds.
 import ./cook { make }
 import ./history { Mark, lanes }
+import ./moves { Spot }
 import ./service { Service }
 import ./things { Ingredient, Tool }
 
@@ -38,7 +39,7 @@ fn first_case_for(ingredients: [Ingredient]) -> Service {
 }
 
 fn times(service: Service) -> List<List<Int>> {
-  List.filled_by(service.cases.size, i => [service.cases[i].time] + service.found_again(i))
+  service.files.map(file => [file.case.time] + file.found_again)
 }
 
 test "fewer traces make a new case, and the first can still be repeated after it" {
