@@ -45,6 +45,36 @@ pub spec fn Apprentice.has_gone_on(self, was: Apprentice, before: Kitchen, after
   }
 }
 
+// What the cook can count on in any tick, whether or not his turn stands still.
+pub spec fn Apprentice.has_kept_to_warning(
+  self,
+  was: Apprentice,
+  before: Kitchen,
+  after: Kitchen,
+) -> Bool {
+  // Nothing is touched behind the cook's back, but for what a warning named, as it runs out.
+  is_as_warned = every i in before.ledger.entries.size..after.ledger.entries.size {
+    if after.ledger.entries[i].event is :touch(touch) {
+      was.activity is :warning(deed)
+        and was.ticks_left == 1
+        and touch.actor == :apprentice
+        and deed.names(before, touch.first)
+        and deed.names(before, touch.second)
+    }
+  }
+
+  // A warning starts with three full seconds, and can't lose more than a tick at a time.
+  is_unhurried = if @activity is :warning(_) {
+    if @activity == was.activity {
+      @ticks_left >= was.ticks_left - 1
+    } else {
+      @ticks_left == 3 * second
+    }
+  }
+
+  is_as_warned and is_unhurried
+}
+
 // Takes his turn one tick further.
 pub fn Apprentice.go_on(edit self, edit kitchen: Kitchen) {
   claim @has_gone_on(old self, old kitchen, kitchen)

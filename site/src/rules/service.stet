@@ -47,11 +47,7 @@ pub type Service {
       and (old @outcomes).is_prefix_of(@outcomes)
       and (old @inspector.swabs).is_prefix_of(@inspector.swabs)
   }
-  claim every pub method except [drag, tick] {
-    @kitchen.ledger == old @kitchen.ledger
-      and @kitchen.sink == old @kitchen.sink
-      and identical(@kitchen.foods, old @kitchen.foods)
-  }
+  claim every pub method except [drag, tick] { differs_only_in_rail(@kitchen, old @kitchen) }
   claim every pub method except [tick] {
     identical(@inspector, old @inspector) and identical(@apprentice, old @apprentice)
   }
@@ -98,8 +94,6 @@ pub proof fn no_swab_is_sprung(service: Service, entry: Entry, swab: Swab) {
   require service.inspector.swabs.has(swab) and swab.time >= entry.time
   claim swab.time - entry.time >= 3 * second
 }
-
-spec fn Service.phase(self) -> Phase { phase_at(@now(), @inspector.arrives_at) }
 
 pub fn Service.new(night: Night, seed: Int) -> Service {
   // A night starts spotless, and the inspector is due halfway through.
@@ -191,62 +185,15 @@ pub fn Service.serve(edit self, number: Int) -> Verdict? {
 }
 
 pub fn Service.tick(edit self) {
-  spec before = old @kitchen
   claim if old @is_over() { identical(self, old self) }
+  claim @apprentice.has_kept_to_warning(old @apprentice, old @kitchen, @kitchen)
+  claim @has_kept_guests(old @kitchen)
 
-  // While the apprentice's turn stands still, as it does on other nights, only the sink is at work.
-  spec is_still = old @is_apprentice_still()
-  claim if is_still and not old @is_over() {
-    passes_tick(before, @kitchen) and identical(@apprentice, old @apprentice)
-  }
-
-  // Nothing is touched behind the cook's back, but for what a warning named, as it runs out.
-  claim every i in before.ledger.entries.size..@kitchen.ledger.entries.size {
-    if @kitchen.ledger.entries[i].event is :touch(touch) {
-      old @apprentice.activity is :warning(deed)
-        and old @apprentice.ticks_left == 1
-        and touch.actor == :apprentice
-        and deed.names(before, touch.first)
-        and deed.names(before, touch.second)
-    }
-  }
-
-  // A warning starts with three full seconds, and can't lose more than a tick at a time.
-  claim if @apprentice.activity is :warning(_) {
-    if @apprentice.activity == old @apprentice.activity {
-      @apprentice.ticks_left >= old @apprentice.ticks_left - 1
-    } else {
-      @apprentice.ticks_left == 3 * second
-    }
-  }
-
-  // A guest stays, with the same ticket and plate, until their patience runs out.
-  claim every ticket in before.rail { @kitchen.rail.has(ticket) == (ticket.leaves_at > @now()) }
-  claim every ticket in @kitchen.rail {
-    is_new = ticket.number > before.orders_taken and ticket.plated.is_empty()
-    before.rail.has(ticket) or (is_new and ticket.leaves_at == @now() + @night.patience)
-  }
-
-  // The sink comes first, and then the apprentice. The inspector has one turn, after theirs and
-  // before any guest leaves, and what she finds is filed.
+  // The inspector has one turn, and what she finds is filed.
   claim Inspector.act.calls.size <= 1
   claim if not old @is_over() {
     any Inspector.act(_, seen) returned found {
-      is_after_theirs = if is_still {
-        passes_tick(before, seen)
-      } else {
-        any washed: Kitchen {
-          passes_tick(before, washed) and @apprentice.has_gone_on(old @apprentice, washed, seen)
-        }
-      }
-
-      is_after_theirs
-        and seen.rail == before.rail
-        and @kitchen.ledger == seen.ledger
-        and @kitchen.sink == seen.sink
-        and identical(@kitchen.foods, seen.foods)
-        and is_filed(found, old @files, @files, @kitchen.ledger)
-        and @inspector.has_taken_turn(old @inspector, seen)
+      @has_taken_turns(old self, seen) and is_filed(found, old @files, @files, @kitchen.ledger)
     }
   }
 
@@ -266,16 +213,50 @@ pub fn Service.tick(edit self) {
   }
 }
 
+// The sink comes first, and then the apprentice. The inspector comes after them and before any
+// guest leaves, and `seen` is the kitchen as she finds it.
+spec fn Service.has_taken_turns(self, before: Service, seen: Kitchen) -> Bool {
+  is_after_theirs = if before.is_apprentice_still() {
+    passes_tick(before.kitchen, seen) and identical(@apprentice, before.apprentice)
+  } else {
+    any washed: Kitchen {
+      passes_tick(before.kitchen, washed)
+        and @apprentice.has_gone_on(before.apprentice, washed, seen)
+    }
+  }
+
+  is_after_theirs
+    and @inspector.has_taken_turn(before.inspector, seen)
+    and seen.rail == before.kitchen.rail
+    and differs_only_in_rail(@kitchen, seen)
+}
+
 // His turn stands still while he's at the sink, and for the three seconds before each swab is due.
 spec fn Service.is_apprentice_still(self) -> Bool {
   @night != :sunday or @kitchen.is_washing(:hands) or @phase() is :choosing | :waiting
 }
 
+spec fn Service.phase(self) -> Phase { phase_at(@now(), @inspector.arrives_at) }
+
+// A guest stays, with the same ticket and plate, until their patience runs out. A new one has an
+// empty plate, and all of the night's patience.
+spec fn Service.has_kept_guests(self, before: Kitchen) -> Bool {
+  (every ticket in before.rail { @kitchen.rail.has(ticket) == (ticket.leaves_at > @now()) })
+    and every ticket in @kitchen.rail {
+      is_new = ticket.number > before.orders_taken and ticket.plated.is_empty()
+      before.rail.has(ticket) or (is_new and ticket.leaves_at == @now() + @night.patience)
+    }
+}
+
+spec fn differs_only_in_rail(kitchen: Kitchen, earlier: Kitchen) -> Bool {
+  kitchen.ledger == earlier.ledger
+    and kitchen.sink == earlier.sink
+    and identical(kitchen.foods, earlier.foods)
+}
+
 // Guests come and go without any effect on the cooking or the inspection.
 spec fn Service.differs_only_in_guests(self, earlier: Service) -> Bool {
-  @kitchen.ledger == earlier.kitchen.ledger
-    and @kitchen.sink == earlier.kitchen.sink
-    and identical(@kitchen.foods, earlier.kitchen.foods)
+  differs_only_in_rail(@kitchen, earlier.kitchen)
     and identical(@inspector, earlier.inspector)
     and @files == earlier.files
 }
@@ -329,7 +310,7 @@ fn Service.settle(edit self, ticket: Ticket, verdict: Verdict) {
     @kitchen.rail.has(other) == ((old @kitchen.rail).has(other) and other != ticket)
   }
 
-  @outcomes.push(Outcome { time: @kitchen.now(), ticket, verdict })
+  @outcomes.push(Outcome { time: @now(), ticket, verdict })
   if verdict == :returned {
     finding = Case.open(@kitchen.ledger, :returned(ticket), ticket.plate(), ticket.order.forbids)
     _ = file_finding(edit @files, finding, @kitchen.ledger)
