@@ -1,5 +1,5 @@
-// A case that has just opened. That happens in the middle of a rush, so a press can close it only
-// if it began after the first second, and a click outside never does.
+// A case that has just opened. That happens in the middle of a rush, so a click outside never
+// closes it, and it has two more rules, each with a view of its own.
 import widgets/dialog
 import ../rules/cases { Case }
 import ../state/game
@@ -9,6 +9,7 @@ const time_to_notice = 1s
 
 type Press = key(name: Text) | pointer(id: Int)
 
+// A press closes the case only if it began after the first second, however long it's held.
 pub view CaseDialog(case: Case) {
   var is_noticed = false
 
@@ -24,35 +25,24 @@ pub view CaseDialog(case: Case) {
     if @is_noticed { @deliberate.add(press) }
   }
 
-  // The browser turns a key into a click or a request to close, as it repeats or lifts too.
-  fn hold_back(event: KeyEvent) {
-    if event.key is "Escape" | "Enter" | " " and not @deliberate.has(:key(event.key)) {
-      event.prevent_default()
-    }
-  }
-
-  fn key_down(event: KeyEvent) {
-    if not event.repeat { begin(:key(event.key)) }
-    hold_back(event)
-  }
-
   // A screen reader or a phone's Back button can ask for this with no press at all.
   fn close() {
     if @is_noticed { game.close_case() }
   }
 
-  // Enter and Space go to Carry on, so only the keyboard may take the focus from it. A click gives
-  // the focus to a trace's button, or else to the dialog itself.
-  fn restore_focus() { Window.focus("carry-on") }
+  // The browser turns a key into a click or a request to close, and does so as it repeats or lifts
+  // too. So a key that began too soon is held back at each of those events.
+  fn hear_key(event: KeyEvent, is_new: Bool) {
+    if not would_close(event.key) { return }
+    if is_new { begin(:key(event.key)) }
+    if not @deliberate.has(:key(event.key)) { event.prevent_default() }
+  }
 
-  <dialog.AlertDialog
-    class="sheet-of-paper"
-    aria-label="The inspector's case"
+  <FocusKeepingDialog
     on.close={close()}
-    on.keydown={if event.key == "Escape" { key_down(event) }}
-    on.focus={restore_focus()}
-    on.mouseup={restore_focus()}
-    on.contextmenu={restore_focus()}
+    on.keydown={hear_key(event, not event.repeat)}
+    on.keyup={hear_key(event, false)}
+    // A mouse has the same id for every press, so a press is forgotten wherever it lifts.
     on.pointerup={_ = @deliberate.swap_remove(:pointer(event.id))}
   >
     <CaseFile case={case}/>
@@ -63,14 +53,42 @@ pub view CaseDialog(case: Case) {
         class="primary"
         class.waiting={not @is_noticed}
         autofocus
-        on.keydown={key_down(event)}
-        on.keyup={hold_back(event)}
-        on.click={if event.click_count == 0 { close() }}
+        // A click doesn't say when its press began, so a pointer is followed from down to up.
         on.pointerdown={if event.button == 0 { begin(:pointer(event.id)) }}
         on.pointerup={if @deliberate.has(:pointer(event.id)) { close() }}
+        // A click that no pointer made comes from a key or a screen reader.
+        on.click={if event.click_count == 0 { close() }}
       >
         "Carry on"
       </button>
     </footer>
+  </FocusKeepingDialog>
+}
+
+// Enter and Space press whichever button has the focus, and that may be a trace's.
+fn would_close(key: Str) -> Bool {
+  if key is not "Enter" | " " { return key == "Escape" }
+  Window.find("#carry-on", "").any(((_, has_focus)) => has_focus)
+}
+
+// Enter and Space close the case wherever the cook has clicked. So every click gives the focus back
+// to Carry on, and only the keyboard can take it away.
+view FocusKeepingDialog(on.close, children: view(), ...dialog) {
+  fn restore_focus() { Window.focus("carry-on") }
+
+  <dialog.AlertDialog
+    ...
+    class="sheet-of-paper"
+    aria-label="The inspector's case"
+    on.close={on.close()}
+    // A press on the case's text, or outside the case, gives the focus to the dialog itself.
+    on.focus={restore_focus()}
+    // A click or a tap on a trace's button gives it to that button. A tap does so only after its
+    // pointerup, but before the mouseup that the browser makes of it.
+    on.mouseup={restore_focus()}
+    // So does a right click, whose mouseup may go to the browser's menu instead.
+    on.contextmenu={restore_focus()}
+  >
+    children()
   </dialog.AlertDialog>
 }
