@@ -9,6 +9,9 @@ import ../testimony
 
 const reveal_ms = 450
 
+// The page shows only one case file at a time.
+pub fn bring_top_into_view() { Window.scroll_into_view("case-header") }
+
 pub view CaseFile(case: Case, found_again: [Int] = []) {
   live chains = case.chains(game.service.kitchen.ledger)
 

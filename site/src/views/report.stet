@@ -17,16 +17,9 @@ table parting_words(grade: Grade) -> Str {
 }
 
 pub view Report() {
-  var chosen_case = 0
   live night = game.service.night
   live tally = game.service.tally()
   live earned = @tally.grade()
-
-  fn show_case(index: Int) {
-    @chosen_case = index
-    Window.scroll_into_view("case-files")
-    bring_into_view(index)
-  }
 
   <main>
     <header>
@@ -51,8 +44,7 @@ pub view Report() {
         <div><Portrait is_cross={@earned is not :a | :b}/></div>
       </figure>
     </header>
-    <Timeline service={game.service} on.choose_case={show_case(value)}/>
-    <Cases chosen={edit @chosen_case}/>
+    <ChartAndCases/>
   </main>
 }
 
@@ -84,19 +76,28 @@ fn deduction(points: Int) -> Text {
   if points == 0 { "0" } else { "−{points}" }
 }
 
-// Scrolls only as far as it takes to show a case's tab and the top of its file.
-fn bring_into_view(index: Int) {
-  Window.scroll_into_view("case-header")
-  Window.scroll_into_view("case-tab-{index}")
-}
-
 const tab_keys: List<Text> = ["ArrowLeft", "ArrowRight", "Home", "End", "Enter", " "]
 
-// Tabs says nothing when the selected tab is chosen again, and keeps its clicks and keydowns to
-// itself. So that's heard as the key lifts, or by the label, which fills the tab.
-view Cases(edit chosen: Int) {
+// A case is chosen by its mark on the chart or by its tab, and every choice goes through `choose`.
+view ChartAndCases() {
+  var chosen = 0
   live files = game.service.files
 
+  // The top of the case's file and its tab come into view. Each scroll goes only as far as it must,
+  // and the tab is last so that nothing pushes it out again.
+  fn choose(index: Int) {
+    @chosen = index
+    case_file.bring_top_into_view()
+    Window.scroll_into_view("case-tab-{index}")
+  }
+
+  // The chart is above the files, so the page first goes down to show as much of them as fits.
+  fn choose_from_chart(index: Int) {
+    Window.scroll_into_view("case-files")
+    choose(index)
+  }
+
+  <Timeline service={game.service} on.choose_case={choose_from_chart(value)}/>
   <section id="case-files">
     <h2>"Case files"</h2>
     if @files.get(@chosen) is some(file) {
@@ -105,17 +106,17 @@ view Cases(edit chosen: Int) {
         aria-label="Cases"
         items={List.filled_by(@files.size, i => i)}
         selected={@chosen}
-        on.select={
-          @chosen = value
-          bring_into_view(value)
-        }
-        on.keyup={if tab_keys.has(event.key) { bring_into_view(@chosen) }}
+        on.select={choose(value)}
+        // Tabs says nothing when the selected tab is chosen again, and keeps its keydowns to
+        // itself. So a key that does that is heard as it lifts.
+        on.keyup={if tab_keys.has(event.key) { choose(@chosen) }}
       >
         view label(i) {
           <span
             id="case-tab-{i}"
             role="presentation"
-            on.click={if i == @chosen { bring_into_view(i) }}
+            // It keeps its clicks too, so those are heard by the label, which fills the tab.
+            on.click={if i == @chosen { choose(i) }}
           >
             "Case {i + 1}, {clock_text(@files[i].case.time)}"
           </span>
