@@ -2,13 +2,14 @@
 // are about the twin, and this checks that the page does and shows the same.
 import random { Rng }
 import test_tabs { BrowserTab, css, wait }
-import ./player { LoadedDice, carry_on, start_night, tap, text_of }
+import ./player { LoadedDice, carry_on, start_night, tap, text_of, times_on_file }
 import ./rules/cases { Case, Chain }
 import ./rules/clock { clock_text, second }
+import ./rules/cook { recipe_for }
 import ./rules/menu { Part }
 import ./rules/moves { Spot }
 import ./rules/service { Service }
-import ./rules/things { Thing, Tool, ToolKind }
+import ./rules/things { Thing }
 import ./rules/traces { Trace }
 import ./state/dice { Dice }
 
@@ -102,27 +103,16 @@ fn Cook.drag(edit self, from: Spot, to: Spot) {
   _ = @twin.drag(from, to)
 }
 
-fn Cook.any_tool(edit self, kind: ToolKind) -> Spot {
-  :tool(@rng.choice(Tool.all.filter(tool => tool.kind == kind)) else panic("each kind has a tool"))
-}
-
 fn Cook.make(edit self, part: Part, number: Int) {
-  surface = @any_tool(if part.prep is :fried | :stirred { :pan } else { :board })
+  recipe = recipe_for(part.prep)
+  surface = Spot.tool(@rng.choice(recipe.surfaces) else panic("each recipe has a surface"))
   @drag(:crate(part.ingredient), surface)
   @pass_seconds(1)
-  if part.prep != :fried {
-    utensil = @any_tool(if part.prep == :chopped { :knife } else { :spoon })
-    @drag(utensil, surface)
-  }
-
+  if @rng.choice(recipe.utensils) is some(utensil) { @drag(:tool(utensil), surface) }
   @pass_seconds(2)
   @drag(surface, :plate(number))
   if @rng.below(2) == 0 { @drag(surface, :sink) }
   @pass_seconds(5)
-}
-
-fn times_in(text: Str) -> List<Text> {
-  text.words().list().filter(word => word.has(':')).map(word => "{word[..4]}")
 }
 
 test "the page shows every ticket and chain of a careless night as it is"
@@ -153,15 +143,15 @@ test "the page shows every ticket and chain of a careless night as it is"
   expect cases.any(case => case.chains(cook.twin.kitchen.ledger).size == 3)
   expect cook.twin.files.any(file => not file.found_again.is_empty())
   wait(2s)
-  var told = List<Text>()
+  var told = List<Int>()
   for i, case in cases {
     tab.click("Case {i + 1}, {clock_text(case.time)}")
     cook.check_case(case)
-    if case.cause is :swab(_) { told += times_in(text_of(tab, ".finding, .again")) }
+    if case.cause is :swab(_) { told += times_on_file(tab) }
   }
 
   // Between them, the case files give each failed swab's time once, and each costs five points.
   failed = cook.twin.inspector.swabs.filter(swab => not swab.is_clean)
-  expect told.sorted() == failed.map(swab => clock_text(swab.time))
+  expect told.sorted() == failed.map(swab => swab.time / second)
   expect tab.texts(css("#score dd"))[2] == "−{5 * told.size}"
 }

@@ -3,7 +3,7 @@ import random
 import test_tabs { BoundingBox, BrowserTab, css }
 import ./player {
   LoadedDice, carry_on, cook_without_washing, finish_night, soil_spoon, start_night, start_training,
-  tap, text_of, wait_until, wash_at,
+  tap, text_of, times_on_file, wait_until, wash_at,
 }
 import ./state/dice { Dice }
 
@@ -44,13 +44,6 @@ fn is_within(inner: BoundingBox, outer: BoundingBox) -> Bool {
     and inner.y + inner.height <= outer.y + outer.height
 }
 
-fn seconds_in(text: Str) -> List<Int> {
-  text.words().list().filter_map(word => {
-    (minutes, some(seconds)) = word.cut(':') else return none
-    60 * try minutes.to_int() + try seconds[..2].to_int()
-  })
-}
-
 // Whether this is wholly inside the window and the box that holds the tabs.
 fn is_in_view(tab: BrowserTab, window: BoundingBox, box: BoundingBox) -> Bool {
   is_within(box, window) and is_within(box, tab.bounding_box(css("[role=tablist]")))
@@ -82,8 +75,7 @@ fn check_marks(tab: BrowserTab, window: BoundingBox, length: Int) {
       tab.click(mark)
       expect_shown(tab, window, number.to_int() else panic("a mark bears a number"))
       drawn_at = F64(length) * (box.x + box.width / 2.0 - lane.x) / lane.width
-      expect seconds_in(text_of(tab, ".finding, .again"))
-        .any(time => (F64(time) - drawn_at).abs() < 0.5)
+      expect times_on_file(tab).any(time => (F64(time) - drawn_at).abs() < 0.5)
     }
   }
 }

@@ -1,6 +1,7 @@
 // Steps and questions that the page's tests share.
 import test_tabs { BrowserTab, css, open_blank_tab, wait }
 import ./rules/clock { clock_text, second }
+import ./rules/cook { recipe_for }
 import ./rules/menu { Dish }
 import ./state/dice { Dice }
 import ./words
@@ -33,6 +34,14 @@ pub fn state_of(tab: BrowserTab, tool: Str) -> Text { text_of(tab, "#tool-{tool}
 pub fn hands_of(tab: BrowserTab) -> Text { text_of(tab, "#hands .state") }
 pub fn failed_swabs(tab: BrowserTab) -> Text { tab.texts(css("#tally dd"))[3] }
 pub fn is_holding(tab: BrowserTab) -> Bool { tab.count(css(".station[aria-pressed=true]")) > 0 }
+
+// The times that the case file on show gives for its finding and any repeats, in seconds.
+pub fn times_on_file(tab: BrowserTab) -> List<Int> {
+  text_of(tab, ".finding, .again").words().list().filter_map(word => {
+    (minutes, some(seconds)) = word.cut(':') else return none
+    60 * try minutes.to_int() + try seconds[..2].to_int()
+  })
+}
 
 // Serves training's first two orders without washing up, so the second comes back at 0:09.
 pub fn serve_eggy_guacamole(tab: BrowserTab) {
@@ -143,11 +152,10 @@ pub fn cook_without_washing(tab: BrowserTab, close: fn()) {
 
     var surfaces = List<Text>()
     for i, part in dish.parts() {
-      is_hot = part.prep is :fried | :stirred
-      surface = if is_hot { ["iron_pan", "copper_pan"][i] } else { ["oak_board", "green_board"][i] }
+      recipe = recipe_for(part.prep)
+      surface = recipe.surfaces[i].name
       tap(tab, "crate-{part.ingredient.name} tool-{surface}")
-      if part.prep == :chopped { tap(tab, "tool-knife tool-{surface}") }
-      if part.prep is :mashed | :stirred { tap(tab, "tool-spoon tool-{surface}") }
+      if recipe.utensils.first() is some(utensil) { tap(tab, "tool-{utensil.name} tool-{surface}") }
       surfaces.push(surface)
     }
 

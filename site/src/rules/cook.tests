@@ -1,22 +1,31 @@
-// A cook for the tests, who knows the recipes and uses the first tool of each kind.
+// The recipes, which every cook in the tests follows, and a cook who uses the first tool that fits.
 import ./clock { second }
-import ./menu { Part }
-import ./moves { Spot }
+import ./menu { Part, Prep }
 import ./service { Service, Verdict }
 import ./things { Tool }
+
+// The ingredient goes on any of the surfaces, and any of the utensils is then brought to it.
+pub data Recipe { surfaces: List<Tool>, utensils: List<Tool> = [] }
+
+pub table recipe_for(prep: Prep) -> Recipe {
+  :whole   => Recipe { surfaces: [:oak_board, :green_board] }
+  :chopped => Recipe { surfaces: [:oak_board, :green_board], utensils: [:knife, :cleaver] }
+  :mashed  => Recipe { surfaces: [:oak_board, :green_board], utensils: [:spoon] }
+  :fried   => Recipe { surfaces: [:iron_pan, :copper_pan] }
+  :stirred => Recipe { surfaces: [:iron_pan, :copper_pan], utensils: [:spoon] }
+}
 
 pub fn pass_seconds(edit service: Service, seconds: Int) {
   for _ in 0..seconds * second { service.tick() }
 }
 
 pub fn make(edit service: Service, part: Part, number: Int) {
-  is_hot = part.prep is :fried | :stirred
-  surface = Spot.tool(if is_hot { Tool.iron_pan } else { Tool.oak_board })
-  _ = service.drag(:crate(part.ingredient), surface)
-  if part.prep == :chopped { _ = service.drag(:tool(:knife), surface) }
-  if part.prep is :mashed | :stirred { _ = service.drag(:tool(:spoon), surface) }
-  if is_hot { pass_seconds(edit service, 3) }
-  _ = service.drag(surface, :plate(number))
+  recipe = recipe_for(part.prep)
+  surface = recipe.surfaces[0]
+  _ = service.drag(:crate(part.ingredient), :tool(surface))
+  if recipe.utensils.first() is some(utensil) { _ = service.drag(:tool(utensil), :tool(surface)) }
+  if surface.kind == :pan { pass_seconds(edit service, 3) }
+  _ = service.drag(:tool(surface), :plate(number))
 }
 
 pub fn fill_oldest(edit service: Service) -> Verdict? {
