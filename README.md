@@ -42,6 +42,7 @@ Sunday is a Friday with an apprentice in the kitchen, and its first order is Bru
 - A finished plate's key serves it. To bin it by keyboard, Tab to it, and press Enter and then K.
 - On the chart, a numbered mark can hide a small symbol.
 - After a click on the pause dialog's text, Enter and Space don't resume, though Escape does.
+- In a window of 390 by 844, the counter cuts off the end of the apprentice's longest warning.
 - Keys go by letter, and not by their place on the keyboard.
 - 375 by 667 means the window, and not the screen, some of which a phone's browser takes for its bars.
 

@@ -1,5 +1,6 @@
 import test_tabs { BrowserTab, css, wait }
 import ./player { LoadedDice, start_night, tap, text_of }
+import ./screens { is_within, resize, tight_screens }
 import ./state/dice { Dice }
 
 with test_tabs
@@ -38,18 +39,13 @@ test "a returned plate is blamed only for the allergy that was on it" with Dice 
 test "three allergies fit on a ticket, on a phone too" with Dice = mixed_crowd {
   set_time_limit(120s)
   tab = full_rail()
-  for (width, height) in [(375, 667), (844, 390), (820, 1100), (1366, 650)] {
-    tab.resize(width, height)
+  for screen in tight_screens {
+    resize(tab, screen)
     paper = tab.bounding_box(css("#order-1 .ticket"))
     labels = tab.bounding_boxes(css("#order-1 .forbids b"))
     expect labels.size == 3
-    for label in labels {
-      expect paper.x <= label.x and label.x + label.width <= paper.x + paper.width
-      expect paper.y <= label.y and label.y + label.height <= paper.y + paper.height
-    }
-
-    bin = tab.bounding_box(css("#bin"))
-    expect bin.y + bin.height <= F64(height)
+    for label in labels { expect is_within(label, paper) }
+    expect is_within(tab.bounding_box(css("#bin")), screen.box())
   }
 }
 

@@ -3,6 +3,7 @@ import ./player {
   carry_on, is_holding, plate_scramble_on_toast, serve_eggy_guacamole, start_training, state_of,
   tap, text_of,
 }
+import ./screens { is_within, resize, tight_screens }
 
 with test_tabs
 
@@ -85,10 +86,10 @@ test "a guest who walks out takes their plate, and the other tickets stay where 
 test "the whole kitchen fits the window, on a phone too" {
   set_time_limit(120s)
   tab = start_training()
-  for (width, height) in [(375, 667), (844, 390), (820, 1100), (1366, 650)] {
-    tab.resize(width, height)
-    bin = tab.bounding_box(css("#bin"))
-    expect bin.y + bin.height <= F64(height) and not tab.overflows_horizontally(css("html"))
+  for screen in tight_screens {
+    resize(tab, screen)
+    expect is_within(tab.bounding_box(css("#bin")), screen.box())
+    expect not tab.overflows_horizontally(css("html"))
   }
 }
 

@@ -4,6 +4,7 @@ import ./player {
   finish_night, serve_eggy_guacamole, spread_three_traces, start_training, tap, text_of,
 }
 import ./rules/traces { Trace }
+import ./screens { Screen, resize }
 
 with test_tabs
 
@@ -50,14 +51,14 @@ fn expect_start_in_view(tab: BrowserTab, trace: Str) {
 
 test "the last of three chains is one click away" {
   set_time_limit(120s)
-  (width, height) = each((1280, 720), (375, 667))
+  screen = each(Screen.laptop, Screen.phone)
   tab = start_training()
-  tab.resize(width, height)
+  resize(tab, screen)
   spread_three_traces(tab)
   wait(67s)
   expect text_of(tab, ".case-file button") == "nuts | fish | raw egg"
   for button in tab.bounding_boxes(css(".case-file button")) {
-    expect 0.0 < button.y < F64(height) / 2.0 and button.x + button.width < F64(width)
+    expect 0.0 < button.y < F64(screen.height) / 2.0 and button.x + button.width < F64(screen.width)
   }
 
   tab.click("raw egg")
@@ -76,9 +77,9 @@ fn visit_every_chain(tab: BrowserTab) {
 
 test "the keys bring any chain into view, on any screen, and in the report too" {
   set_time_limit(600s)
-  (width, height) = each((1280, 720), (375, 667), (844, 390))
+  screen = each(Screen.laptop, Screen.phone, Screen.large_phone_on_side)
   tab = start_training()
-  tab.resize(width, height)
+  resize(tab, screen)
   spread_three_traces(tab)
   wait(67s)
   tab.press("shift+tab")

@@ -5,6 +5,8 @@ import ./player {
   LoadedDice, cook_without_washing, is_holding, serve_eggy_guacamole, soil_spoon, start_night,
   start_training, tap, text_of, wait_until,
 }
+import ./pointers { Pointer }
+import ./screens { resize }
 import ./state/dice { Dice }
 
 with test_tabs
@@ -40,38 +42,41 @@ test "a case outlasts the presses of its first second, and a new Escape closes i
   expect not is_open(tab) and not is_holding(tab)
 }
 
-type Press = escape | enter | space | mouse | finger
+type Press = key(name: Text) | pointer(Pointer)
+
+const escape = Press.key("escape")
+
+// These press whichever button they find, in the case or in the kitchen.
+const button_presses: List<Press> = [
+  :key("enter"), :key("space"), :pointer(:mouse), :pointer(:finger),
+]
 
 fn Press.begin(self, tab: BrowserTab) {
-  target = if is_open(tab) { css("dialog footer button") } else { css("#bin") }
   match self {
-    :mouse => {
-      tab.point_at(target, 20.0, 20.0)
-      tab.pointer_down()
-    }
-    :finger => tab.finger_down(target, 20.0, 20.0)
-    else => tab.key_down(@name)
+    :key(name) => tab.key_down(name)
+    :pointer(pointer) =>
+      pointer.press(tab, if is_open(tab) { "dialog footer button" } else { "#bin" })
   }
 }
 
 fn Press.end(self, tab: BrowserTab) {
   match self {
-    :mouse => tab.pointer_up()
-    :finger => tab.finger_up()
-    else => {
-      for _ in 0..3 { tab.key_repeat(@name) }
-      tab.key_up(@name)
+    :key(name) => {
+      for _ in 0..3 { tab.key_repeat(name) }
+      tab.key_up(name)
     }
+    :pointer(pointer) => pointer.release(tab)
   }
 }
 
 // On a phone, Carry on appears over the bin. Each time is counted from when the case opens.
 test "a press of any kind closes a case exactly when it began after the first second" {
   set_time_limit(600s)
-  press = Press.all[each(0..Press.all.size)]
+  presses = [escape] + button_presses
+  press = presses[each(0..presses.size)]
   (began, ended) = each((-100, 1500), (500, 600), (950, 3000), (1050, 1100))
   tab = await_case()
-  tab.resize(375, 667)
+  resize(tab, :phone)
   wait(Duration.from_ms(500 + began))
   press.begin(tab)
   wait(Duration.from_ms(ended - began))
@@ -88,9 +93,9 @@ test "a press of any kind closes a case exactly when it began after the first se
 
 test "an ignored press does nothing in the kitchen, even if it outlasts the case" {
   set_time_limit(240s)
-  press = each(Press.enter, Press.space, Press.mouse, Press.finger)
+  press = button_presses[each(0..button_presses.size)]
   tab = await_case()
-  tab.resize(375, 667)
+  resize(tab, :phone)
   wait(1s)
   press.begin(tab)
   wait(1s)
@@ -108,9 +113,9 @@ test "hammering on Escape doesn't close a new case, even after a click outside i
   tab.pointer_down()
   tab.pointer_up()
   for _ in 0..3 { tab.press("escape") }
-  Press.escape.begin(tab)
+  escape.begin(tab)
   wait(1s)
-  Press.escape.end(tab)
+  escape.end(tab)
   expect is_open(tab)
   tab.press("escape")
   expect not is_open(tab)
@@ -139,7 +144,7 @@ test "Enter and Space close a case after a click on the bread or its text, but n
   key = each("enter", "space")
   is_on_text = each(false, true)
   tab = start_training()
-  tab.resize(1280, 800)
+  resize(tab, :desktop)
   soil_spoon(tab)
   wait_until(tab, 62)
   tab.hover(css("#crate-bread"))
@@ -154,6 +159,11 @@ test "Enter and Space close a case after a click on the bread or its text, but n
   expect not is_open(tab) and not is_holding(tab)
 }
 
+fn press_outside(tab: BrowserTab, pointer: Pointer) {
+  pointer.press(tab, "dialog", x: -5.0, y: 40.0)
+  pointer.release(tab)
+}
+
 // Presses something other than Carry on, with either button of the mouse or with a finger.
 fn click_astray(tab: BrowserTab, edit rng: Rng) {
   inside = ["h2", ".finding", "footer span", "nav button:last-child"].map(part => "dialog {part}")
@@ -163,15 +173,8 @@ fn click_astray(tab: BrowserTab, edit rng: Rng) {
     0 => tab.click(target)
     1 => tab.right_click(target)
     2 => tab.tap(target)
-    3 => {
-      tab.point_at(css("dialog"), -5.0, 40.0)
-      tab.pointer_down()
-      tab.pointer_up()
-    }
-    else => {
-      tab.finger_down(css("dialog"), -5.0, 40.0)
-      tab.finger_up()
-    }
+    3 => press_outside(tab, :mouse)
+    else => press_outside(tab, :finger)
   }
 }
 

@@ -1,6 +1,7 @@
 // Sunday's kitchen at its fullest, on small screens.
 import test_tabs { BrowserTab, css, wait }
 import ./player { LoadedDice, carry_on, start_sunday, tap, text_of }
+import ./screens { is_within, resize, tight_screens }
 import ./state/dice { Dice }
 
 with test_tabs
@@ -21,12 +22,11 @@ fn fullest_kitchen() -> BrowserTab {
 }
 
 fn check_fit(tab: BrowserTab) {
-  for (width, height) in [(375, 667), (667, 375), (844, 390), (820, 1100), (1366, 650)] {
-    tab.resize(width, height)
+  for screen in tight_screens {
+    resize(tab, screen)
     parts = tab.bounding_boxes(css(".order, #remark, .news, #inspector, .counter, .pantry"))
     for part in parts {
-      expect part.x >= 0.0 and part.x + part.width <= F64(width)
-      expect part.y + part.height <= F64(height)
+      expect is_within(part, screen.box())
       expect parts.count(other => other.overlaps(part)) == 1
     }
 

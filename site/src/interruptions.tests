@@ -1,30 +1,10 @@
-import test_tabs { BrowserTab, css }
+import test_tabs { css }
 import ./player { is_holding, plate_scramble_on_toast, start_training, state_of }
+import ./pointers { Pointer }
 
 with test_tabs
 
-type Pointer = mouse | finger
 type Interruption = plate_leaves | pause | escape
-
-fn Pointer.press(self, tab: BrowserTab, selector: Str) {
-  if self == :finger {
-    tab.finger_down(css(selector), 20.0, 20.0)
-  } else {
-    tab.point_at(css(selector), 20.0, 20.0)
-    tab.pointer_down()
-  }
-}
-
-fn Pointer.move_to(self, tab: BrowserTab, selector: Str) {
-  match self {
-    :finger => tab.finger_move(css(selector), 20.0, 20.0)
-    :mouse => tab.point_at(css(selector), 20.0, 20.0)
-  }
-}
-
-fn Pointer.release(self, tab: BrowserTab) {
-  if self == :finger { tab.finger_up() } else { tab.pointer_up() }
-}
 
 test "however a press is cut short, the next two taps do what they always do" {
   set_time_limit(240s)

@@ -1,13 +1,14 @@
 // Where the lamp's labels go on a phone.
 import test_tabs { css, wait }
 import ./player { spread_three_traces, start_training, tap }
+import ./screens { handheld_screens, resize }
 
 with test_tabs
 
 test "three traces leave the spoon's name and the tomato sauce in sight" {
   set_time_limit(120s)
   tab = start_training()
-  tab.resize(375, 667)
+  resize(tab, :phone)
   spread_three_traces(tab)
   wait(4s)
   for (tool, part) in [("#tool-spoon", "> b"), ("#tool-iron_pan", "svg .pop")] {
@@ -32,8 +33,8 @@ test "with every trace on everything, no label covers anything, and each can be 
   wait(3s)
   tap(tab, "tool-copper_pan plate-1")
   wait(1s)
-  for (width, height) in [(375, 667), (390, 844), (667, 375), (844, 390), (820, 1100)] {
-    tab.resize(width, height)
+  for screen in handheld_screens {
+    resize(tab, screen)
     labels = tab.bounding_boxes(css(".lamp .trace"))
     parts = tab.bounding_boxes(css(".station > :is(svg, b, .state), .ticket, .serve"))
     expect labels.size == 3 * 8

@@ -5,11 +5,11 @@ import ./player {
   LoadedDice, carry_on, cook_without_washing, finish_night, soil_spoon, start_night, start_training,
   tap, text_of, times_on_file, wait_until, wash_at,
 }
+import ./screens { Screen, is_within, resize }
 import ./state/dice { Dice }
 
 with test_tabs
 
-const screens = [(1280, 800), (375, 667)]
 const selected = "[role=tab][aria-selected=true]"
 
 test "a plate that fails its swab and comes back in the same second has two marks" {
@@ -25,8 +25,8 @@ test "a plate that fails its swab and comes back in the same second has two mark
   carry_on(tab)
   tab.click("Serve order 2")
   _ = finish_night(tab)
-  for (width, height) in screens {
-    tab.resize(width, height)
+  for screen in [Screen.desktop, Screen.phone] {
+    resize(tab, screen)
     [first, second] = tab.bounding_boxes(css("#lane-plates button")) else panic("it has two marks")
     expect first.x == second.x and not first.overlaps(second)
     tab.click("Show case 2")
@@ -35,13 +35,6 @@ test "a plate that fails its swab and comes back in the same second has two mark
     tab.click("Show case 1")
     expect text_of(tab, ".finding") == "A swab at 1:03 found raw egg on the plate for order 2."
   }
-}
-
-fn is_within(inner: BoundingBox, outer: BoundingBox) -> Bool {
-  inner.x >= outer.x
-    and inner.y >= outer.y
-    and inner.x + inner.width <= outer.x + outer.width
-    and inner.y + inner.height <= outer.y + outer.height
 }
 
 // Whether this is wholly inside the window and the box that holds the tabs.
@@ -144,10 +137,9 @@ test "every mark and tab of a careless Saturday can be read and pressed, at any 
   cook_without_washing(tab, () => carry_on(tab))
   expect tab.count(css("[role=tab]")) >= 30
 
-  // The chart's names grow wider at 761.
-  for (width, height) in screens[..] + [(761, 667)] {
-    tab.resize(width, height)
-    window = BoundingBox { x: 0.0, y: 0.0, width: F64(width), height: F64(height) }
+  for screen in [Screen.desktop, Screen.phone, Screen.just_wide] {
+    resize(tab, screen)
+    window = screen.box()
     check_marks(tab, window, 180)
     click_through_tabs(tab, window)
     choose_at_random(tab, window)

@@ -4,6 +4,7 @@ import ./player {
   LoadedDice, is_holding, plate_scramble_on_toast, start_night, start_training, state_of, tap,
   text_of,
 }
+import ./screens { resize }
 import ./state/dice { Dice }
 
 with test_tabs
@@ -138,7 +139,7 @@ test "a tap on Serve doesn't also land on the case that it opens"
     with Dice = LoadedDice { always: 10 } {
   set_time_limit(120s)
   tab = start_night("Saturday")
-  tab.resize(375, 667)
+  resize(tab, :phone)
   for food in ["egg", "fish", "nuts"] { tap(tab, "crate-{food} tool-iron_pan tool-iron_pan bin") }
   tap(tab, "crate-potato tool-copper_pan crate-tomato tool-iron_pan tool-spoon tool-iron_pan")
   wait(3s)
