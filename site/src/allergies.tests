@@ -1,3 +1,4 @@
+// A guest's allergies, on their ticket and in their case.
 import test_tabs { BrowserTab, css, wait }
 import ./player { LoadedDice, start_night, tap, text_of }
 import ./screens { is_within, resize, tight_screens }

@@ -1,9 +1,6 @@
-import test_tabs { css, open_tab, wait }
-import ./player {
-  carry_on, is_holding, plate_scramble_on_toast, serve_eggy_guacamole, start_training, state_of,
-  tap, text_of,
-}
-import ./screens { is_within, resize, tight_screens }
+// Cooking, washing and serving by taps, and what the tickets show.
+import test_tabs { css, wait }
+import ./player { is_holding, plate_scramble_on_toast, start_training, state_of, tap, text_of }
 
 with test_tabs
 
@@ -81,16 +78,6 @@ test "a guest who walks out takes their plate, and the other tickets stay where 
   expect text_of(tab, "#tally dd") == "0 | 0 | 1 | 0" and not is_holding(tab)
   expect text_of(tab, ".hook:nth-child(2) h2") == "Avocado toast"
   expect text_of(tab, "#closing") == "Last orders!"
-}
-
-test "the whole kitchen fits the window, on a phone too" {
-  set_time_limit(120s)
-  tab = start_training()
-  for screen in tight_screens {
-    resize(tab, screen)
-    expect is_within(tab.bounding_box(css("#bin")), screen.box())
-    expect not tab.overflows_horizontally(css("html"))
-  }
 }
 
 test "random clicks and keys never break the page" {

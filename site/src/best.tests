@@ -1,3 +1,4 @@
+// The best result that's kept for each night.
 import test_tabs { css, wait }
 import ./player { LoadedDice, finish_night, start_night, start_training, tap, text_of }
 import ./state/dice { Dice }

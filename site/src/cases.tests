@@ -1,12 +1,61 @@
-// How a case reads.
+// How a case reads, and reaching each of its chains. blame.tests has what Sunday adds.
 import test_tabs { BrowserTab, css, wait }
 import ./player {
-  finish_night, serve_eggy_guacamole, spread_three_traces, start_training, tap, text_of,
+  carry_on, finish_night, serve_eggy_guacamole, spread_three_traces, start_training, tap, text_of,
 }
 import ./rules/traces { Trace }
 import ./screens { Screen, resize }
 
 with test_tabs
+
+test "a returned plate unrolls its chain, and the clock waits" {
+  tab = start_training()
+  serve_eggy_guacamole(tab)
+  expect text_of(tab, "dialog h2") == "Who touched the spoon?"
+  expect text_of(tab, ".finding") == "Order 2 (Avocado toast) came back at 0:09 with raw egg on it."
+  expect text_of(tab, ".chain figcaption") == "egg | spoon | avocado | plate"
+  expect tab.texts(css(".chain p")) == [
+    "raw egg It began here.",
+    "0:00 The spoon dug into the egg.",
+    "0:06 The spoon dug into the avocado.",
+    "0:09 The avocado went onto the plate.",
+  ]
+  wait(30s)
+  carry_on(tab)
+  expect text_of(tab, "[role=timer]") == "0:09" and text_of(tab, "#tally dd") == "1 | 1 | 0 | 0"
+}
+
+test "a swab that finds two traces shows a chain for each" {
+  tab = start_training()
+  tap(tab, "crate-fish tool-green_board tool-green_board bin")
+  wait(2s)
+  tap(tab, "crate-nuts tool-green_board tool-spoon tool-green_board")
+  wait(61s)
+  expect text_of(tab, ".finding") == "A swab at 1:03 found nuts and fish on the spoon."
+  expect text_of(tab, "dialog h2") == "Who touched the spoon?"
+  expect text_of(tab, ".chain.trace-nuts figcaption") == "nuts | spoon"
+  expect text_of(tab, ".chain.trace-fish figcaption") == "fish | green board | nuts | spoon"
+  expect text_of(tab, ".chain.trace-fish time") == "0:00 | 0:02 | 0:02"
+  tab.press("escape")
+  expect text_of(tab, "#tally dd") == "0 | 0 | 0 | 1"
+  expect text_of(tab, "#inspector") == "The spoon goes in my report."
+}
+
+test "a case is named for its last tool, and each photograph is of the thing that it names" {
+  tab = start_training()
+  outlines = ["crate-egg", "tool-oak_board", "crate-avocado", "tool-spoon"].map(
+    id => tab.attribute(css("#{id} path:first-of-type"), "d") else panic("each has an outline")
+  )
+  tap(tab, "crate-egg tool-oak_board tool-oak_board bin")
+  tap(tab, "crate-avocado tool-oak_board tool-spoon tool-oak_board")
+  wait(63s)
+  expect text_of(tab, "dialog h2") == "Who touched the spoon?"
+  expect text_of(tab, ".chain figcaption") == "egg | oak board | avocado | spoon"
+  for i, outline in outlines {
+    expect tab.attribute(css(".chain li:nth-child({i + 1}) figure path:first-of-type"), "d")
+      == outline
+  }
+}
 
 test "two tomatoes are told apart, and each keeps its name in every chain" {
   tab = start_training()

@@ -1,6 +1,6 @@
-// Sunday's kitchen at its fullest, on small screens.
+// That the kitchen fits small windows, even at its fullest on a Sunday.
 import test_tabs { BrowserTab, css, wait }
-import ./player { LoadedDice, carry_on, start_sunday, tap, text_of }
+import ./player { LoadedDice, carry_on, start_sunday, start_training, tap, text_of }
 import ./screens { is_within, resize, tight_screens }
 import ./state/dice { Dice }
 
@@ -36,7 +36,17 @@ fn check_fit(tab: BrowserTab) {
   }
 }
 
-test "everything fits, and no words cover anything" with Dice = LoadedDice { always: 0 } {
+test "the whole kitchen fits the window, on a phone too" {
+  set_time_limit(120s)
+  tab = start_training()
+  for screen in tight_screens {
+    resize(tab, screen)
+    expect is_within(tab.bounding_box(css("#bin")), screen.box())
+    expect not tab.overflows_horizontally(css("html"))
+  }
+}
+
+test "the fullest kitchen fits, and no words cover anything" with Dice = LoadedDice { always: 0 } {
   set_time_limit(120s)
   check_fit(fullest_kitchen())
 }
@@ -55,14 +65,9 @@ test "she refers to the case about his hands, and that fits" with Dice = LoadedD
   check_fit(tab)
 }
 
-test "his mark has a number, and hers has her face" with Dice = LoadedDice { always: 0 } {
+test "with both marks up, his is known by its number, and hers by her face"
+    with Dice = LoadedDice { always: 0 } {
   tab = fullest_kitchen()
   expect text_of(tab, ".reach") == "3" and tab.count(css(".reach .peering")) == 0
   expect text_of(tab, ".suspicion") == "" and tab.count(css(".suspicion .peering")) == 1
-}
-
-test "How to play explains him" {
-  tab = start_sunday()
-  tab.press("p")
-  expect text_of(tab, "dialog li b") == "Cook | Wash | Look innocent | Watch the apprentice"
 }

@@ -1,3 +1,4 @@
+// Dragging, by mouse and by finger.
 import test_tabs { css, wait }
 import ./player {
   is_holding, plate_scramble_on_toast, start_night, start_training, state_of, tap, text_of,

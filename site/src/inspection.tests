@@ -1,7 +1,8 @@
+// The inspector's rounds: what she eyes, says and swabs. swabs.tests has what a swab excuses.
 import test_tabs { css, wait }
 import ./player {
-  carry_on, failed_swabs, finish_night, is_holding, serve_eggy_guacamole, soil_spoon, start_sunday,
-  start_training, state_of, tap, text_of, wait_until, wash_at,
+  carry_on, failed_swabs, finish_night, soil_spoon, start_sunday, start_training, tap, text_of,
+  wait_until, wash_at,
 }
 
 with test_tabs
@@ -16,69 +17,6 @@ test "the inspector arrives halfway, eyes the spoon, and passes it if it's clean
   wait(3s)
   expect text_of(tab, "#inspector") == "The spoon passes. For now."
   expect tab.count(css(".suspicion")) == 0 and text_of(tab, "#tally dd") == "0 | 0 | 0 | 0"
-}
-
-test "a returned plate unrolls its chain, and the clock waits" {
-  tab = start_training()
-  serve_eggy_guacamole(tab)
-  expect text_of(tab, "dialog h2") == "Who touched the spoon?"
-  expect text_of(tab, ".finding") == "Order 2 (Avocado toast) came back at 0:09 with raw egg on it."
-  expect text_of(tab, ".chain figcaption") == "egg | spoon | avocado | plate"
-  expect tab.texts(css(".chain p")) == [
-    "raw egg It began here.",
-    "0:00 The spoon dug into the egg.",
-    "0:06 The spoon dug into the avocado.",
-    "0:09 The avocado went onto the plate.",
-  ]
-  wait(30s)
-  carry_on(tab)
-  expect text_of(tab, "[role=timer]") == "0:09" and text_of(tab, "#tally dd") == "1 | 1 | 0 | 0"
-}
-
-test "a swab that finds two traces shows a chain for each" {
-  tab = start_training()
-  tap(tab, "crate-fish tool-green_board tool-green_board bin")
-  wait(2s)
-  tap(tab, "crate-nuts tool-green_board tool-spoon tool-green_board")
-  wait(61s)
-  expect text_of(tab, ".finding") == "A swab at 1:03 found nuts and fish on the spoon."
-  expect text_of(tab, "dialog h2") == "Who touched the spoon?"
-  expect text_of(tab, ".chain.trace-nuts figcaption") == "nuts | spoon"
-  expect text_of(tab, ".chain.trace-fish figcaption") == "fish | green board | nuts | spoon"
-  expect text_of(tab, ".chain.trace-fish time") == "0:00 | 0:02 | 0:02"
-  tab.press("escape")
-  expect text_of(tab, "#tally dd") == "0 | 0 | 0 | 1"
-  expect text_of(tab, "#inspector") == "The spoon goes in my report."
-}
-
-test "a case is named for its last tool, and each photograph is of the thing that it names" {
-  tab = start_training()
-  outlines = ["crate-egg", "tool-oak_board", "crate-avocado", "tool-spoon"].map(
-    id => tab.attribute(css("#{id} path:first-of-type"), "d") else panic("each has an outline")
-  )
-  tap(tab, "crate-egg tool-oak_board tool-oak_board bin")
-  tap(tab, "crate-avocado tool-oak_board tool-spoon tool-oak_board")
-  wait(63s)
-  expect text_of(tab, "dialog h2") == "Who touched the spoon?"
-  expect text_of(tab, ".chain figcaption") == "egg | oak board | avocado | spoon"
-  for i, outline in outlines {
-    expect tab.attribute(css(".chain li:nth-child({i + 1}) figure path:first-of-type"), "d")
-      == outline
-  }
-}
-
-test "a case that opens in the middle of a drag ends the drag" {
-  set_time_limit(120s)
-  tab = start_training()
-  tap(tab, "crate-nuts tool-green_board tool-spoon tool-green_board")
-  wait(62s)
-  tab.hover(css("#crate-fish"))
-  tab.pointer_down()
-  tab.point_at(css("#tool-oak_board"), 50.0, 50.0)
-  wait(2s)
-  tab.pointer_up()
-  carry_on(tab)
-  expect state_of(tab, "oak_board") == "clean" and not is_holding(tab)
 }
 
 test "she stops naming and marking the spoon once it's been whisked away" {

@@ -1,5 +1,6 @@
-import test_tabs { css }
-import ./player { is_holding, plate_scramble_on_toast, start_training, state_of }
+// A press or a drag that's cut short.
+import test_tabs { css, wait }
+import ./player { carry_on, is_holding, plate_scramble_on_toast, start_training, state_of, tap }
 import ./pointers { Pointer }
 
 with test_tabs
@@ -30,4 +31,18 @@ test "however a press is cut short, the next two taps do what they always do" {
   }
 
   expect state_of(tab, "oak_board") == "fish" and not is_holding(tab)
+}
+
+test "a case that opens in the middle of a drag ends the drag" {
+  set_time_limit(120s)
+  tab = start_training()
+  tap(tab, "crate-nuts tool-green_board tool-spoon tool-green_board")
+  wait(62s)
+  tab.hover(css("#crate-fish"))
+  tab.pointer_down()
+  tab.point_at(css("#tool-oak_board"), 50.0, 50.0)
+  wait(2s)
+  tab.pointer_up()
+  carry_on(tab)
+  expect state_of(tab, "oak_board") == "clean" and not is_holding(tab)
 }

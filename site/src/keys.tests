@@ -1,3 +1,4 @@
+// Cooking by keyboard.
 import test_tabs { css, wait }
 import ./player { is_holding, plate_scramble_on_toast, start_training, state_of, text_of }
 

@@ -1,3 +1,4 @@
+// Pausing a night, and giving one up.
 import test_tabs { css, wait }
 import ./player {
   carry_on, is_holding, serve_eggy_guacamole, start_training, state_of, tap, text_of,

@@ -1,3 +1,4 @@
+// Training's chef and lamp.
 import test_tabs { css, open_tab, wait }
 import ./player { plate_scramble_on_toast, start_training, state_of, tap, text_of }
 
