@@ -38,7 +38,7 @@ test "a returned plate is blamed only for the allergy that was on it" with Dice 
 
 // A ticket is masked to its torn edge, so what spilled over it couldn't be seen.
 test "three allergies fit on a ticket, on a phone too" with Dice = mixed_crowd {
-  set_time_limit(120s)
+  set_time_limit(2m)  // It needs Chromium.
   tab = full_rail()
   for screen in tight_screens {
     resize(tab, screen)

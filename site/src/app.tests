@@ -62,6 +62,7 @@ test "a plate that's taken to the sink is replaced at once, by a clean one" {
 
 // It's the class `hurry` that colors the time.
 test "a ticket's time turns red for its last twelve seconds" {
+  set_time_limit(2m)  // It plays for long.
   tab = start_training()
   wait(107s)
   expect text_of(tab, "#order-1 .wait") == "13s" and tab.count(css(".hurry .wait")) == 0
@@ -70,6 +71,7 @@ test "a ticket's time turns red for its last twelve seconds" {
 }
 
 test "a guest who walks out takes their plate, and the other tickets stay where they are" {
+  set_time_limit(2m)  // It plays for long.
   tab = start_training()
   tap(tab, "plate-1")
   expect is_holding(tab)
@@ -81,6 +83,6 @@ test "a guest who walks out takes their plate, and the other tickets stay where 
 }
 
 test "random clicks and keys never break the page" {
-  set_time_limit(120s)
+  set_time_limit(2m)  // It needs Chromium.
   start_training().run_random_steps(60)
 }

@@ -32,7 +32,7 @@ test "the last plate counts toward the result at once, even if its case is never
 }
 
 test "Sunday follows Saturday, and its result joins those that were saved before" {
-  set_time_limit(480s)
+  set_time_limit(10m)  // It plays a whole night.
   tab = start_night("Saturday")
   tab.store(:local, "records", `{"nights":{"friday":{"score":95,"fed":14}}}`)
   _ = finish_night(tab)

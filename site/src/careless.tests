@@ -117,7 +117,7 @@ fn Cook.make(edit self, part: Part, number: Int) {
 
 test "the page shows every ticket and chain of a careless night as it is"
     with test_tabs, Dice = LoadedDice { always: seed } {
-  set_time_limit(480s)
+  set_time_limit(10m)  // It plays a whole night.
   tab = start_night("Saturday")
 
   // This cook's seed was chosen for a night that has every kind of case.

@@ -99,7 +99,7 @@ fn expect_start_in_view(tab: BrowserTab, trace: Str) {
 }
 
 test "the last of three chains is one click away" {
-  set_time_limit(120s)
+  set_time_limit(2m)  // It needs Chromium.
   screen = each(Screen.laptop, Screen.phone)
   tab = start_training()
   resize(tab, screen)
@@ -125,7 +125,7 @@ fn visit_every_chain(tab: BrowserTab) {
 }
 
 test "the keys bring any chain into view, on any screen, and in the report too" {
-  set_time_limit(600s)
+  set_time_limit(10m)  // It plays a whole night.
   screen = each(Screen.laptop, Screen.phone, Screen.large_phone_on_side)
   tab = start_training()
   resize(tab, screen)

@@ -8,7 +8,7 @@ import ./player {
 with test_tabs
 
 test "the chart shows how long each tool carried egg, and leads to the cases" {
-  set_time_limit(480s)
+  set_time_limit(10m)  // It plays a whole night.
   tab = start_training()
   serve_eggy_guacamole(tab)
   carry_on(tab)
@@ -37,7 +37,7 @@ fn stained_from(tab: BrowserTab, lane: Str, trace: Str, time: Str) -> Bool {
 }
 
 test "Sunday's chart has a row for his hands, and tells his touches from the cook's" {
-  set_time_limit(480s)
+  set_time_limit(10m)  // It plays a whole night.
   tab = start_sunday()
   wait_until(tab, 1)
   tap(tab, "crate-fish tool-oak_board")

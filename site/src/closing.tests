@@ -71,7 +71,7 @@ fn Press.end(self, tab: BrowserTab) {
 
 // On a phone, Carry on appears over the bin. Each time is counted from when the case opens.
 test "a press of any kind closes a case exactly when it began after the first second" {
-  set_time_limit(600s)
+  set_time_limit(10m)  // It has many runs in Chromium.
   presses = [escape] + button_presses
   press = presses[each(0..presses.size)]
   (began, ended) = each((-100, 1500), (500, 600), (950, 3000), (1050, 1100))
@@ -92,7 +92,7 @@ test "a press of any kind closes a case exactly when it began after the first se
 }
 
 test "an ignored press does nothing in the kitchen, even if it outlasts the case" {
-  set_time_limit(240s)
+  set_time_limit(10m)  // It has many runs in Chromium.
   press = button_presses[each(0..button_presses.size)]
   tab = await_case()
   resize(tab, :phone)
@@ -106,7 +106,7 @@ test "an ignored press does nothing in the kitchen, even if it outlasts the case
 
 // A browser closes a dialog by itself if Escape is refused twice running.
 test "hammering on Escape doesn't close a new case, even after a click outside it" {
-  set_time_limit(120s)
+  set_time_limit(2m)  // It needs Chromium.
   tab = await_case()
   tab.point_at(css("h1"), 2.0, 2.0)
   wait(1s)
@@ -140,7 +140,7 @@ test "each case has a first second of its own, and the pause dialog has none" {
 }
 
 test "Enter and Space close a case after a click on the bread or its text, but not at once" {
-  set_time_limit(240s)
+  set_time_limit(10m)  // It has many runs in Chromium.
   key = each("enter", "space")
   is_on_text = each(false, true)
   tab = start_training()
@@ -180,7 +180,7 @@ fn click_astray(tab: BrowserTab, edit rng: Rng) {
 
 test "wherever I've clicked, Enter and Space close a case after its first second, and only then"
     with Dice = LoadedDice { always: 1 } {
-  set_time_limit(600s)
+  set_time_limit(10m)  // It plays a whole night.
   tab = start_night("Saturday")
   var rng = random.new(1), tabbed = 0
   cook_without_washing(tab, () => {

@@ -37,7 +37,7 @@ fn check_fit(tab: BrowserTab) {
 }
 
 test "the whole kitchen fits the window, on a phone too" {
-  set_time_limit(120s)
+  set_time_limit(2m)  // It needs Chromium.
   tab = start_training()
   for screen in tight_screens {
     resize(tab, screen)
@@ -47,13 +47,13 @@ test "the whole kitchen fits the window, on a phone too" {
 }
 
 test "the fullest kitchen fits, and no words cover anything" with Dice = LoadedDice { always: 0 } {
-  set_time_limit(120s)
+  set_time_limit(2m)  // It needs Chromium.
   check_fit(fullest_kitchen())
 }
 
 // On this night, her second swab is of his hands too, and finds nothing new.
 test "she refers to the case about his hands, and that fits" with Dice = LoadedDice { always: 10 } {
-  set_time_limit(120s)
+  set_time_limit(2m)  // It needs Chromium.
   tab = start_sunday()
   wait(93s)
   expect text_of(tab, ".finding").ends_with(" on the apprentice's hands.")

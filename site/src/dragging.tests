@@ -61,7 +61,7 @@ test "a tap that slides is still a tap, but what's carried off and brought back 
 }
 
 test "a press that slides counts only if it's let go over its button" {
-  set_time_limit(120s)
+  set_time_limit(2m)  // It needs Chromium.
   tab = start_training()
   plate_scramble_on_toast(tab)
   for (button, effect) in [
@@ -78,7 +78,7 @@ test "a press that slides counts only if it's let go over its button" {
 }
 
 test "a finger can still cook after the plate that it was dragging has left with its guest" {
-  set_time_limit(120s)
+  set_time_limit(2m)  // It needs Chromium.
   tab = start_night("Saturday")
   wait(43s)
   tab.finger_down(css("#plate-1"), 30.0, 30.0)

@@ -28,7 +28,7 @@ test "she stops naming and marking the spoon once it's been whisked away" {
 }
 
 test "if what she's eyeing is whisked away, she swabs the one thing that's left" {
-  set_time_limit(120s)
+  set_time_limit(2m)  // It plays for long.
   tab = start_training()
   soil_spoon(tab)
   wait_until(tab, 61)
@@ -39,7 +39,7 @@ test "if what she's eyeing is whisked away, she swabs the one thing that's left"
 }
 
 test "with nothing to eye she marks nothing, and asks not to be minded until her next round" {
-  set_time_limit(120s)
+  set_time_limit(2m)  // It plays for long.
   tab = start_training()
   wash_at(tab, 56, "oak_board green_board knife cleaver spoon iron_pan copper_pan")
   for seconds in 60..=71 {
@@ -49,7 +49,7 @@ test "with nothing to eye she marks nothing, and asks not to be minded until her
 }
 
 test "with nothing to eye she skips that swab, and her next round is on time" {
-  set_time_limit(480s)
+  set_time_limit(10m)  // It plays a whole night.
   tab = start_training()
   wash_at(tab, 56, "iron_pan oak_board copper_pan green_board knife cleaver spoon")
   wait_until(tab, 61)

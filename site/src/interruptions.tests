@@ -8,7 +8,7 @@ with test_tabs
 type Interruption = plate_leaves | pause | escape
 
 test "however a press is cut short, the next two taps do what they always do" {
-  set_time_limit(240s)
+  set_time_limit(10m)  // It has many runs in Chromium.
   pointer = each(Pointer.mouse, Pointer.finger)
   tab = start_training()
   plate_scramble_on_toast(tab)
@@ -34,7 +34,7 @@ test "however a press is cut short, the next two taps do what they always do" {
 }
 
 test "a case that opens in the middle of a drag ends the drag" {
-  set_time_limit(120s)
+  set_time_limit(2m)  // It needs Chromium.
   tab = start_training()
   tap(tab, "crate-nuts tool-green_board tool-spoon tool-green_board")
   wait(62s)

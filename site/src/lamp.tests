@@ -6,7 +6,7 @@ import ./screens { handheld_screens, resize }
 with test_tabs
 
 test "three traces leave the spoon's name and the tomato sauce in sight" {
-  set_time_limit(120s)
+  set_time_limit(2m)  // It needs Chromium.
   tab = start_training()
   resize(tab, :phone)
   spread_three_traces(tab)
@@ -19,7 +19,7 @@ test "three traces leave the spoon's name and the tomato sauce in sight" {
 }
 
 test "with every trace on everything, no label covers anything, and each can be read" {
-  set_time_limit(120s)
+  set_time_limit(2m)  // It needs Chromium.
   tab = start_training()
   for food in ["egg", "fish", "nuts"] { tap(tab, "crate-{food} tool-oak_board tool-oak_board bin") }
   for tool in ["knife", "cleaver", "spoon"] {

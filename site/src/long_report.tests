@@ -13,7 +13,7 @@ with test_tabs
 const selected = "[role=tab][aria-selected=true]"
 
 test "a plate that fails its swab and comes back in the same second has two marks" {
-  set_time_limit(480s)
+  set_time_limit(10m)  // It plays a whole night.
   tab = start_training()
   soil_spoon(tab)
   wait_until(tab, 46)
@@ -132,7 +132,7 @@ fn choose_at_random(tab: BrowserTab, window: BoundingBox) {
 
 test "every mark and tab of a careless Saturday can be read and pressed, at any width"
     with Dice = LoadedDice { always: 1 } {
-  set_time_limit(1500s)
+  set_time_limit(25m)  // It presses every mark of a long report.
   tab = start_night("Saturday")
   cook_without_washing(tab, () => carry_on(tab))
   expect tab.count(css("[role=tab]")) >= 30

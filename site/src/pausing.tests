@@ -41,7 +41,7 @@ test "a night that's given up leaves nothing behind" {
 }
 
 test "the inspector's countdown waits while the night is paused" {
-  set_time_limit(120s)
+  set_time_limit(2m)  // It needs Chromium.
   tab = start_training()
   wait(61s)
   tab.click("Pause")
@@ -51,7 +51,7 @@ test "the inspector's countdown waits while the night is paused" {
 }
 
 test "every gauge shows the game's own time, however long it has been stopped" {
-  set_time_limit(120s)
+  set_time_limit(2m)  // It needs Chromium.
   tab = start_training()
   wait(60s)
   for seconds in [60.6, 61.2, 61.8, 62.4] {

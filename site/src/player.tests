@@ -1,4 +1,12 @@
 // Steps and questions that the page's tests share.
+//
+// A quick test sets no time limit, and a slow one sets the limit for its kind. Stet takes only a
+// literal there, so each says in a comment which kind it is:
+// - 2m if it needs Chromium, as a test does that measures, drags, touches or makes a sound.
+// - 2m if it plays for long without Chromium, as it must to reach the inspector's later rounds.
+// - 10m if it has many runs in Chromium, from `each`.
+// - 10m if it plays a whole night, to the report. The chart measures itself, which needs Chromium.
+// - 25m if it then presses every mark of a long report, at several sizes.
 import test_tabs { BrowserTab, css, open_blank_tab, wait }
 import ./rules/clock { clock_text, second }
 import ./rules/cook { recipe_for }

@@ -42,12 +42,12 @@ fn hold_bread_through_a_repeat(tab: BrowserTab) {
 }
 
 test "a repeat is counted at once, but opens nothing and leaves the bread in hand" {
-  set_time_limit(120s)
+  set_time_limit(2m)  // It plays for long.
   hold_bread_through_a_repeat(after_first_case())
 }
 
 test "each repeat costs five points, and has a mark that shows the earlier case" {
-  set_time_limit(480s)
+  set_time_limit(10m)  // It plays a whole night.
   tab = after_first_case()
   leave_her_only_the_spoon(tab)
   do_so_again(tab)
@@ -69,7 +69,7 @@ test "each repeat costs five points, and has a mark that shows the earlier case"
 }
 
 test "one more trace makes a new case, which is the one that's repeated" {
-  set_time_limit(480s)
+  set_time_limit(10m)  // It plays a whole night.
   tab = after_first_case()
   wait_until(tab, 64)
   tap(tab, "crate-nuts tool-oak_board tool-spoon tool-oak_board tool-oak_board bin")
@@ -90,7 +90,7 @@ test "one more trace makes a new case, which is the one that's repeated" {
 }
 
 test "the same trace on another tool is a new case" {
-  set_time_limit(120s)
+  set_time_limit(2m)  // It plays for long.
   tab = after_first_case()
   wash_at(tab, 71, "oak_board green_board knife cleaver spoon copper_pan")
   wait_until(tab, 75)
@@ -98,7 +98,7 @@ test "the same trace on another tool is a new case" {
 }
 
 test "the case after a repeat takes the next number" {
-  set_time_limit(480s)
+  set_time_limit(10m)  // It plays a whole night.
   tab = after_first_case()
   leave_her_only_the_spoon(tab)
   wait_until(tab, 82)
@@ -113,7 +113,7 @@ test "the case after a repeat takes the next number" {
 }
 
 test "a new night doesn't remember the last one's cases" {
-  set_time_limit(120s)
+  set_time_limit(2m)  // It plays for long.
   tab = after_first_case()
   hold_bread_through_a_repeat(tab)
   tab.press("p")
@@ -124,7 +124,7 @@ test "a new night doesn't remember the last one's cases" {
 }
 
 test "she names the earlier case only for the swab that repeated it" {
-  set_time_limit(120s)
+  set_time_limit(2m)  // It plays for long.
   tab = after_first_case()
   leave_her_only_the_spoon(tab)
   wait_until(tab, 82)
@@ -137,7 +137,7 @@ test "she names the earlier case only for the swab that repeated it" {
 }
 
 test "a wash ends a case, so a spoon that's soiled again opens its own" {
-  set_time_limit(480s)
+  set_time_limit(10m)  // It plays a whole night.
   tab = after_first_case()
   wash_at(tab, 63, "spoon")
   wait_until(tab, 69)
@@ -162,7 +162,7 @@ test "a wash ends a case, so a spoon that's soiled again opens its own" {
 
 // On this night she swabs his hands at 1:33, 2:09 and 3:21, and opens other cases in between.
 test "a wash ends the case about his hands too" with Dice = LoadedDice { always: 19 } {
-  set_time_limit(120s)
+  set_time_limit(2m)  // It plays for long.
   found = "found nuts, fish and raw egg on the apprentice's hands."
   tab = start_sunday()
   wait_until(tab, 93)

@@ -8,7 +8,7 @@ import ./player {
 with test_tabs
 
 test "an idle night's report comes after a second and a half, with an F, a chart and Play again" {
-  set_time_limit(480s)
+  set_time_limit(10m)  // It plays a whole night.
   tab = start_training()
   wait(209900ms)
   expect tab.count(css(".ticket")) == 1
@@ -30,7 +30,7 @@ test "an idle night's report comes after a second and a half, with an F, a chart
 }
 
 test "a cook who does just what the chef says earns an A" {
-  set_time_limit(480s)
+  set_time_limit(10m)  // It plays a whole night.
   tab = start_training()
   served = obey_chef(tab)
   expect served > 4 and text_of(tab, "#grade") == "A"
@@ -44,7 +44,7 @@ test "a cook who does just what the chef says earns an A" {
 }
 
 test "one returned plate costs its guest and twelve points" {
-  set_time_limit(480s)
+  set_time_limit(10m)  // It plays a whole night.
   tab = start_training()
   serve_eggy_guacamole(tab)
   carry_on(tab)
@@ -56,7 +56,7 @@ test "one returned plate costs its guest and twelve points" {
 }
 
 test "the report keeps every case of a bad night, in order" {
-  set_time_limit(480s)
+  set_time_limit(10m)  // It plays a whole night.
   tab = start_training()
   serve_eggy_guacamole(tab)
   findings = finish_night(tab)
@@ -78,7 +78,7 @@ test "the report keeps every case of a bad night, in order" {
 type Evening = idle | one_fed | one_dirty_spoon | one_returned
 
 test "the report explains its sum exactly when the figures don't add up" {
-  set_time_limit(480s)
+  set_time_limit(10m)  // It plays a whole night.
   tab = start_training()
   match Evening.all[each(0..Evening.all.size)] {
     :idle => {}

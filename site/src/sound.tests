@@ -20,7 +20,7 @@ fn heard_during(steps: fn()) -> List<List<F64>> {
 
 test "a failed swab plays three falling notes, and its repeat plays them once more"
     with Speaker = QuietSpeaker {} {
-  set_time_limit(120s)
+  set_time_limit(2m)  // It plays for long.
   falling: List<F64> = [311.0, 294.0, 208.0]
   tab = open_tab("/")
   tab.click("Play Training")
@@ -36,7 +36,7 @@ test "a failed swab plays three falling notes, and its repeat plays them once mo
 }
 
 test "the game plays with sound, which stays off after a reload once it's muted" {
-  set_time_limit(120s)
+  set_time_limit(2m)  // It needs Chromium.
   tab = open_tab("/")
   tab.click("Play Training")
   serve_eggy_guacamole(tab)

@@ -16,7 +16,7 @@ fn touch(tab: BrowserTab, selector: Str, finger: Int) {
 }
 
 test "two thumbs put a fish on the oak board, whichever lifts first" {
-  set_time_limit(120s)
+  set_time_limit(2m)  // It needs Chromium.
   tab = start_training()
   touch(tab, "#crate-fish", 1)
   touch(tab, "#tool-oak_board", 2)
@@ -38,7 +38,7 @@ fn nearly_ready() -> BrowserTab {
 }
 
 test "however three taps overlap, they do what three clicks do in turn" {
-  set_time_limit(600s)
+  set_time_limit(10m)  // It has many runs in Chromium.
   targets = each(
     ["#crate-fish", "#tool-oak_board", "#tool-knife"],
     ["#crate-fish", "#tool-oak_board", "#tool-oak_board"],
@@ -72,7 +72,7 @@ test "however three taps overlap, they do what three clicks do in turn" {
 }
 
 test "overlapping taps count even if one of them slides a little" {
-  set_time_limit(120s)
+  set_time_limit(2m)  // It needs Chromium.
   sliding = each(1, 2)
   tab = start_training()
   for i, target in ["#crate-fish", "#tool-oak_board"] {
@@ -85,7 +85,7 @@ test "overlapping taps count even if one of them slides a little" {
 }
 
 test "once a finger is dragging, another does nothing, whenever it came down or lifts" {
-  set_time_limit(240s)
+  set_time_limit(10m)  // It has many runs in Chromium.
   other = each("#crate-egg", ".serve")
   (comes_first, lifts_first) = each((true, true), (true, false), (false, true), (false, false))
   tab = start_training()
@@ -100,7 +100,7 @@ test "once a finger is dragging, another does nothing, whenever it came down or 
 }
 
 test "taps don't wait for a finger whose plate has left" {
-  set_time_limit(120s)
+  set_time_limit(2m)  // It needs Chromium.
   tab = start_night("Saturday")
   wait(43s)
   touch(tab, "#plate-1", 1)
@@ -115,7 +115,7 @@ test "taps don't wait for a finger whose plate has left" {
 }
 
 test "a finger still counts if an earlier tap changes the food under it" {
-  set_time_limit(120s)
+  set_time_limit(2m)  // It needs Chromium.
   tab = start_training()
   tap(tab, "crate-tomato tool-oak_board tool-knife")
   touch(tab, "#tool-oak_board", 1)
@@ -125,7 +125,7 @@ test "a finger still counts if an earlier tap changes the food under it" {
 }
 
 test "a lone tap counts once, and doesn't also land on the dialog that it opens" {
-  set_time_limit(120s)
+  set_time_limit(2m)  // It needs Chromium.
   tab = start_training()
   tab.tap(css("#crate-fish"))
   tab.tap("Sound")
@@ -137,7 +137,7 @@ test "a lone tap counts once, and doesn't also land on the dialog that it opens"
 // This Saturday's first guest has all three allergies.
 test "a tap on Serve doesn't also land on the case that it opens"
     with Dice = LoadedDice { always: 10 } {
-  set_time_limit(120s)
+  set_time_limit(2m)  // It needs Chromium.
   tab = start_night("Saturday")
   resize(tab, :phone)
   for food in ["egg", "fish", "nuts"] { tap(tab, "crate-{food} tool-iron_pan tool-iron_pan bin") }

@@ -33,7 +33,7 @@ test "the lamp shows all that a tool carries" {
 }
 
 test "on a real night, traces are invisible and the chef is silent" {
-  set_time_limit(120s)
+  set_time_limit(2m)  // It needs Chromium.
   tab = open_tab("/")
   tab.click("Play Tuesday")
   tap(tab, "crate-egg tool-iron_pan")

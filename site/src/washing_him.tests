@@ -17,7 +17,7 @@ test "he refuses to wash clean hands, and says why" {
 type Way = drag | taps | key | key_and_sink_key | tap_and_key
 
 test "a drag, two taps or his key sends him away for five seconds" {
-  set_time_limit(120s)
+  set_time_limit(2m)  // It needs Chromium.
   tab = start_sunday()
   wait(10s)
   match Way.all[each(0..Way.all.size)] {

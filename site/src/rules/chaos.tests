@@ -254,7 +254,7 @@ test "a chaotic night agrees with the model" {
 }
 
 test "so do chaotic Sundays, on which he does deeds of every kind" {
-  set_time_limit(120s)
+  set_time_limit(2m)  // It plays for long.
   models = List.filled_by(12, seed => play_beside_model(:sunday, seed))
   deeds = models.flat_map(model => model.deeds)
   expect deeds.count(deed => deed is :raid(_)) > 5 and deeds.count(deed => deed is :borrow(_)) > 5
